@@ -1,0 +1,93 @@
+// One builder's half of the bridge, and the rule for when its tower tips.
+import ./cards { Card }
+
+pub const lowest_height = 1
+pub const highest_height = 9
+
+pub type Height = Int where lowest_height <= it <= highest_height
+
+// A card is either built onto the bridge, or hung behind the tower as a counterweight.
+pub type Use = build | hang
+pub data Play { card: Card, use: Use }
+
+// Where a half ends, and the sum of weight times distance on its tower.
+pub data Tip { reach: Int, height: Int, load: Int }
+
+// A girder's weight acts at its far end. Distances behind the tower are negative.
+pub fn Tip.distance_of(self, play: Play) -> Int {
+  match play.use {
+    :build => @reach + play.card.length
+    :hang => -play.card.length
+  }
+}
+
+pub fn Tip.after(self, play: Play) -> Tip {
+  load = @load + play.card.weight * @distance_of(play)
+  match play.use {
+    :build => Tip { reach: @reach + play.card.length, height: @height + play.card.rise, load }
+    :hang => Tip { ..self, load }
+  }
+}
+
+// The height that playing this card hints at. Building it goes there, and hanging it only points.
+pub fn Tip.hint_of(self, card: Card) -> Height {
+  (@height + card.rise).clamp(lowest_height, highest_height)
+}
+
+// A tower can go over either way: into the river, or back onto its bank.
+pub fn exceeds(load: Int, limit: Int) -> Bool { load.abs() > limit }
+
+// A card that's been played, with where its weight acts and the height that it hinted at.
+pub data Piece { card: Card, use: Use, distance: Int, hint: Height }
+
+spec fn length_built(pieces: [Piece]) -> Int {
+  pieces.sum(piece => if piece.use == :build { Int(piece.card.length) } else { 0 })
+}
+
+spec fn rise_built(pieces: [Piece]) -> Int {
+  pieces.sum(piece => if piece.use == :build { Int(piece.card.rise) } else { 0 })
+}
+
+pub spec fn weight_times_distance(pieces: [Piece]) -> Int {
+  pieces.sum(piece => piece.card.weight * piece.distance)
+}
+
+pub type Half {
+  pub readonly bank: Height,
+  pub readonly limit: Size,
+  pub readonly pieces: List<Piece>,
+  pub readonly tip: Tip,
+}
+  claim @tip.reach == length_built(@pieces)
+  claim @tip.height == @bank + rise_built(@pieces)
+  claim @tip.load == weight_times_distance(@pieces)
+  claim every i in 0..@pieces.size {
+    @pieces[i].distance == match @pieces[i].use {
+      :build => length_built(@pieces[..i]) + @pieces[i].card.length
+      :hang => -@pieces[i].card.length
+    }
+  }
+
+pub fn Half.new(bank: Height, limit: Size) -> Half {
+  Half { bank, limit, pieces: [], tip: Tip { reach: 0, height: bank, load: 0 } }
+}
+
+pub fn Half.add(edit self, play: Play) {
+  claim @pieces.size == old @pieces.size + 1 and @pieces[..@pieces.size - 1] == old @pieces
+  claim @pieces.last() is some(piece) and piece.card == play.card and piece.use == play.use
+
+  Play { card, use } = play
+  @pieces.push(Piece { card, use, distance: @tip.distance_of(play), hint: @tip.hint_of(card) })
+  @tip = @tip.after(play)
+}
+
+pub fn Half.is_tipped(self) -> Bool {
+  claim result == not (-@limit <= weight_times_distance(@pieces) <= @limit)
+
+  exceeds(@tip.load, @limit)
+}
+
+pub fn Half.would_tip(self, play: Play) -> Bool { exceeds(@tip.after(play).load, @limit) }
+
+// The height that this builder's latest play hinted at.
+pub fn Half.flag(self) -> Height? { @pieces.last()?.hint }

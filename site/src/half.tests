@@ -1,0 +1,41 @@
+import ./cards { card_of }
+
+fn half_after(plays: [Play], limit: Size = 20) -> Half {
+  var half = Half(5, limit)
+  for play in plays { half.add(play) }
+
+  half
+}
+
+// These cards weigh 3, 4 and 2.
+const climb = Play { card: card_of(3, 1), use: :build }
+const heavy_climb = Play { card: card_of(2, 1), use: :build }
+const counterweight = Play { card: card_of(3, -1), use: :hang }
+
+test "a girder weighs on its far end, and a counterweight hangs its own length behind" {
+  half = half_after([climb, counterweight, heavy_climb])
+  expect half.pieces.map(piece => piece.distance) == [3, -3, 5]
+  expect half.tip == Tip { reach: 5, height: 7, load: 9 - 6 + 20 }
+}
+
+test "a tower stands at its limit, and tips one past it, in either direction" {
+  expect not half_after([climb], limit: 9).is_tipped()
+  expect half_after([climb], limit: 8).is_tipped()
+  expect not half_after([counterweight], limit: 6).is_tipped()
+  expect half_after([counterweight], limit: 5).is_tipped()
+}
+
+test "a warning that a play would tip the tower comes true" (plays: List<Play>, next: Play) {
+  expect half_after(plays).would_tip(next) == half_after(plays + [next]).is_tipped()
+}
+
+test "each play hints at the tip's height plus its rise, even if it's only hung" {
+  expect half_after([]).flag() is none
+  expect half_after([climb]).flag() == 6
+  expect half_after([climb, heavy_climb, counterweight]).flag() == 6
+}
+
+test "a flag stops at the top and the bottom of the tower" {
+  expect Half(8, 20).tip.hint_of(card_of(1, 2)) == 9
+  expect Half(2, 20).tip.hint_of(card_of(1, -2)) == 1
+}
