@@ -1,0 +1,121 @@
+// A whole game: the deal, the turns and the ending. The hands and the deck are private to this
+// file, which gives each builder only what they could see from their seat.
+import ./cards { Card, shuffled_cards }
+import ./crossings { Crossing }
+import ./half { Half, Play, Tip, highest_height, lowest_height, weight_times_distance }
+import ./join { Join }
+
+const hand_size = 4
+
+// The deck lasts for twelve turns, and then each builder has one more.
+pub const turns_in_a_game = 14
+
+pub type Side = you | partner
+
+pub fn Side.other(self) -> Side {
+  if self == :you { :partner } else { :you }
+}
+
+pub type Ending = tipped(Side) | graded(Join)
+
+// Why a card can't be built. Any card can be hung.
+pub type Misfit = too_long | too_high | too_low
+
+pub fn misfit(card: Card, tip: Tip, gap: Int) -> Misfit? {
+  if card.length > gap { return :too_long }
+  if tip.height + card.rise > highest_height { return :too_high }
+  if tip.height + card.rise < lowest_height { return :too_low }
+  none
+}
+
+// Everything that one builder knows. `turns_left` counts both builders' turns.
+pub data Seat { hand: List<Card>, own: Half, other: Half, gap: Int, turns_left: Int }
+
+// A play that would tip the tower is allowed, since a builder may have no other.
+pub fn Seat.allows(self, play: Play) -> Bool {
+  @hand.has(play.card) and (play.use == :hang or misfit(play.card, @own.tip, @gap) is none)
+}
+
+data Builder { half: Half, hand: List<Card> }
+
+pub type Game { pub readonly crossing: Crossing, you: Builder, partner: Builder, deck: List<Card> }
+  // The halves never overlap.
+  claim @you.half.tip.reach + @partner.half.tip.reach <= @crossing.span
+
+pub fn Game.new(crossing: Crossing, deal_number: Int) -> Game {
+  cards = shuffled_cards(deal_number)
+  Game {
+    crossing,
+    you: Builder { half: Half(crossing.your_bank, crossing.your_limit), hand: cards[..hand_size] },
+    partner: Builder {
+      half: Half(crossing.far_bank, crossing.far_limit),
+      hand: cards[hand_size..2 * hand_size],
+    },
+    deck: cards[2 * hand_size..],
+  }
+}
+
+pub fn Game.half(self, side: Side) -> read Half {
+  if side == :you { @you.half } else { @partner.half }
+}
+
+fn Game.hand(self, side: Side) -> [Card] {
+  if side == :you { @you.hand } else { @partner.hand }
+}
+
+pub fn Game.cards_held(self, side: Side) -> Int { @hand(side).size }
+
+pub fn Game.cards_in_deck(self) -> Int { @deck.size }
+
+pub fn Game.turns_taken(self) -> Int { @you.half.pieces.size + @partner.half.pieces.size }
+
+pub fn Game.join(self) -> Join {
+  (near, far) = (@you.half.tip, @partner.half.tip)
+  Join { gap: @crossing.span - near.reach - far.reach, step: (near.height - far.height).abs() }
+}
+
+pub fn Game.seat(self, side: Side) -> Seat {
+  Seat {
+    hand: @hand(side),
+    own: @half(side),
+    other: @half(side.other()),
+    gap: @join().gap,
+    turns_left: turns_in_a_game - @turns_taken(),
+  }
+}
+
+spec fn is_overloaded(half: Half) -> Bool { weight_times_distance(half.pieces).abs() > half.limit }
+
+// This is none while the game goes on.
+pub fn Game.ending(self) -> Ending? {
+  claim (result is some(:tipped(_))) == any side: Side { is_overloaded(@half(side)) }
+  claim if result is some(:tipped(side)) { is_overloaded(@half(side)) }
+
+  if @you.half.is_tipped() { return :tipped(:you) }
+  if @partner.half.is_tipped() { return :tipped(:partner) }
+  if @join().gap == 0 or @turns_taken() >= turns_in_a_game { return :graded(@join()) }
+  none
+}
+
+// This is none once the game has ended.
+pub fn Game.to_play(self) -> Side? {
+  if @ending() is not none { return none }
+  if @turns_taken() % 2 == 0 { :you } else { :partner }
+}
+
+// Plays a card and draws another. Returns false if that side can't make the play now.
+pub fn Game.play(edit self, side: Side, play: Play) -> Bool {
+  claim result == (old @to_play() == side and old @seat(side).allows(play))
+  claim if not result { identical(self, old self) }
+  claim if result { @half(side).tip == old @half(side).tip.after(play) }
+  claim @half(side.other()) == old @half(side.other())
+  claim @hand(side.other()) == old @hand(side.other())
+
+  if @to_play() != side or not @seat(side).allows(play) { return false }
+  drawn = @deck.pop()
+  edit builder = if side == :you { @you } else { @partner }
+  builder.half.add(play)
+  builder.hand.retain(card => card != play.card)
+  if drawn is some(card) { builder.hand.push(card) }
+  true
+}
