@@ -1,6 +1,6 @@
 // A whole game: the deal, the turns and the ending. The hands and the deck are private to this
 // file, which gives each builder only what they could see from their seat.
-import ./cards { Card, shuffled_cards }
+import ./cards { Card, all_cards, shuffled_cards }
 import ./crossings { Crossing }
 import ./half { Half, Play, Tip, highest_height, lowest_height, weight_times_distance }
 import ./join { Join }
@@ -34,6 +34,15 @@ pub data Seat { hand: List<Card>, own: Half, other: Half, gap: Int, turns_left: 
 // A play that would tip the tower is allowed, since a builder may have no other.
 pub fn Seat.allows(self, play: Play) -> Bool {
   @hand.has(play.card) and (play.use == :hang or misfit(play.card, @own.tip, @gap) is none)
+}
+
+pub fn Seat.has_been_played(self, card: Card) -> Bool {
+  @own.pieces.any(piece => piece.card == card) or @other.pieces.any(piece => piece.card == card)
+}
+
+// These are in the deck or in the other builder's hand.
+pub fn Seat.unseen_cards(self) -> List<Card> {
+  all_cards().filter(card => not @hand.has(card) and not @has_been_played(card))
 }
 
 data Builder { half: Half, hand: List<Card> }

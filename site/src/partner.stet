@@ -1,0 +1,55 @@
+// The partner's choice of play. The planner only ranks the plays that this file offers it, so no
+// mistake in its guesswork can break the partner's rules.
+import ./forecast { forecast }
+import ./game { Game, Seat }
+import ./half { Play }
+import ./plans { appraise }
+
+fn allowed_plays(seat: Seat) -> List<Play> {
+  claim every play: Play { result.has(play) == seat.allows(play) }
+
+  builds = seat.hand.map(card => Play { card, use: :build })
+  hangs = seat.hand.map(card => Play { card, use: :hang })
+  (builds + hangs).filter(play => seat.allows(play))
+}
+
+pub fn choose(seat: Seat) -> Play? {
+  claim (result is none) == seat.hand.is_empty()
+  claim if result is some(chosen) { seat.allows(chosen) }
+  claim if result is some(chosen) and seat.own.would_tip(chosen) {
+    every play: Play { not seat.allows(play) or seat.own.would_tip(play) }
+  }
+
+  allowed = allowed_plays(seat)
+  safe = allowed.filter(play => not seat.own.would_tip(play))
+  best_of(seat, if safe.is_empty() { allowed } else { safe })
+}
+
+fn best_of(seat: Seat, plays: [Play]) -> Play? {
+  claim if result is some(best) { plays.has(best) } else { plays.is_empty() }
+
+  worths = forecast(seat)
+  plays.max_by(play => appraise(seat, worths, play).score)
+}
+
+pub fn partners_play(game: Game) -> Play? { choose(game.seat(:partner)) }
+
+// Neither your hand nor the order of the deck makes any difference to the partner's play.
+pub proof fn the_partner_never_peeks(one: Game, another: Game) {
+  require one.crossing == another.crossing
+  require one.half(:you) == another.half(:you) and one.half(:partner) == another.half(:partner)
+  require one.seat(:partner).hand == another.seat(:partner).hand
+  claim partners_play(one) == partners_play(another)
+}
+
+// Makes the partner's play and returns it, or returns none if it isn't the partner's turn.
+pub fn take_partners_turn(edit game: Game) -> Play? {
+  spec seat = old game.seat(:partner)
+  spec had_safe_play = any play: Play { seat.allows(play) and not seat.own.would_tip(play) }
+  claim (result is not none) == (old game.to_play() == :partner and not seat.hand.is_empty())
+  claim if result is not none { result == partners_play(old game) }
+  claim if result is not none and had_safe_play { not game.half(:partner).is_tipped() }
+
+  play = try partners_play(game)
+  if game.play(:partner, play) { play } else { none }
+}
