@@ -1,4 +1,5 @@
 // The twenty cards that the game is played with.
+import json { Json }
 import random
 
 pub type Length = Int where 1 <= it <= 4
@@ -6,6 +7,7 @@ pub type Weight = Int where 1 <= it <= 4
 pub type Rise = Int where -2 <= it <= 2
 
 pub data Card { length: Length, weight: Weight, rise: Rise }
+pub Card is Json
 
 // There's a row for each length, and a column for each rise from -2 to 2.
 const weights: List<List<Weight>> = [

@@ -1,4 +1,5 @@
 // The places where a bridge can be built, from the easiest to the hardest.
+import json { Json }
 import ./half { Height }
 
 pub table Crossing | title: Str | span: Size | your_bank: Height | far_bank: Height
@@ -9,3 +10,5 @@ pub table Crossing | title: Str | span: Size | your_bank: Height | far_bank: Hei
   frost     | "Frost Narrows" | 15 | 6 | 4 | 10 | 22
   lantern   | "Lantern Sound" | 16 | 3 | 6 | 15 | 15
 }
+
+pub Crossing is Json

@@ -1,4 +1,5 @@
 // One builder's half of the bridge, and the rule for when its tower tips.
+import json { Json }
 import ./cards { Card }
 
 pub const lowest_height = 1
@@ -9,6 +10,8 @@ pub type Height = Int where lowest_height <= it <= highest_height
 // A card is either built onto the bridge, or hung behind the tower as a counterweight.
 pub type Use = build | hang
 pub data Play { card: Card, use: Use }
+pub Use is Json
+pub Play is Json
 
 // Where a half ends, and the sum of weight times distance on its tower.
 pub data Tip { reach: Int, height: Int, load: Int }
