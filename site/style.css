@@ -35,7 +35,10 @@ html, body, .game { background: var(--table); }
 .masthead h1 { margin: 0; font-size: 1.5rem; color: var(--paper); }
 .masthead p { margin: 0; color: var(--soft); }
 
+.tabletop { display: grid; grid-template-columns: minmax(0, 28rem) minmax(15rem, 1fr); gap: 0.75rem 1rem; }
+
 @media (max-width: 700px) {
+  .tabletop { grid-template-columns: minmax(0, 1fr); }
   .game { padding-inline: 0.5rem; gap: 0.5rem; }
   .masthead h1 { font-size: 1.125rem; }
 }

@@ -1,9 +1,88 @@
-import test_tabs { css, open_tab }
+import test_tabs { css, open_tab, wait }
+import ./helpers { gentle_climb, light_drop, long_climb, picture_label, play, short_drop, text_of }
 
 with test_tabs
 
-test "the page opens on a river with nothing built" {
+const nothing_built = "Your half reaches 0 at height 3. Wren's reaches 0 at height 5."
+const one_girder_each = "Your half reaches 4 at height 5. Wren's reaches 3 at height 5."
+
+test "the page opens on a river with nothing built, and no card picked" {
   tab = open_tab("/")
-  expect tab.attribute(css(".scene"), "aria-label")
-    == "Your half reaches 0 at height 3. Wren's reaches 0 at height 5."
+  expect picture_label(tab) == nothing_built
+  expect text_of(tab, ".playing-card b") == "4 | 4 | +2 | 2 | 1 | −2 | 1 | 1 | −1 | 3 | 3 | +1"
+  expect tab.is_disabled("Build it") and tab.is_disabled("Hang it")
+}
+
+test "you build a girder, Wren answers, and both survive a reload" {
+  tab = open_tab("/")
+  play(tab, long_climb, "Build it")
+  tab.reload()
+  expect picture_label(tab) == one_girder_each
+  expect text_of(tab, ".turn")
+    == "Your turn. Wren built length 3, weight 1, rise 0, which hints at height 5."
+  expect tab.count(css(".playing-card")) == 4 and not tab.is_visible(long_climb)
+}
+
+test "each choice says what it would lead to" {
+  tab = open_tab("/")
+  tab.click(long_climb)
+  expect text_of(tab, "#outlook-build") == "End at height 5, with a gap of 8. Load 0 + 4×4 = 16"
+  play(tab, long_climb, "Build it")
+  tab.click(gentle_climb)
+  expect text_of(tab, "#outlook-build") == "Your tower would tip! Load 16 + 3×7 = 37"
+  expect text_of(tab, "#outlook-hang") == "Stay at height 5, and flag 6. Load 16 − 3×3 = 7"
+}
+
+test "a girder that would dip into the river can only be hung" {
+  tab = open_tab("/")
+  play(tab, light_drop, "Build it")
+  tab.click(short_drop)
+  expect text_of(tab, "#outlook-build") == "It would dip below height 1."
+  expect tab.is_disabled("Build it") and not tab.is_disabled("Hang it")
+}
+
+test "you can't play while Wren thinks, and a reload doesn't lose Wren's turn" {
+  tab = open_tab("/")
+  tab.click(long_climb)
+  tab.click("Build it")
+  tab.click(gentle_climb)
+  expect text_of(tab, ".turn") == "Wren is thinking…" and tab.is_disabled("Hang it")
+  tab.reload()
+  wait(5s)
+  expect picture_label(tab) == one_girder_each
+}
+
+test "a play that would tip your tower can be taken back" {
+  tab = open_tab("/")
+  play(tab, long_climb, "Build it")
+  play(tab, gentle_climb, "Build it")
+  expect tab.is_visible("Its load would be 37, and it can only take 20 either way.")
+  tab.click("Think again")
+  expect picture_label(tab) == one_girder_each and not tab.is_disabled("Hang it")
+}
+
+test "two tabs share a game, and Wren plays only once" {
+  (first, second) = (open_tab("/"), open_tab("/"))
+  second.click(long_climb)
+  play(first, long_climb, "Build it")
+  wait(5s)
+  expect picture_label(first) == one_girder_each and picture_label(second) == one_girder_each
+  expect second.is_disabled("Hang it")
+}
+
+test "an answer is ignored if another tab has played since the question" {
+  (first, second) = (open_tab("/"), open_tab("/"))
+  play(first, long_climb, "Build it")
+  play(first, gentle_climb, "Build it")
+  play(second, short_drop, "Hang it")
+  before = picture_label(second)
+  first.click("Let it fall")
+  expect picture_label(first) == before
+}
+
+test "the game goes on when the browser can't save it" {
+  tab = open_tab("/")
+  tab.set_storage_full(true)
+  play(tab, long_climb, "Build it")
+  expect picture_label(tab) == one_girder_each
 }

@@ -13,6 +13,10 @@ const bank_units = 4.8
 
 pub data Point { x: F64, y: F64 }
 
+pub fn Point.toward(self, other: Point, share: F64) -> Point {
+  Point { x: @x + (other.x - @x) * share, y: @y + (other.y - @y) * share }
+}
+
 pub data Frame { width: F64, span: Int }
 
 pub fn Frame.unit(self) -> F64 { @width / (F64(@span) + 2.0 * bank_units) }

@@ -1,0 +1,29 @@
+.hand { display: grid; grid-template-columns: repeat(4, minmax(0, 1fr)); gap: 0.5rem; outline: none; }
+
+.playing-card {
+  display: flex;
+  flex-direction: column;
+  align-items: stretch;
+  justify-content: space-between;
+  gap: 0;
+  height: auto;
+  padding: 0.375rem;
+  border-radius: 0.625rem;
+  background: var(--paper);
+  color: var(--ink);
+  box-shadow: 0 3px 8px #0008;
+  cursor: pointer;
+  transition: translate 0.15s, box-shadow 0.15s;
+  animation: deal 0.4s ease-out;
+}
+
+.playing-card:hover { translate: 0 -3px; }
+.playing-card:focus-visible { outline: 2px solid white; outline-offset: 4px; }
+.playing-card[aria-pressed="true"] { translate: 0 -5px; box-shadow: 0 0 0 4px var(--steel), 0 8px 18px #000a; }
+.playing-card svg { width: 100%; height: auto; margin-bottom: 0.25rem; border-radius: 0.375rem; background: #dcebf0; }
+
+.figure { display: flex; justify-content: space-between; align-items: baseline; padding-inline: 0.25rem; font-size: 0.8125rem; line-height: 1.35; }
+.figure + .figure { border-top: 1px solid #0002; }
+.figure b { font-size: 1.0625rem; }
+
+@keyframes deal { from { opacity: 0; transform: translateX(2rem) rotate(6deg); } }

@@ -1,0 +1,34 @@
+// Your cards, and what a card's face looks like.
+import ./cards { Card }
+import ./frame { Point }
+import ./session
+import ./shapes { Girder, WeightTag }
+import ./words { card_text, signed }
+
+pub view Hand() {
+  <div id="hand" class="hand side-you" role="group" aria-label="Your hand" tabindex="-1">
+    for card in session.seat.hand key card_text(card) {
+      <button
+        class="plain playing-card"
+        aria-label={card_text(card)}
+        aria-pressed={session.selected == card}
+        on.click={session.pick_up(card)}
+      >
+        <CardPicture card={card}/>
+        <span class="figure"><span>"Length"</span><b>"{card.length}"</b></span>
+        <span class="figure"><span>"Weight"</span><b>"{card.weight}"</b></span>
+        <span class="figure"><span>"Rise"</span><b>{signed(card.rise)}</b></span>
+      </button>
+    }
+  </div>
+}
+
+view CardPicture(card: Card) {
+  live from = Point { x: F64(50 - card.length * 11), y: F64(25 + card.rise * 8) }
+  live to = Point { x: F64(50 + card.length * 11), y: F64(25 - card.rise * 8) }
+
+  <svg viewBox="0 0 108 80" aria-hidden="true">
+    <Girder from={@from} to={@to} bays={card.length}/>
+    <WeightTag at={Point { x: @to.x - 2.0, y: @to.y + 12.0 }} weight={card.weight}/>
+  </svg>
+}

@@ -1,0 +1,34 @@
+// The drawings that the cards and the bridge have in common.
+import ./frame { Point }
+
+const girder_depth = 12.0
+
+// The road runs along the top, from `from` to `to`, and the truss has a bay for each unit of
+// length.
+pub view Girder(from: Point, to: Point, bays: Int) {
+  <path
+    class="web"
+    d="M{from.x} {from.y}L{to.x} {to.y}v{girder_depth}L{from.x} {from.y + girder_depth}Z"
+  />
+  <polyline class="truss" points={zigzag(from, to, bays)}/>
+  <line class="deck" x1={from.x} y1={from.y} x2={to.x} y2={to.y}/>
+}
+
+fn zigzag(from: Point, to: Point, bays: Int) -> Text {
+  var points = ""
+  for i in 0..=2 * bays {
+    point = from.toward(to, F64(i) / F64(2 * bays))
+    points.add("{point.x},{point.y + girder_depth * F64(i % 2)} ")
+  }
+
+  points
+}
+
+// The point is the top of the weight's ring.
+pub view WeightTag(at: Point, weight: Int) {
+  <g class="weight" transform="translate({at.x} {at.y})">
+    <circle cy="3.5" r="3"/>
+    <path d="M-8 6H8L11 22H-11Z"/>
+    <text y="19.5">"{weight}"</text>
+  </g>
+}

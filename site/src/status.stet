@@ -1,0 +1,25 @@
+// The line that says whose turn it is, and what the partner has just done.
+import ./game { Game }
+import ./words { piece_text }
+
+pub view Status(game: Game) {
+  <p class="turn" role="status">
+    match game.to_play() {
+      some(:you) => {
+        <b class="side-you">
+          if game.seat(:you).turns_left <= 2 { "Your last turn. " } else { "Your turn. " }
+        </b>
+        {news(game)}
+      }
+      some(:partner) => <b class="side-partner">"Wren is thinking…"</b>
+      none => {}
+    }
+  </p>
+}
+
+fn news(game: Game) -> Text {
+  piece = game.half(:partner).pieces.last()
+    else return "Pick a card, then build it or hang it. Meet Wren at the same height, and don't tip your tower."
+
+  "Wren {piece_text(piece)}, which hints at height {piece.hint}."
+}
