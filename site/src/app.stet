@@ -11,7 +11,7 @@ view Page() {
       <h1>"Meet Over the River"</h1>
       <p>"{session.game.crossing.title} · deal {session.current.deal_number}"</p>
     </header>
-    <Scene game={session.game}/>
+    <Scene game={session.game} selected={session.selected}/>
     <Status game={session.game}/>
     <div class="tabletop">
       <Hand/>

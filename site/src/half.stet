@@ -94,3 +94,17 @@ pub fn Half.would_tip(self, play: Play) -> Bool { exceeds(@tip.after(play).load,
 
 // The height that this builder's latest play hinted at.
 pub fn Half.flag(self) -> Height? { @pieces.last()?.hint }
+
+// A piece, with the half's tip before and after it was played.
+pub data Stage { piece: Piece, from: Tip, to: Tip }
+
+pub fn Half.stages(self) -> List<Stage> {
+  var stages = List<Stage>(), from = Tip { reach: 0, height: @bank, load: 0 }
+  for piece in @pieces {
+    to = from.after(Play { card: piece.card, use: piece.use })
+    stages.push(Stage { piece, from, to })
+    from = to
+  }
+
+  stages
+}

@@ -25,3 +25,7 @@
   --water: #16264d; --earth: #302c42; --turf: #2f544f; --leaves: #16302f; --clouds: 0.12;
   --chalk: #dfe6ff;
 }
+
+.dots { fill: var(--chalk); opacity: 0.3; }
+.measure path { fill: none; stroke: white; stroke-width: 1.5; }
+.measure text { fill: white; font-size: 18px; font-weight: 700; text-anchor: middle; }

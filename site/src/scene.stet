@@ -1,6 +1,9 @@
 // The picture of the river, with the bridge as it stands.
-import ./frame { Frame, picture_height }
+import ./bridge { BridgeHalf, Preview }
+import ./cards { Card }
+import ./frame { Frame, picture_height, water_y, y_of }
 import ./game { Game, Side }
+import ./half { highest_height, lowest_height }
 import ./scenery { Backdrop, Bank, Water }
 
 // A phone gets a narrower picture in place of a smaller one, so that its numbers stay legible.
@@ -17,7 +20,7 @@ task follow_window {
   }
 }
 
-pub view Scene(game: Game) {
+pub view Scene(game: Game, selected: Card?) {
   live frame = Frame { width: @width, span: game.crossing.span }
 
   <svg
@@ -30,8 +33,39 @@ pub view Scene(game: Game) {
     for side in Side.all {
       <Bank frame={@frame} side={side} height={game.half(side).bank}/>
     }
+    if game.ending() is none { <Grid frame={@frame}/> }
+    if selected is some(card) {
+      <Preview frame={@frame} seat={game.seat(:you)} card={card}/>
+    }
+    for side in Side.all {
+      <BridgeHalf frame={@frame} side={side} half={game.half(side)}/>
+    }
     <Water width={@width}/>
+    if game.join().gap > 0 and game.ending() is not some(:tipped(_)) {
+      <GapMeasure frame={@frame} game={game}/>
+    }
   </svg>
+}
+
+// There's a dot for each place where a girder could end.
+view Grid(frame: Frame) {
+  <g class="dots">
+    for distance in 1..frame.span {
+      for height in lowest_height..=highest_height {
+        <circle cx={frame.x(:you, distance)} cy={y_of(height)} r="1.6"/>
+      }
+    }
+  </g>
+}
+
+view GapMeasure(frame: Frame, game: Game) {
+  live left = frame.x(:you, game.half(:you).tip.reach)
+  live right = frame.x(:partner, game.half(:partner).tip.reach)
+
+  <g class="measure">
+    <path d="M{@left} {water_y + 7.0}v12m0-6H{@right}m0-6v12"/>
+    <text x={(@left + @right) / 2.0} y={water_y + 36.0}>"gap {game.join().gap}"</text>
+  </g>
 }
 
 fn description(game: Game) -> Text {

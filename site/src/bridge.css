@@ -1,0 +1,29 @@
+.steel { fill: var(--steel); stroke: var(--steel-dark); stroke-width: 1.5; stroke-linejoin: round; }
+.lattice { fill: none; stroke: var(--steel-dark); stroke-width: 1.2; }
+.cable { stroke: var(--chalk); stroke-width: 1.2; opacity: 0.55; }
+
+text { font-weight: 700; text-anchor: middle; dominant-baseline: central; }
+.mark { fill: white; font-size: 14px; stroke: #0007; stroke-width: 2.5; paint-order: stroke; }
+
+.flag, .worker { transition: translate 0.6s ease-in-out; }
+.flag text { fill: var(--ink); font-size: 18px; }
+.cloth { fill: var(--steel-light); stroke: var(--steel-dark); stroke-width: 1.5; stroke-linejoin: round; }
+.sightline { stroke: var(--steel); stroke-width: 2.5; stroke-dasharray: 9 7; }
+
+.legs { stroke: #2b3a55; stroke-width: 4; }
+.face { fill: #e9b58c; }
+.hat { fill: #ffd23f; stroke: #a87b00; stroke-width: 0.8; }
+
+.half .span, .half .counterweight { animation: lower 0.5s cubic-bezier(0.3, 1.3, 0.6, 1); }
+.preview { opacity: 0.5; animation: glimmer 1s ease-in-out infinite alternate; }
+.preview .sightline { display: none; }
+
+.falls-right { rotate: 52deg; }
+.falls-left { rotate: -52deg; }
+.falls-right, .falls-left { transition: rotate 1.3s cubic-bezier(0.7, -0.15, 0.9, 0.6) 0.5s; }
+:is(.falls-right, .falls-left) .sightline { display: none; }
+
+@keyframes lower { from { opacity: 0; translate: 0 -36px; } }
+@keyframes glimmer { to { opacity: 0.7; } }
+
+@media (max-width: 700px) { .mark { font-size: 17px; } }

@@ -1,0 +1,118 @@
+// The drawing of one half of the bridge: its tower, girders, counterweights, builder and flag.
+import ./cards { Card }
+import ./frame { Frame, Point, facing, jib_y, mast_y, y_of }
+import ./game { Seat, Side, misfit }
+import ./half { Half, Piece, Play, Tip, highest_height, lowest_height }
+import ./shapes { Girder, WeightTag }
+
+pub view BridgeHalf(frame: Frame, side: Side, half: Half) {
+  live foot = frame.point(side, 0, half.bank)
+  live falls_clockwise = (half.tip.load > 0) == (side == :you)
+
+  <g class="half side-{side.name}">
+    <HeightMarks x={@foot.x} from={lowest_height} to={half.bank - 1}/>
+    <g
+      class="structure"
+      class.falls-right={half.is_tipped() and @falls_clockwise}
+      class.falls-left={half.is_tipped() and not @falls_clockwise}
+      style.transform-origin="{@foot.x}px {@foot.y}px"
+    >
+      for i, stage in half.stages() key i {
+        if stage.piece.use == :build {
+          <Span frame={frame} side={side} from={stage.from} card={stage.piece.card}/>
+        } else {
+          <Counterweight
+            frame={frame}
+            side={side}
+            card={stage.piece.card}
+            earlier={half.pieces[..i]}
+          />
+        }
+      }
+      if half.flag() is some(height) { <Flag frame={frame} side={side} height={height}/> }
+      <Tower frame={frame} side={side} bank={half.bank}/>
+      <Worker at={frame.point(side, half.tip.reach, half.tip.height)} side={side}/>
+    </g>
+  </g>
+}
+
+// Shows, faintly, both places where the card could go, and the flag that either play would raise.
+pub view Preview(frame: Frame, seat: Seat, card: Card) {
+  <g class="preview side-you">
+    if misfit(card, seat.own.tip, seat.gap) is none {
+      <Span frame={frame} side={:you} from={seat.own.tip} card={card}/>
+    }
+    <Counterweight frame={frame} side={:you} card={card} earlier={seat.own.pieces}/>
+    <Flag frame={frame} side={:you} height={seat.own.tip.hint_of(card)}/>
+  </g>
+}
+
+view Tower(frame: Frame, side: Side, bank: Int) {
+  live x = frame.x(side, 0)
+  live jib_end = frame.x(side, -4) - 12.0 * facing(side)
+
+  <line class="cable" x1={@x} y1={mast_y} x2={@jib_end} y2={jib_y - 7.0}/>
+  <path class="steel" d="M{@x} {jib_y - 7.0}H{@jib_end}v14H{@x}Z"/>
+  for hook in 1..=4 {
+    <text class="mark" x={frame.x(side, -hook)} y={jib_y}>"{hook}"</text>
+  }
+  <path
+    class="steel"
+    d="M{@x} {mast_y - 6.0}l9 22L{@x + 13.0} {y_of(bank) + 13.0}h-26L{@x - 9.0} {mast_y + 16.0}Z"
+  />
+  <path class="lattice" d="M{@x - 9.0} 36l18 15l-18 15l18 15l-18 15h18l-18-15l18-15l-18-15l18-15Z"/>
+  <HeightMarks x={@x} from={bank} to={highest_height}/>
+}
+
+view HeightMarks(x: F64, from: Int, to: Int) {
+  for height in from..=to {
+    <text class="mark" x={x} y={y_of(height)}>"{height}"</text>
+  }
+}
+
+view Span(frame: Frame, side: Side, from: Tip, card: Card) {
+  live to = from.after(Play { card, use: :build })
+  live end = frame.point(side, @to.reach, @to.height)
+
+  <g class="span">
+    <line class="cable" x1={frame.x(side, 0)} y1={mast_y} x2={@end.x} y2={@end.y}/>
+    // The weight is set in a little, so that it clears the other half's when they meet.
+    <WeightTag
+      at={Point { x: @end.x - 12.0 * facing(side), y: @end.y + 12.0 }}
+      weight={card.weight}
+    />
+    <Girder from={frame.point(side, from.reach, from.height)} to={@end} bays={card.length}/>
+  </g>
+}
+
+// Counterweights of the same length share a hook, one below another.
+view Counterweight(frame: Frame, side: Side, card: Card, earlier: [Piece]) {
+  live above = earlier.count(piece => piece.distance == -card.length)
+  live at = Point { x: frame.x(side, -card.length), y: jib_y + 7.0 + 23.0 * F64(@above) }
+
+  <g class="counterweight"><WeightTag at={@at} weight={card.weight}/></g>
+}
+
+view Flag(frame: Frame, side: Side, height: Int) {
+  <g class="flag" style.translate="{frame.x(side, 0)}px {y_of(height)}px">
+    <line
+      class="sightline"
+      x2={frame.x(side, frame.span * 2 / 3) - frame.x(side, 0)}
+      y1={facing(side) * 1.5}
+      y2={facing(side) * 1.5}
+    />
+    <path class="cloth" transform="scale({facing(side)} 1)" d="M-12-12H-52L-43 0L-52 12H-12Z"/>
+    <text x={-27.0 * facing(side)}>"{height}"</text>
+  </g>
+}
+
+view Worker(at: Point, side: Side) {
+  <g class="worker" style.translate="{at.x - 7.0 * facing(side)}px {at.y}px">
+    <g transform="scale({facing(side)} 1)">
+      <path class="legs" d="M-3 0V-10M3 0V-10"/>
+      <rect class="steel" x="-5.5" y="-21" width="11" height="13" rx="3"/>
+      <circle class="face" cy="-25" r="5"/>
+      <path class="hat" d="M-6-26a6 6.5 0 0 1 12 0h3v1.5H-6Z"/>
+    </g>
+  </g>
+}
