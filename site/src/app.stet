@@ -1,5 +1,6 @@
 import widgets/dialog
 import ./choices { Choices }
+import ./gauges { Gauges }
 import ./hand { Hand }
 import ./scene { Scene }
 import ./session
@@ -12,6 +13,7 @@ view Page() {
       <p>"{session.game.crossing.title} · deal {session.current.deal_number}"</p>
     </header>
     <Scene game={session.game} selected={session.selected}/>
+    <Gauges game={session.game}/>
     <Status game={session.game}/>
     <div class="tabletop">
       <Hand/>
