@@ -35,7 +35,13 @@ html, body, .game { background: var(--table); }
 .masthead h1 { margin: 0; font-size: 1.5rem; color: var(--paper); }
 .masthead p { margin: 0; color: var(--soft); }
 
-.tabletop { display: grid; grid-template-columns: minmax(0, 28rem) minmax(15rem, 1fr); gap: 0.75rem 1rem; }
+.turn-bar { display: flex; justify-content: space-between; align-items: center; gap: 1rem; }
+.tabletop { display: grid; grid-template-columns: minmax(0, 30rem) minmax(15rem, 1fr) 18rem; gap: 0.75rem 1rem; }
+
+@media (max-width: 960px) {
+  .tabletop { grid-template-columns: minmax(0, 30rem) minmax(15rem, 1fr); }
+  .tabletop > :last-child { grid-column: 1 / -1; }
+}
 
 @media (max-width: 700px) {
   .tabletop { grid-template-columns: minmax(0, 1fr); }

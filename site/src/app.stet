@@ -1,10 +1,11 @@
 import widgets/dialog
 import ./choices { Choices }
 import ./gauges { Gauges }
-import ./hand { Hand }
+import ./hand { Hand, PartnersHand }
 import ./scene { Scene }
 import ./session
 import ./status { Status }
+import ./tracker { Tracker }
 
 view Page() {
   <main class="game dark">
@@ -14,10 +15,14 @@ view Page() {
     </header>
     <Scene game={session.game} selected={session.selected}/>
     <Gauges game={session.game}/>
-    <Status game={session.game}/>
+    <div class="turn-bar">
+      <Status game={session.game}/>
+      <PartnersHand/>
+    </div>
     <div class="tabletop">
       <Hand/>
       <Choices/>
+      <Tracker seat={session.seat}/>
     </div>
     <dialog.ConfirmDialog/>
   </main>

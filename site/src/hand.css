@@ -27,3 +27,17 @@
 .figure b { font-size: 1.0625rem; }
 
 @keyframes deal { from { opacity: 0; transform: translateX(2rem) rotate(6deg); } }
+
+.partners-hand { display: flex; flex: none; align-items: center; gap: 0.25rem; color: var(--steel-light); }
+
+.card-back {
+  width: 1.125rem;
+  height: 1.625rem;
+  border: 1.5px solid var(--paper);
+  border-radius: 3px;
+  background: repeating-linear-gradient(45deg, var(--steel) 0 3px, var(--steel-dark) 3px 5px);
+}
+
+.thinking .card-back { animation: riffle 0.4s ease-in-out infinite alternate; }
+
+@keyframes riffle { to { translate: 0 -5px; } }

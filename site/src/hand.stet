@@ -1,4 +1,4 @@
-// Your cards, and what a card's face looks like.
+// Your cards, face up, and Wren's, face down.
 import ./cards { Card }
 import ./frame { Point }
 import ./session
@@ -31,4 +31,20 @@ view CardPicture(card: Card) {
     <Girder from={@from} to={@to} bays={card.length}/>
     <WeightTag at={Point { x: @to.x - 2.0, y: @to.y + 12.0 }} weight={card.weight}/>
   </svg>
+}
+
+pub view PartnersHand() {
+  live count = session.game.cards_held(:partner)
+
+  <div
+    class="partners-hand side-partner"
+    class.thinking={session.game.to_play() == :partner}
+    role="img"
+    aria-label="Wren holds {@count} cards"
+  >
+    <span class="wide-only">"Wren's hand"</span>
+    for i in 0..@count {
+      <span class="card-back" style.animation-delay="{i * 120}ms"></span>
+    }
+  </div>
 }
