@@ -2,6 +2,7 @@ import widgets/dialog
 import ./choices { Choices }
 import ./gauges { Gauges }
 import ./hand { Hand, PartnersHand }
+import ./outcome { Outcome }
 import ./scene { Scene }
 import ./session
 import ./status { Status }
@@ -15,15 +16,19 @@ view Page() {
     </header>
     <Scene game={session.game} selected={session.selected}/>
     <Gauges game={session.game}/>
-    <div class="turn-bar">
-      <Status game={session.game}/>
-      <PartnersHand/>
-    </div>
-    <div class="tabletop">
-      <Hand/>
-      <Choices/>
-      <Tracker seat={session.seat}/>
-    </div>
+    if session.game.ending() is some(ending) { <Outcome ending={ending}/> } else { <Tabletop/> }
     <dialog.ConfirmDialog/>
   </main>
+}
+
+view Tabletop() {
+  <div class="turn-bar">
+    <Status game={session.game}/>
+    <PartnersHand/>
+  </div>
+  <div class="tabletop">
+    <Hand/>
+    <Choices/>
+    <Tracker seat={session.seat}/>
+  </div>
 }

@@ -18,6 +18,10 @@ pub fn Side.other(self) -> Side {
 
 pub type Ending = tipped(Side) | graded(Join)
 
+pub fn Ending.stars(self) -> Int {
+  if self is :graded(join) { join.grade().stars } else { 0 }
+}
+
 // Why a card can't be built. Any card can be hung.
 pub type Misfit = too_long | too_high | too_low
 

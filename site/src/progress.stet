@@ -54,7 +54,7 @@ fn Progress.record(edit self, play: Play, game_after: Game) {
 
   @plays.truncate(game_after.turns_taken() - 1)
   @plays.push(play)
-  if game_after.ending() is some(:graded(join)) {
-    @best_stars[@crossing] = max(@stars_at(@crossing), join.grade().stars)
+  if game_after.ending() is some(ending) {
+    @best_stars[@crossing] = max(@stars_at(@crossing), ending.stars())
   }
 }

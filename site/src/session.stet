@@ -2,8 +2,9 @@
 import storage
 import widgets/dialog
 import ./cards { Card }
+import ./crossings { Crossing }
 import ./half { Play, Use }
-import ./progress { Progress }
+import ./progress { DealNumber, Progress, deal_count }
 import ./words { number }
 
 const thinking_time = 1200ms
@@ -23,6 +24,14 @@ pub live selected = if @game.ending() is none {
   none
 }
 
+pub fn start(crossing: Crossing, deal_number: DealNumber) {
+  @saved.change(it => it.start(crossing, deal_number))
+  @picked = none
+  Window.focus("hand")
+}
+
+pub fn deal_afresh(crossing: Crossing) { start(crossing, 1 + Random.below(deal_count)) }
+
 pub fn pick_up(card: Card) { @picked = card }
 
 pub action play_selected(use: Use) {
@@ -37,7 +46,7 @@ pub action play_selected(use: Use) {
   if @seat.own.would_tip(play) and not await confirm_tipping(play) { return }
   @saved.change(it => if it == seen { it.add_your_play(play) })
   @picked = none
-  Window.focus("hand")
+  if @game.ending() is none { Window.focus("hand") }
 }
 
 fn confirm_tipping(play: Play) -> Bool {

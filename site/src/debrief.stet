@@ -1,0 +1,25 @@
+// What the partner was hoping for on each of its turns, which it may only say once the game is
+// over.
+import ./forecast { forecast }
+import ./half { Piece }
+import ./plans { appraise }
+import ./progress { Progress }
+
+pub data Recollection { piece: Piece, hope: Int }
+
+pub fn recollections(progress: Progress) -> List<Recollection> {
+  game = progress.game()
+  var found = List<Recollection>()
+  if game.ending() is none { return found }
+
+  for round, piece in game.half(:partner).pieces {
+    turn = 2 * round + 1
+    seat = Progress { ..copy progress, plays: copy progress.plays[..turn] }.game().seat(:partner)
+    found.push(Recollection {
+      piece,
+      hope: appraise(seat, forecast(seat), progress.plays[turn]).hope,
+    })
+  }
+
+  found
+}

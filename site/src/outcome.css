@@ -1,0 +1,19 @@
+.outcome { display: grid; grid-template-columns: repeat(auto-fit, minmax(min(26rem, 100%), 1fr)); gap: 0.5rem; animation: arrive 0.6s; }
+section { padding: 0.75rem 1.25rem; border-radius: 0.625rem; background: var(--panel); outline: none; }
+h2, p, ol { margin: 0; }
+
+.verdict { display: grid; align-content: center; gap: 0.75rem; }
+.verdict h2, .verdict .stars { font-size: 2rem; }
+.verdict h2 { color: var(--paper); }
+.verdict p { font-size: 1rem; }
+
+.stars { color: #42566b; line-height: 1; white-space: nowrap; }
+.earned { color: var(--gold); }
+
+.debrief { display: grid; align-content: start; gap: 0.25rem; color: var(--soft); font-size: 0.8125rem; line-height: 1.35; }
+.debrief h2 { color: var(--steel-light); font-size: 1.125rem; }
+.debrief ol { padding-inline-start: 1.25rem; }
+.debrief li { margin: 0; }
+.debrief b { color: var(--paper); font-weight: 400; }
+
+@keyframes arrive { from { opacity: 0; } }

@@ -1,0 +1,95 @@
+// The end of a game: its grade, what Wren was thinking, and what to play next.
+import ./crossings { Crossing }
+import ./debrief { Recollection, recollections }
+import ./game { Ending, Game }
+import ./session
+import ./words { card_text, number, piece_text, whose }
+
+pub view Outcome(ending: Ending) {
+  <div class="outcome">
+    <section
+      class="verdict"
+      aria-labelledby="verdict"
+      aria-describedby="reason"
+      tabindex="-1"
+      autofocus
+    >
+      <div class="row">
+        <h2 id="verdict">{headline(ending)}</h2>
+        <Stars count={ending.stars()}/>
+      </div>
+      <p id="reason">{reason(session.game, ending)}</p>
+      <NextGames crossing={session.game.crossing} has_crossed={ending.stars() > 0}/>
+    </section>
+    <Debrief/>
+  </div>
+}
+
+view NextGames(crossing: Crossing, has_crossed: Bool) {
+  live next = if has_crossed { Crossing.all.get(Int(crossing) + 1) } else { none }
+  var is_ready = false
+
+  // A double click on the last play mustn't go on to start another game.
+  task get_ready {
+    await sleep(500ms)
+    @is_ready = true
+  }
+
+  <div class="row" inert={not @is_ready}>
+    if @next is some(next) {
+      <button class="primary" on.click={session.deal_afresh(next)}>"On to {next.title}"</button>
+    }
+    <button class.primary={@next is none} on.click={session.deal_afresh(crossing)}>
+      "New deal"
+    </button>
+    <button on.click={session.start(crossing, session.current.deal_number)}>
+      "Same deal again"
+    </button>
+  </div>
+}
+
+pub view Stars(count: Int) {
+  <span class="stars" role="img" aria-label="{count} of 3 stars">
+    for i in 0..3 { <span class.earned={i < count}>"★"</span> }
+  </span>
+}
+
+view Debrief() {
+  live held = session.game.seat(:partner).hand.map(card_text).join("; ")
+
+  <section class="debrief side-partner">
+    <h2>"Now Wren can talk"</h2>
+    <ol>
+      for i, memory in recollections(session.current) key i {
+        <li>"I {piece_text(memory.piece)}. " <b>{hope_text(memory)}</b></li>
+      }
+    </ol>
+    <p>"I was left holding {@held}."</p>
+  </section>
+}
+
+fn hope_text(memory: Recollection) -> Text {
+  if memory.hope == memory.piece.hint { return "I flagged {memory.hope}, and meant it." }
+  "I flagged {memory.piece.hint}, but hoped for {memory.hope}."
+}
+
+fn headline(ending: Ending) -> Text {
+  match ending {
+    :tipped(side) => "{whose(side)} tower tipped"
+    :graded(join) => join.grade().title
+  }
+}
+
+fn reason(game: Game, ending: Ending) -> Text {
+  match ending {
+    :tipped(side) => {
+      half = game.half(side)
+      excuse = if side == :partner { " Wren had no safe play left." } else { "" }
+      "Its load came to {number(half.tip.load)}, past its limit of ±{half.limit}.{excuse}"
+    }
+    :graded(join) if join.gap > 0 =>
+      "The turns ran out with a gap of {join.gap} and a step of {join.step}."
+    :graded(join) if join.step > 0 => "You closed the gap, with a step of {join.step}."
+    :graded(_) => "You met at height {game.half(:you).tip.height}, with no gap and no step."
+  }
+}

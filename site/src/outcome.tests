@@ -1,0 +1,73 @@
+import test_tabs { css, open_tab }
+import ./cards { card_of }
+import ./half { Play }
+import ./progress { Progress }
+import ./helpers {
+  gentle_climb, long_climb, open_saved, play, play_to_the_last_girder, played_out, short_drop,
+  text_of,
+}
+
+with test_tabs
+
+test "a level join earns three stars, and leads on to the next crossing" {
+  tab = open_tab("/")
+  play_to_the_last_girder(tab)
+  expect not tab.is_visible("Now Wren can talk")
+  play(tab, short_drop, "Build it")
+  expect text_of(tab, "#verdict, #reason")
+    == "Seamless! | You met at height 6, with no gap and no step."
+  expect tab.count(css(".earned")) == 3 and tab.is_visible("Now Wren can talk")
+  expect tab.count(css(".debrief li")) == 4
+
+  tab.click("On to Heron Reach")
+  expect text_of(tab, ".standing dd") == "14 | 3 | 12 | 7"
+}
+
+test "a tower can tip backward, and the same deal can be tried again" {
+  tab = open_tab("/")
+  play(tab, long_climb, "Hang it")
+  play(tab, gentle_climb, "Hang it")
+  tab.click("Let it fall")
+  expect text_of(tab, "#verdict, #reason")
+    == "Your tower tipped | Its load came to −25, past its limit of ±20."
+  expect tab.count(css(".side-you .falls-left")) == 1 and tab.count(css(".earned")) == 0
+  expect not tab.is_visible("On to Heron Reach")
+
+  tab.click("Same deal again")
+  expect tab.is_visible(long_climb) and text_of(tab, ".standing dd") == "12 | 2 | 12 | 7"
+}
+
+test "a step of 1 earns two stars, and Wren owns up to a misleading flag" {
+  tab = open_tab("/")
+  play_to_the_last_girder(tab)
+  play(tab, "length 3, weight 2, rise −1", "Hang it")
+  tab.click("length 1, weight 2, rise −2")
+  expect text_of(tab, "#outlook-build") == "Join the bridge, with a step of 1. Load 3 + 2×8 = 19"
+  tab.click("Build it")
+  expect text_of(tab, "#verdict, #reason") == "A small bump | You closed the gap, with a step of 1."
+  expect tab.count(css(".earned")) == 2
+  expect text_of(tab, ".debrief li:first-child")
+    == "I built length 3, weight 1, rise 0. I flagged 5, and meant it."
+  expect text_of(tab, ".debrief li:last-child")
+    == "I hung length 2, weight 3, rise +2. I flagged 8, but hoped for 6."
+}
+
+test "when the turns run out, the join is graded as it stands" {
+  tab = open_saved(played_out(:frost, 21))
+  expect text_of(tab, "#verdict, #reason")
+    == "A daring leap | The turns ran out with a gap of 1 and a step of 0."
+  expect text_of(tab, ".standing dd") == "1 | 0 | 0 | 0"
+}
+
+test "Wren's tower tips by the same rule as yours" {
+  plays: List<Play> = [
+    Play { card: card_of(1, -1), use: :hang },
+    Play { card: card_of(4, -2), use: :build },
+    Play { card: card_of(2, -2), use: :hang },
+    Play { card: card_of(2, 0), use: :build },
+  ]
+  tab = open_saved(Progress { plays })
+  expect text_of(tab, "#verdict") == "Wren's tower tipped"
+  expect text_of(tab, ".side-partner .sum") == "3×4 + 2×6 = 24"
+  expect tab.count(css(".side-partner .falls-left")) == 1
+}
