@@ -1,6 +1,8 @@
 // The picture of the river, with the bridge as it stands.
 import ./bridge { BridgeHalf, Preview }
 import ./cards { Card }
+import ./drive { plan_drive }
+import ./finale { Finale, Van }
 import ./frame { Frame, picture_height, water_y, y_of }
 import ./game { Game, Side }
 import ./half { highest_height, lowest_height }
@@ -40,6 +42,8 @@ pub view Scene(game: Game, selected: Card?) {
     for side in Side.all {
       <BridgeHalf frame={@frame} side={side} half={game.half(side)}/>
     }
+    <Van drive={plan_drive(@frame, game)} is_driving={game.ending() is some(:graded(_))}/>
+    <Finale frame={@frame} game={game}/>
     <Water width={@width}/>
     if game.join().gap > 0 and game.ending() is not some(:tipped(_)) {
       <GapMeasure frame={@frame} game={game}/>
