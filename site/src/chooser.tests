@@ -1,0 +1,50 @@
+import test_tabs { css, open_tab, wait }
+import ./helpers { gentle_climb, long_climb, open_saved, play, played_out, text_of }
+
+with test_tabs
+
+test "you can choose a crossing and a deal" {
+  tab = open_tab("/")
+  tab.click("New game")
+  expect text_of(tab, ".crossing:nth-child(4) small")
+    == "15 wide, banks at 6 and 4, limits of 10 and 22"
+  tab.click(css("input[value=frost]"))
+  tab.type(css("#deal-number"), "77")
+  tab.click("Deal")
+  expect text_of(tab, ".masthead p") == "Frost Narrows · deal 77"
+  expect text_of(tab, ".load") == "Load 0, limit ±10 | Load 0, limit ±22"
+}
+
+test "neither a deal that doesn't exist nor Cancel ends your game" {
+  tab = open_tab("/")
+  play(tab, long_climb, "Build it")
+  tab.click("New game")
+  tab.type(css("#deal-number"), each("0", "10000", "two"))
+  tab.click("Deal")
+  expect tab.is_visible("This will end the game that you're playing.")
+  tab.click("Cancel")
+  expect text_of(tab, ".standing dd") == "5 | 0 | 10 | 6"
+}
+
+test "starting again while Wren thinks leaves the first turn to you" {
+  tab = open_tab("/")
+  tab.click(long_climb)
+  tab.click("Build it")
+  tab.click("New game")
+  tab.click("Deal")
+  wait(5s)
+  expect text_of(tab, ".standing dd") == "12 | 2 | 12 | 7"
+}
+
+test "your best stars outlast a worse game and a reload" {
+  tab = open_saved(played_out(:millbrook, 1))
+  wait(1s)
+  tab.click("Same deal again")
+  play(tab, long_climb, "Hang it")
+  play(tab, gentle_climb, "Hang it")
+  tab.click("Let it fall")
+  tab.reload()
+  tab.click("New game")
+  expect tab.count(css(".crossing .earned")) == 3
+  expect tab.count(css(".crossing:first-child .earned")) == 3
+}
