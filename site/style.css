@@ -36,6 +36,7 @@ html, body, .game { background: var(--table); }
 .masthead p { margin: 0; color: var(--soft); }
 .masthead nav { display: flex; gap: 0.375rem; margin-inline-start: auto; }
 
+.river { position: relative; }
 .turn-bar { display: flex; justify-content: space-between; align-items: center; gap: 1rem; }
 .tabletop { display: grid; grid-template-columns: minmax(0, 30rem) minmax(15rem, 1fr) 18rem; gap: 0.75rem 1rem; }
 

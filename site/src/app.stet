@@ -3,6 +3,8 @@ import ./choices { Choices }
 import ./chooser { Chooser }
 import ./gauges { Gauges }
 import ./hand { Hand, PartnersHand }
+import ./help { Rules, Welcome }
+import ./keys
 import ./outcome { Outcome }
 import ./scene { Scene }
 import ./session
@@ -11,17 +13,28 @@ import ./tracker { Tracker }
 
 view Page() {
   var is_choosing = false
+  var is_reading_rules = false
+  live is_new_here = session.current.best_stars.size == 0 and session.game.turns_taken() == 0
 
-  <main class="game dark">
+  <main class="game dark" on.keydown={keys.press(event)}>
     <header class="masthead">
       <h1>"Meet Over the River"</h1>
       <p>"{session.game.crossing.title} · deal {session.current.deal_number}"</p>
-      <nav><button class="small" on.click={@is_choosing = true}>"New game"</button></nav>
+      <nav>
+        <button class="small" on.click={@is_choosing = true}>"New game"</button>
+        <button class="small" on.click={@is_reading_rules = true}>"Rules"</button>
+      </nav>
     </header>
-    <Scene game={session.game} selected={session.selected}/>
+    <div class="river">
+      <Scene game={session.game} selected={session.selected}/>
+      if @is_new_here and session.selected is none {
+        <Welcome on.read_rules={@is_reading_rules = true}/>
+      }
+    </div>
     <Gauges game={session.game}/>
     if session.game.ending() is some(ending) { <Outcome ending={ending}/> } else { <Tabletop/> }
     if @is_choosing { <Chooser on.close={@is_choosing = false}/> }
+    if @is_reading_rules { <Rules on.close={@is_reading_rules = false}/> }
     <dialog.ConfirmDialog/>
   </main>
 }
