@@ -8,6 +8,7 @@ import ./keys
 import ./outcome { Outcome }
 import ./scene { Scene }
 import ./session
+import ./sound { MuteButton }
 import ./status { Status }
 import ./tracker { Tracker }
 
@@ -23,6 +24,7 @@ view Page() {
       <nav>
         <button class="small" on.click={@is_choosing = true}>"New game"</button>
         <button class="small" on.click={@is_reading_rules = true}>"Rules"</button>
+        <MuteButton/>
       </nav>
     </header>
     <div class="river">

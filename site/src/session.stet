@@ -5,6 +5,7 @@ import ./cards { Card }
 import ./crossings { Crossing }
 import ./half { Play, Use }
 import ./progress { DealNumber, Progress, deal_count }
+import ./sound { announce_play }
 import ./words { number }
 
 const thinking_time = 1200ms
@@ -45,6 +46,7 @@ pub action play_selected(use: Use) {
   seen = copy @current
   if @seat.own.would_tip(play) and not await confirm_tipping(play) { return }
   @saved.change(it => if it == seen { it.add_your_play(play) })
+  announce_play(@game, :you)
   @picked = none
   if @game.ending() is none { Window.focus("hand") }
 }
@@ -66,4 +68,5 @@ task partners_turn {
 
   await sleep(thinking_time)
   @saved.change(it => it.add_partners_play())
+  announce_play(@game, :partner)
 }
