@@ -17,6 +17,10 @@
 
 html, body, .game { background: var(--table); }
 
+dialog { background: var(--panel); }
+button:not(.plain, .primary, .danger) { border-color: var(--line); background: #243a51; }
+button:not(.plain, .primary, .danger):hover { background: var(--line); }
+
 /* Each builder has a color for steel, a darker one for its edges, and a lighter one for words. */
 .side-you { --steel: #ee6a3a; --steel-dark: #8f2d0e; --steel-light: #ffa982; }
 .side-partner { --steel: #1fb3a5; --steel-dark: #085a55; --steel-light: #74e0d3; }
@@ -26,7 +30,7 @@ html, body, .game { background: var(--table); }
   grid-template-columns: minmax(0, 1fr);
   gap: 0.625rem;
   /* The river's height follows its width, so a short window gets a narrower game. */
-  max-width: clamp(62rem, (100dvh - 25rem) * 2.8, 90rem);
+  max-width: clamp(58rem, (100dvh - 23.5rem) * 2.8, 90rem);
   margin-inline: auto;
   padding: 0.625rem 1rem 1rem;
 }
@@ -48,7 +52,10 @@ html, body, .game { background: var(--table); }
 @media (max-width: 700px) {
   .tabletop { grid-template-columns: minmax(0, 1fr); }
   .game { padding-inline: 0.5rem; gap: 0.5rem; }
-  .masthead h1 { font-size: 1.125rem; }
+  .masthead { display: grid; grid-template-columns: 1fr auto; gap: 0 0.25rem; }
+  .masthead h1 { font-size: 1.0625rem; line-height: 1.1; }
+  .masthead p { font-size: 0.75rem; }
+  .masthead nav { grid-area: 1 / 2 / 3; gap: 0.25rem; }
 }
 
 @media (prefers-reduced-motion: reduce) {

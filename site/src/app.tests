@@ -86,3 +86,10 @@ test "the game goes on when the browser can't save it" {
   play(tab, long_climb, "Build it")
   expect picture_label(tab) == one_girder_each
 }
+
+test "the page fits a phone" {
+  tab = open_tab("/")
+  tab.resize(340, 700)
+  play(tab, long_climb, "Build it")
+  expect not tab.overflows_horizontally(css("html"))
+}

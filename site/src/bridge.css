@@ -18,10 +18,11 @@ text { font-weight: 700; text-anchor: middle; dominant-baseline: central; }
 .preview { opacity: 0.5; animation: glimmer 1s ease-in-out infinite alternate; }
 .preview .sightline { display: none; }
 
-.falls-right { rotate: 52deg; }
-.falls-left { rotate: -52deg; }
+.structure { --fall: 52deg; }
+.leans-back { --fall: 24deg; }
+.falls-right { rotate: var(--fall); }
+.falls-left { rotate: calc(-1 * var(--fall)); }
 .falls-right, .falls-left { transition: rotate 1.3s cubic-bezier(0.7, -0.15, 0.9, 0.6) 0.5s; }
-:is(.falls-right, .falls-left) .sightline { display: none; }
 
 @keyframes lower { from { opacity: 0; translate: 0 -36px; } }
 @keyframes glimmer { to { opacity: 0.7; } }

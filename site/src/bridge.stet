@@ -15,6 +15,7 @@ pub view BridgeHalf(frame: Frame, side: Side, half: Half) {
       class="structure"
       class.falls-right={half.is_tipped() and @falls_clockwise}
       class.falls-left={half.is_tipped() and not @falls_clockwise}
+      class.leans-back={half.tip.load < 0}
       style.transform-origin="{@foot.x}px {@foot.y}px"
     >
       for i, stage in half.stages() key i {
@@ -29,9 +30,9 @@ pub view BridgeHalf(frame: Frame, side: Side, half: Half) {
           />
         }
       }
+      <Worker frame={frame} side={side} tip={half.tip}/>
       if half.flag() is some(height) { <Flag frame={frame} side={side} height={height}/> }
       <Tower frame={frame} side={side} bank={half.bank}/>
-      <Worker at={frame.point(side, half.tip.reach, half.tip.height)} side={side}/>
     </g>
   </g>
 }
@@ -76,12 +77,7 @@ view Span(frame: Frame, side: Side, from: Tip, card: Card) {
 
   <g class="span">
     <line class="cable" x1={frame.x(side, 0)} y1={mast_y} x2={@end.x} y2={@end.y}/>
-    // The weight is set in a little, so that it clears the other half's when they meet.
-    <WeightTag
-      at={Point { x: @end.x - 12.0 * facing(side), y: @end.y + 12.0 }}
-      weight={card.weight}
-    />
-    <Girder from={frame.point(side, from.reach, from.height)} to={@end} bays={card.length}/>
+    <Girder from={frame.point(side, from.reach, from.height)} to={@end} card={card}/>
   </g>
 }
 
@@ -106,8 +102,12 @@ view Flag(frame: Frame, side: Side, height: Int) {
   </g>
 }
 
-view Worker(at: Point, side: Side) {
-  <g class="worker" style.translate="{at.x - 7.0 * facing(side)}px {at.y}px">
+view Worker(frame: Frame, side: Side, tip: Tip) {
+  // Until there's a girder to stand on, the worker waits behind the tower.
+  live setback = if tip.reach == 0 { 24.0 } else { 7.0 }
+  live x = frame.x(side, tip.reach) - @setback * facing(side)
+
+  <g class="worker" style.translate="{@x}px {y_of(tip.height)}px">
     <g transform="scale({facing(side)} 1)">
       <path class="legs" d="M-3 0V-10M3 0V-10"/>
       <rect class="steel" x="-5.5" y="-21" width="11" height="13" rx="3"/>

@@ -10,18 +10,20 @@
   padding: 0.375rem 0.75rem;
   border: 2px solid var(--steel);
   border-radius: 0.625rem;
-  background: color-mix(in srgb, var(--steel) 20%, var(--panel));
+  background: var(--panel);
   color: var(--paper);
   font-size: 0.8125rem;
   line-height: 1.35;
   text-align: start;
   white-space: pre-line;
+  text-wrap: pretty;
   cursor: pointer;
 }
 
 .choice b { font-size: 1.0625rem; }
-.choice:hover:enabled { background: color-mix(in srgb, var(--steel) 40%, var(--panel)); }
-.choice.tips { --steel: #e0314b; border-style: dashed; color: #ffc9c9; }
+.choice:enabled b { color: var(--steel-light); }
+.choice:hover:enabled { background: var(--line); }
+.choice.tips { --steel: #e0314b; --steel-light: var(--alarm); border-style: dashed; background: #3d1b28; color: #ffc9c9; }
 
 .choice:disabled {
   border-color: var(--line);

@@ -41,3 +41,6 @@
 .thinking .card-back { animation: riffle 0.4s ease-in-out infinite alternate; }
 
 @keyframes riffle { to { translate: 0 -5px; } }
+
+.revealed-card { padding: 0.125rem; border-radius: 0.375rem; background: var(--paper); color: var(--ink); font-size: 0.6875rem; text-align: center; }
+.revealed-card svg { display: block; width: 100%; }

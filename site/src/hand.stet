@@ -2,7 +2,7 @@
 import ./cards { Card }
 import ./frame { Point }
 import ./session
-import ./shapes { Girder, WeightTag }
+import ./shapes { Girder }
 import ./words { card_text, signed }
 
 pub view Hand() {
@@ -27,9 +27,8 @@ view CardPicture(card: Card) {
   live from = Point { x: F64(50 - card.length * 11), y: F64(25 + card.rise * 8) }
   live to = Point { x: F64(50 + card.length * 11), y: F64(25 - card.rise * 8) }
 
-  <svg viewBox="0 0 108 80" aria-hidden="true">
-    <Girder from={@from} to={@to} bays={card.length}/>
-    <WeightTag at={Point { x: @to.x - 2.0, y: @to.y + 12.0 }} weight={card.weight}/>
+  <svg viewBox="0 0 100 78" aria-hidden="true">
+    <Girder from={@from} to={@to} card={card}/>
   </svg>
 }
 
@@ -46,5 +45,13 @@ pub view PartnersHand() {
     for i in 0..@count {
       <span class="card-back" style.animation-delay="{i * 120}ms"></span>
     }
+  </div>
+}
+
+// One of Wren's cards, turned over at the end of a game.
+pub view RevealedCard(card: Card) {
+  <div class="revealed-card" role="img" aria-label={card_text(card)}>
+    <CardPicture card={card}/>
+    "{card.length} long, {signed(card.rise)}"
   </div>
 }

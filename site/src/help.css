@@ -17,6 +17,7 @@
 
 .rules { width: min(48rem, 100vw - 1.5rem); max-width: none; }
 .rules h2 { outline: none; }
+.rules > p { color: var(--soft); }
 .topics { display: grid; grid-template-columns: repeat(auto-fit, minmax(min(17rem, 100%), 1fr)); gap: 1rem 2rem; }
 .topics h3 { margin: 0; color: var(--gold); font-size: 1rem; }
 .topics p { margin: 0.25rem 0 0; }

@@ -1,4 +1,4 @@
-.outcome { display: grid; grid-template-columns: repeat(auto-fit, minmax(min(26rem, 100%), 1fr)); gap: 0.5rem; animation: arrive 0.6s; }
+.outcome { display: grid; grid-template-columns: 24rem minmax(0, 1fr); gap: 0.5rem; animation: arrive 0.6s; }
 section { padding: 0.75rem 1.25rem; border-radius: 0.625rem; background: var(--panel); outline: none; }
 h2, p, ol { margin: 0; }
 
@@ -10,10 +10,21 @@ h2, p, ol { margin: 0; }
 .stars { color: #42566b; line-height: 1; white-space: nowrap; }
 .earned { color: var(--gold); }
 
-.debrief { display: grid; align-content: start; gap: 0.25rem; color: var(--soft); font-size: 0.8125rem; line-height: 1.35; }
+.debrief { display: grid; grid-template: auto 1fr / 1fr auto; gap: 0.25rem 0.75rem; color: var(--soft); font-size: 0.8125rem; line-height: 1.35; }
 .debrief h2 { color: var(--steel-light); font-size: 1.125rem; }
 .debrief ol { padding-inline-start: 1.25rem; }
 .debrief li { margin: 0; }
 .debrief b { color: var(--paper); font-weight: 400; }
+
+.held { display: grid; grid-area: 1 / 2 / 3; grid-template-columns: repeat(2, 3.75rem); align-content: start; gap: 0.25rem; }
+.held p { grid-column: 1 / -1; }
+
+@media (max-width: 960px) { .outcome { grid-template-columns: minmax(0, 1fr); } }
+
+@media (max-width: 700px) {
+  .verdict h2, .verdict .stars { font-size: 1.5rem; }
+  .debrief { grid-template: none; }
+  .held { grid-area: auto; grid-template-columns: repeat(4, 3.75rem); }
+}
 
 @keyframes arrive { from { opacity: 0; } }

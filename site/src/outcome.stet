@@ -2,8 +2,9 @@
 import ./crossings { Crossing }
 import ./debrief { Recollection, recollections }
 import ./game { Ending, Game }
+import ./hand { RevealedCard }
 import ./session
-import ./words { card_text, number, piece_text, whose }
+import ./words { number, piece_text, whose }
 
 pub view Outcome(ending: Ending) {
   <div class="outcome">
@@ -55,8 +56,6 @@ pub view Stars(count: Int) {
 }
 
 view Debrief() {
-  live held = session.game.seat(:partner).hand.map(card_text).join("; ")
-
   <section class="debrief side-partner">
     <h2>"Now Wren can talk"</h2>
     <ol>
@@ -64,7 +63,10 @@ view Debrief() {
         <li>"I {piece_text(memory.piece)}. " <b>{hope_text(memory)}</b></li>
       }
     </ol>
-    <p>"I was left holding {@held}."</p>
+    <div class="held">
+      <p>"I was left with:"</p>
+      for i, card in session.game.seat(:partner).hand key i { <RevealedCard card={card}/> }
+    </div>
   </section>
 }
 

@@ -46,6 +46,9 @@ test "a step of 1 earns two stars, and Wren owns up to a misleading flag" {
   tab.click("Build it")
   expect text_of(tab, "#verdict, #reason") == "A small bump | You closed the gap, with a step of 1."
   expect tab.count(css(".earned")) == 2
+  expect tab.count(css(".revealed-card")) == 4
+  expect tab.attribute(css(".revealed-card:last-child"), "aria-label")
+    == "length 4, weight 4, rise −1"
   expect text_of(tab, ".debrief li:first-child")
     == "I built length 3, weight 1, rise 0. I flagged 5, and meant it."
   expect text_of(tab, ".debrief li:last-child")

@@ -23,9 +23,10 @@
 .at-lantern {
   --sky-top: #111838; --sky-bottom: #454a86; --sun: #f5efd2; --hills: #141a3a; --specks: 0.8;
   --water: #16264d; --earth: #302c42; --turf: #2f544f; --leaves: #16302f; --clouds: 0.12;
-  --chalk: #dfe6ff;
+  --chalk: #dfe6ff; --iron: #c9d2e6; --on-iron: #161c33; --road: #9aa3bd;
 }
 
 .dots { fill: var(--chalk); opacity: 0.3; }
 .measure path { fill: none; stroke: white; stroke-width: 1.5; }
 .measure text { fill: white; font-size: 18px; font-weight: 700; text-anchor: middle; }
+.is-over :global(.sightline) { display: none; }

@@ -27,6 +27,7 @@ pub view Scene(game: Game, selected: Card?) {
 
   <svg
     class="scene at-{game.crossing.name}"
+    class.is-over={game.ending() is not none}
     viewBox="0 0 {@width} {picture_height}"
     role="img"
     aria-label={description(game)}

@@ -9,7 +9,7 @@
 .earth { fill: var(--earth); }
 .stratum { fill: none; stroke: black; stroke-width: 9; opacity: 0.08; }
 .turf { fill: var(--turf); }
-.road { fill: #39414d; }
+.road { fill: var(--road, #39414d); }
 .pier { fill: #69717e; stroke: #3d444f; stroke-width: 2; }
 .leaves { fill: var(--leaves); }
 .wall { fill: #f4e6c9; }

@@ -1,17 +1,22 @@
 // The drawings that the cards and the bridge have in common.
 import ./frame { Point }
+import ./cards { Card }
 
 const girder_depth = 12.0
 
 // The road runs along the top, from `from` to `to`, and the truss has a bay for each unit of
 // length.
-pub view Girder(from: Point, to: Point, bays: Int) {
+pub view Girder(from: Point, to: Point, card: Card) {
+  // The weight is set in from the far end, so that it clears the other half's when they meet.
+  live hook = to.toward(from, 12.0 / (to.x - from.x).abs())
+
   <path
     class="web"
     d="M{from.x} {from.y}L{to.x} {to.y}v{girder_depth}L{from.x} {from.y + girder_depth}Z"
   />
-  <polyline class="truss" points={zigzag(from, to, bays)}/>
+  <polyline class="truss" points={zigzag(from, to, card.length)}/>
   <line class="deck" x1={from.x} y1={from.y} x2={to.x} y2={to.y}/>
+  <WeightTag at={Point { x: @hook.x, y: @hook.y + girder_depth }} weight={card.weight}/>
 }
 
 fn zigzag(from: Point, to: Point, bays: Int) -> Text {
