@@ -93,3 +93,16 @@ test "the page fits a phone" {
   play(tab, long_climb, "Build it")
   expect not tab.overflows_horizontally(css("html"))
 }
+
+test "a save that can't be read gives a fresh game" {
+  tab = open_tab("/")
+  tab.store(:local, "progress", each("not JSON", `{"deal_number":0}`, `{"crossing":"styx"}`))
+  tab.reload()
+  play(tab, long_climb, "Build it")
+  expect picture_label(tab) == one_girder_each
+}
+
+test "clicking at random never breaks the page" {
+  set_time_limit(120s)
+  open_tab("/").run_random_steps(80)
+}

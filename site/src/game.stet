@@ -37,6 +37,9 @@ pub data Seat { hand: List<Card>, own: Half, other: Half, gap: Int, turns_left: 
 
 // A play that would tip the tower is allowed, since a builder may have no other.
 pub fn Seat.allows(self, play: Play) -> Bool {
+  spec fits = play.card.length <= @gap and 1 <= @own.tip.height + play.card.rise <= 9
+  claim result == (@hand.has(play.card) and (fits or play.use == :hang))
+
   @hand.has(play.card) and (play.use == :hang or misfit(play.card, @own.tip, @gap) is none)
 }
 
@@ -88,6 +91,9 @@ pub fn Game.join(self) -> Join {
 }
 
 pub fn Game.seat(self, side: Side) -> Seat {
+  claim if side == :partner { result.hand == @partner.hand } else { result.hand == @you.hand }
+  claim result.own == @half(side) and result.other == @half(side.other())
+
   Seat {
     hand: @hand(side),
     own: @half(side),

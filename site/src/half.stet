@@ -78,6 +78,7 @@ pub fn Half.new(bank: Height, limit: Size) -> Half {
 pub fn Half.add(edit self, play: Play) {
   claim @pieces.size == old @pieces.size + 1 and @pieces[..@pieces.size - 1] == old @pieces
   claim @pieces.last() is some(piece) and piece.card == play.card and piece.use == play.use
+  claim @is_tipped() == old @would_tip(play)
 
   Play { card, use } = play
   @pieces.push(Piece { card, use, distance: @tip.distance_of(play), hint: @tip.hint_of(card) })

@@ -29,6 +29,39 @@ test "the partner builds toward your flag" {
   expect choose(seat) == build(card_of(3, rise))
 }
 
+test "of two equal counterweights, the partner hangs the one that points where it can meet" {
+  rise = each(-1, 1)
+  pointers = [-1, 1].map(way => Card { length: 4, weight: 3, rise: way })
+
+  // This card would join your half, but not until there's a counterweight.
+  closer = Card { length: 3, weight: 4, rise }
+  var seat = Seat { ..seat_with(pointers + [closer], 3, limit: 12), other: Half(5 + rise, 20) }
+  seat.own.add(build(Card { length: 1, weight: 1, rise: 0 }))
+  expect choose(seat) == hang(Card { length: 4, weight: 3, rise })
+}
+
+test "however you play, the partner answers, and tips only if it must" (
+  crossing: Crossing,
+  deal_number: Int,
+  whims: [u8; 7],
+) {
+  var game = Game(crossing, deal_number)
+  for whim in whims {
+    seat = game.seat(:you)
+    safe = allowed_plays(seat).filter(play => not seat.own.would_tip(play))
+    if safe.is_empty() or not game.play(:you, safe[whim % safe.size]) { return }
+    if game.ending() is not none { return }
+
+    could_stand = allowed_plays(game.seat(:partner)).any(play => stands_after(game, play))
+    expect take_partners_turn(edit game) is not none
+    expect game.half(:partner).is_tipped() == not could_stand
+  }
+}
+
+fn stands_after(take game: Game, play: Play) -> Bool {
+  game.play(:partner, play) and game.ending() != :tipped(:partner)
+}
+
 // Counts the games that end with 0 to 3 stars, and then those in which a tower tips.
 fn tally(crossing: Crossing, deals: Int) -> List<Int> {
   var counts = List.filled(5, 0)
