@@ -1,5 +1,8 @@
 import test_tabs { css, open_tab, wait }
-import ./helpers { gentle_climb, light_drop, long_climb, picture_label, play, short_drop, text_of }
+import ./helpers {
+  gentle_climb, light_drop, long_climb, open_saved, picture_label, play, played_out, short_drop,
+  text_of,
+}
 
 with test_tabs
 
@@ -105,4 +108,9 @@ test "a save that can't be read gives a fresh game" {
 test "clicking at random never breaks the page" {
   set_time_limit(120s)
   open_tab("/").run_random_steps(80)
+}
+
+test "you're told when it's your last turn" {
+  expect text_of(open_saved(played_out(:frost, 21, rounds: 5)), ".turn b") == "Your turn."
+  expect text_of(open_saved(played_out(:frost, 21, rounds: 6)), ".turn b") == "Your last turn."
 }

@@ -37,11 +37,11 @@ pub view Scene(game: Game, selected: Card?) {
       <Bank frame={@frame} side={side} height={game.half(side).bank}/>
     }
     if game.ending() is none { <Grid frame={@frame}/> }
-    if selected is some(card) {
-      <Preview frame={@frame} seat={game.seat(:you)} card={card}/>
-    }
     for side in Side.all {
       <BridgeHalf frame={@frame} side={side} half={game.half(side)}/>
+    }
+    if selected is some(card) {
+      <Preview frame={@frame} seat={game.seat(:you)} card={card}/>
     }
     <Van drive={plan_drive(@frame, game)} is_driving={game.ending() is some(:graded(_))}/>
     <Finale frame={@frame} game={game}/>

@@ -21,6 +21,7 @@ test "girders, counterweights and flags are drawn where they were played" {
   expect tab.attribute(css(".counterweight .weight"), "transform") == "translate(100 59)"
   expect text_of(tab, ".half .weight") == "4 | 3 | 1 | 2"
   expect text_of(tab, ".half .flag") == "6 | 6"
+  expect tab.attribute(css(".side-you .flag"), "style")?.contains("267px 196px") == true
 }
 
 test "a card that's picked up is previewed until it's played" {
@@ -30,4 +31,12 @@ test "a card that's picked up is previewed until it's played" {
   expect text_of(tab, ".preview .flag") == "4"
   tab.click("Hang it")
   expect tab.count(css(".preview")) == 0 and text_of(tab, ".side-you .flag") == "4"
+}
+
+test "counterweights of one length hang one below another" {
+  tab = open_tab("/")
+  play(tab, gentle_climb, "Hang it")
+  play(tab, "length 3, weight 2, rise +2", "Hang it")
+  lower = css(".side-you .counterweight + .counterweight .weight")
+  expect tab.attribute(lower, "transform") == "translate(100 82)"
 }
