@@ -1,4 +1,4 @@
-.outcome { display: grid; grid-template-columns: 24rem minmax(0, 1fr); gap: 0.5rem; animation: arrive 0.6s; }
+.outcome { display: grid; grid-template-columns: minmax(24rem, 2fr) minmax(0, 3fr); gap: 0.5rem; animation: arrive 0.6s; }
 section { padding: 0.75rem 1.25rem; border-radius: 0.625rem; background: var(--panel); outline: none; }
 h2, p, ol { margin: 0; }
 
