@@ -39,7 +39,7 @@ These are proved, for calls that return:
 
 These are only tested:
 
-- No card is lost or repeated, no hand runs out, and a game takes 14 turns at most.
+- The builders take turns, no card is lost or repeated, no hand runs out, and a game takes 14 turns at most.
 - The gap, the step and the flags are worked out correctly, and the grades match the table above.
 - Wren's planning finishes without a panic, follows your flag, and plays well enough to win often.
 - The page's figures, words and drawings match the game, including the limit that it shows.
