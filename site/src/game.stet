@@ -2,7 +2,9 @@
 // file, which gives each builder only what they could see from their seat.
 import ./cards { Card, all_cards, shuffled_cards }
 import ./crossings { Crossing }
-import ./half { Half, Play, Tip, highest_height, lowest_height, weight_times_distance }
+import ./half {
+  Half, Play, Tip, highest_height, length_built, lowest_height, rise_built, weight_times_distance,
+}
 import ./join { Join }
 
 const hand_size = 4
@@ -57,8 +59,18 @@ data Builder { half: Half, hand: List<Card> }
 pub type Game { pub readonly crossing: Crossing, you: Builder, partner: Builder, deck: List<Card> }
   // The halves never overlap.
   claim @you.half.tip.reach + @partner.half.tip.reach <= @crossing.span
+  // Each tower has its own side's bank and limit, from first to last.
+  claim @you.half.bank == @crossing.your_bank and @you.half.limit == @crossing.your_limit
+  claim @partner.half.bank == @crossing.far_bank and @partner.half.limit == @crossing.far_limit
+  // You go first, and then it's turn about, for seven turns each at most.
+  claim 0 <= @you.half.pieces.size - @partner.half.pieces.size <= 1
+  claim @you.half.pieces.size <= 7
+  // Neither half ever ends in the river, or above its tower.
+  claim 1 <= @you.half.tip.height <= 9 and 1 <= @partner.half.tip.height <= 9
 
 pub fn Game.new(crossing: Crossing, deal_number: Int) -> Game {
+  claim result.crossing == crossing and result.turns_taken() == 0 and result.to_play() == :you
+
   cards = shuffled_cards(deal_number)
   Game {
     crossing,
@@ -85,7 +97,16 @@ pub fn Game.cards_in_deck(self) -> Int { @deck.size }
 
 pub fn Game.turns_taken(self) -> Int { @you.half.pieces.size + @partner.half.pieces.size }
 
+// The gap and the step are worked out from the girders that have been built, and nothing else.
 pub fn Game.join(self) -> Join {
+  spec yours = @half(:you).pieces
+  spec theirs = @half(:partner).pieces
+  spec your_height = @crossing.your_bank + rise_built(yours)
+  spec their_height = @crossing.far_bank + rise_built(theirs)
+  claim result.gap >= 0
+    and length_built(yours) + result.gap + length_built(theirs) == @crossing.span
+  claim result.step == max(your_height, their_height) - min(your_height, their_height)
+
   (near, far) = (@you.half.tip, @partner.half.tip)
   Join { gap: @crossing.span - near.reach - far.reach, step: (near.height - far.height).abs() }
 }
@@ -93,6 +114,10 @@ pub fn Game.join(self) -> Join {
 pub fn Game.seat(self, side: Side) -> Seat {
   claim if side == :partner { result.hand == @partner.hand } else { result.hand == @you.hand }
   claim result.own == @half(side) and result.other == @half(side.other())
+  claim result.gap == @join().gap
+  claim result.own.pieces.size + result.other.pieces.size + result.turns_left == 14
+  claim result.own.limit == if side == :you { @crossing.your_limit } else { @crossing.far_limit }
+  claim result.other.limit == if side == :you { @crossing.far_limit } else { @crossing.your_limit }
 
   Seat {
     hand: @hand(side),
@@ -107,8 +132,12 @@ spec fn is_overloaded(half: Half) -> Bool { weight_times_distance(half.pieces).a
 
 // This is none while the game goes on.
 pub fn Game.ending(self) -> Ending? {
-  claim (result is some(:tipped(_))) == any side: Side { is_overloaded(@half(side)) }
+  spec has_fallen = any side: Side { is_overloaded(@half(side)) }
+  spec has_run_out = every side: Side { @half(side).pieces.size == 7 }
+  claim (result is some(:tipped(_))) == has_fallen
   claim if result is some(:tipped(side)) { is_overloaded(@half(side)) }
+  claim (result is some(:graded(_))) == (not has_fallen and (@join().gap == 0 or has_run_out))
+  claim if result is some(:graded(join)) { join == @join() }
 
   if @you.half.is_tipped() { return :tipped(:you) }
   if @partner.half.is_tipped() { return :tipped(:partner) }
@@ -118,6 +147,11 @@ pub fn Game.ending(self) -> Ending? {
 
 // This is none once the game has ended.
 pub fn Game.to_play(self) -> Side? {
+  claim (result is none) == (@ending() is not none)
+  claim if result is some(side) {
+    (side == :you) == (@half(:you).pieces.size == @half(:partner).pieces.size)
+  }
+
   if @ending() is not none { return none }
   if @turns_taken() % 2 == 0 { :you } else { :partner }
 }
@@ -127,6 +161,12 @@ pub fn Game.play(edit self, side: Side, play: Play) -> Bool {
   claim result == (old @to_play() == side and old @seat(side).allows(play))
   claim if not result { identical(self, old self) }
   claim if result { @half(side).tip == old @half(side).tip.after(play) }
+  claim if result { @half(side).plays() == old @half(side).plays() + [play] }
+  claim if result {
+    @turns_taken() == old @turns_taken() + 1 and @to_play() != side
+  }
+
+  claim @crossing == old @crossing
   claim @half(side.other()) == old @half(side.other())
   claim @hand(side.other()) == old @hand(side.other())
 

@@ -43,11 +43,11 @@ pub fn exceeds(load: Int, limit: Int) -> Bool { load.abs() > limit }
 // A card that's been played, with where its weight acts and the height that it hinted at.
 pub data Piece { card: Card, use: Use, distance: Int, hint: Height }
 
-spec fn length_built(pieces: [Piece]) -> Int {
+pub spec fn length_built(pieces: [Piece]) -> Int {
   pieces.sum(piece => if piece.use == :build { Int(piece.card.length) } else { 0 })
 }
 
-spec fn rise_built(pieces: [Piece]) -> Int {
+pub spec fn rise_built(pieces: [Piece]) -> Int {
   pieces.sum(piece => if piece.use == :build { Int(piece.card.rise) } else { 0 })
 }
 
@@ -73,6 +73,10 @@ pub type Half {
 
 pub fn Half.new(bank: Height, limit: Size) -> Half {
   Half { bank, limit, pieces: [], tip: Tip { reach: 0, height: bank, load: 0 } }
+}
+
+pub spec fn Half.plays(self) -> [Play] {
+  @pieces.map(piece => Play { card: piece.card, use: piece.use })
 }
 
 pub fn Half.add(edit self, play: Play) {
