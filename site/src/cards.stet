@@ -22,8 +22,15 @@ pub fn card_of(length: Length, rise: Rise) -> Card {
   Card { length, weight: weights[length - 1][rise + 2], rise }
 }
 
+// How many of this card a full pack has.
+pub spec fn copies_in_pack(card: Card) -> Int {
+  if card == card_of(card.length, card.rise) { 1 } else { 0 }
+}
+
 // Each length comes once with each rise, so a builder can work out which cards are still unseen.
 pub fn all_cards() -> List<Card> {
+  claim result.size == 20 and every card: Card { result.count_of(card) == copies_in_pack(card) }
+
   var cards = List<Card>()
   for length in 1..=4 {
     for rise in -2..=2 { cards.push(card_of(length, rise)) }
@@ -34,6 +41,8 @@ pub fn all_cards() -> List<Card> {
 
 // The same number always gives the same order, so that a deal can be played again.
 pub fn shuffled_cards(deal_number: Int) -> List<Card> {
+  claim result.size == 20 and every card: Card { result.count_of(card) == copies_in_pack(card) }
+
   var cards = all_cards(), generator = random.new(deal_number)
   generator.shuffle(edit cards)
   cards

@@ -1,6 +1,6 @@
 // A whole game: the deal, the turns and the ending. The hands and the deck are private to this
 // file, which gives each builder only what they could see from their seat.
-import ./cards { Card, all_cards, shuffled_cards }
+import ./cards { Card, all_cards, copies_in_pack, shuffled_cards }
 import ./crossings { Crossing }
 import ./half {
   Half, Play, Tip, highest_height, length_built, lowest_height, rise_built, weight_times_distance,
@@ -56,6 +56,32 @@ pub fn Seat.unseen_cards(self) -> List<Card> {
 
 data Builder { half: Half, hand: List<Card> }
 
+// How many of this card the builder holds or has played.
+spec fn Builder.copies_of(self, card: Card) -> Int {
+  @hand.count_of(card) + @half.pieces.count(piece => piece.card == card)
+}
+
+fn Builder.play_and_draw(edit self, play: Play, drawn: Card?) {
+  proved require @hand.count_of(play.card) == 1
+  claim every card: Card {
+    @copies_of(card) == old @copies_of(card) + if drawn == card { 1 } else { 0 }
+  }
+
+  claim @hand.size == old @hand.size - if drawn is none { 1 } else { 0 }
+  claim every card in old @hand { card == play.card or @hand.has(card) }
+
+  @half.add(play)
+  proof size_without(@hand, play.card)
+  @hand.retain(card => card != play.card)
+  if drawn is some(card) { @hand.push(card) }
+}
+
+proof fn size_without(cards: [Card], removed: Card) {
+  claim cards.filter(card => card != removed).size == cards.size - cards.count_of(removed)
+
+  if cards.size > 0 { size_without(cards[..cards.size - 1], removed) }
+}
+
 pub type Game { pub readonly crossing: Crossing, you: Builder, partner: Builder, deck: List<Card> }
   // The halves never overlap.
   claim @you.half.tip.reach + @partner.half.tip.reach <= @crossing.span
@@ -65,6 +91,14 @@ pub type Game { pub readonly crossing: Crossing, you: Builder, partner: Builder,
   // You go first, and then it's turn about, for seven turns each at most.
   claim 0 <= @you.half.pieces.size - @partner.half.pieces.size <= 1
   claim @you.half.pieces.size <= 7
+  // Each card of the pack is in just one place, and there are no other cards.
+  claim every card: Card {
+    @you.copies_of(card) + @partner.copies_of(card) + @deck.count_of(card) == copies_in_pack(card)
+  }
+  // Each builder draws after their first six plays, and so holds four cards for all seven.
+  claim @deck.size == max(0, 12 - @you.half.pieces.size - @partner.half.pieces.size)
+  claim @you.hand.size == if @you.half.pieces.size < 7 { 4 } else { 3 }
+  claim @partner.hand.size == if @partner.half.pieces.size < 7 { 4 } else { 3 }
   // Neither half ever ends in the river, or above its tower.
   claim 1 <= @you.half.tip.height <= 9 and 1 <= @partner.half.tip.height <= 9
 
@@ -152,6 +186,8 @@ pub fn Game.to_play(self) -> Side? {
     (side == :you) == (@half(:you).pieces.size == @half(:partner).pieces.size)
   }
 
+  claim if result is some(side) { @seat(side).hand.size == 4 and @seat(side).turns_left > 0 }
+
   if @ending() is not none { return none }
   if @turns_taken() % 2 == 0 { :you } else { :partner }
 }
@@ -166,6 +202,7 @@ pub fn Game.play(edit self, side: Side, play: Play) -> Bool {
     @turns_taken() == old @turns_taken() + 1 and @to_play() != side
   }
 
+  claim every card in old @hand(side) { card == play.card or @hand(side).has(card) }
   claim @crossing == old @crossing
   claim @half(side.other()) == old @half(side.other())
   claim @hand(side.other()) == old @hand(side.other())
@@ -173,8 +210,6 @@ pub fn Game.play(edit self, side: Side, play: Play) -> Bool {
   if @to_play() != side or not @seat(side).allows(play) { return false }
   drawn = @deck.pop()
   edit builder = if side == :you { @you } else { @partner }
-  builder.half.add(play)
-  builder.hand.retain(card => card != play.card)
-  if drawn is some(card) { builder.hand.push(card) }
+  builder.play_and_draw(play, drawn)
   true
 }
