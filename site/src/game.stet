@@ -213,3 +213,16 @@ pub fn Game.play(edit self, side: Side, play: Play) -> Bool {
   builder.play_and_draw(play, drawn)
   true
 }
+
+// The game once whoever's turn it is has made this play, or none if they can't make it.
+pub fn Game.after(self, play: Play) -> Game? {
+  claim (result is not none) == (@to_play() is some(side) and @seat(side).allows(play))
+  claim if result is some(next) and @to_play() is some(side) {
+    next.half(side).plays() == @half(side).plays() + [play]
+      and next.half(side.other()) == @half(side.other())
+  }
+
+  side = try @to_play()
+  var next = copy self
+  if next.play(side, play) { next } else { none }
+}

@@ -31,3 +31,25 @@ test "a saved play that breaks the rules is dropped, and the game goes on" {
   play_a_round(edit progress)
   expect progress.game().turns_taken() == 2 and not progress.plays.has(forged)
 }
+
+test "a game that's saved and read back after each play is the game that was played" {
+  crossing = Crossing.all[each(0..Crossing.all.size)]
+  deal_number: DealNumber = each(1, 2, 9999)
+  var progress = Progress { crossing, deal_number }, game = Game(crossing, deal_number)
+  while game.to_play() is some(side) {
+    play = choose(game.seat(side)) else panic("a hand ran out")
+    expect game.play(side, play)
+    if side == :you { progress.add_your_play(play) } else { progress.add_partners_play() }
+    progress = json.decode<Progress>(json.encode(progress))
+    expect progress.game() == game
+  }
+}
+
+test "plays that are saved after the end of a game are ignored" {
+  var progress = Progress { crossing: :frost, deal_number: 21 }
+  while progress.game().ending() is none { play_a_round(edit progress) }
+
+  finished = progress.game()
+  progress.plays.push(Play { card: finished.seat(:you).hand[0], use: :hang })
+  expect finished.turns_taken() == 14 and progress.game() == finished
+}
