@@ -1,6 +1,7 @@
 // The two things that can be done with the card that's picked up, and what each would lead to.
-import ./game { Misfit, Seat, misfit }
+import ./game { Misfit, Seat }
 import ./half { Play, Use }
+import ./outlook { outlook }
 import ./session
 import ./words { number, term }
 
@@ -14,7 +15,7 @@ pub view Choices() {
 view Choice(use: Use, title: Str, summary: Str) {
   live play = session.selected.map(card => Play { card, use })
   live is_allowed = @play is some(play) and session.seat.allows(play)
-  live would_tip = @is_allowed and @play is some(play) and session.seat.own.would_tip(play)
+  live would_tip = @play is some(play) and outlook(session.seat, play) == :tips
 
   <button
     class="plain choice"
@@ -26,7 +27,7 @@ view Choice(use: Use, title: Str, summary: Str) {
   >
     <b>{title}</b>
     <span id="outlook-{use.name}">
-      if @play is some(play) { {outlook(session.seat, play)} } else { {summary} }
+      if @play is some(play) { {outlook_text(session.seat, play)} } else { {summary} }
     </span>
   </button>
 }
@@ -37,22 +38,16 @@ table misfit_text(reason: Misfit) -> Str {
   :too_low  => "It would dip below height 1."
 }
 
-fn outlook(seat: Seat, play: Play) -> Text {
+fn outlook_text(seat: Seat, play: Play) -> Text {
   (now, next) = (seat.own.tip, seat.own.tip.after(play))
-  if play.use == :build and misfit(play.card, now, seat.gap) is some(reason) {
-    return misfit_text(reason)
-  }
-
   sum =
     "Load {number(now.load)} {term(play.card.weight, now.distance_of(play))} = {number(next.load)}"
-  if seat.own.would_tip(play) { return "Your tower would tip!\n{sum}" }
-
-  gap = seat.gap - (next.reach - now.reach)
-  step = (next.height - seat.other.tip.height).abs()
-  match play.use {
-    :hang => "Stay at height {now.height}, and flag {now.hint_of(play.card)}.\n{sum}"
-    :build if gap > 0 => "End at height {next.height}, with a gap of {gap}.\n{sum}"
-    :build if step > 0 => "Join the bridge, with a step of {step}.\n{sum}"
-    :build => "Join the bridge, dead level!\n{sum}"
+  match outlook(seat, play) {
+    :refused(reason) => misfit_text(reason)
+    :tips => "Your tower would tip!\n{sum}"
+    :stays(height, flag) => "Stay at height {height}, and flag {flag}.\n{sum}"
+    :extends(height, gap) => "End at height {height}, with a gap of {gap}.\n{sum}"
+    :joins(step) if step > 0 => "Join the bridge, with a step of {step}.\n{sum}"
+    :joins(_) => "Join the bridge, dead level!\n{sum}"
   }
 }

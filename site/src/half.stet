@@ -83,6 +83,7 @@ pub fn Half.add(edit self, play: Play) {
   claim @pieces.size == old @pieces.size + 1 and @pieces[..@pieces.size - 1] == old @pieces
   claim @pieces.last() is some(piece) and piece.card == play.card and piece.use == play.use
   claim @is_tipped() == old @would_tip(play)
+  claim @flag() is some(flag) and flag == max(1, min(9, old @tip.height + play.card.rise))
 
   Play { card, use } = play
   @pieces.push(Piece { card, use, distance: @tip.distance_of(play), hint: @tip.hint_of(card) })
