@@ -1,4 +1,4 @@
-import test_tabs { css, open_tab }
+import test_tabs { css, open_tab, wait }
 import ./cards { card_of }
 import ./half { Play }
 import ./progress { Progress }
@@ -73,4 +73,32 @@ test "Wren's tower tips by the same rule as yours" {
   expect text_of(tab, "#verdict") == "Wren's tower tipped"
   expect text_of(tab, ".side-partner .sum") == "3×4 + 2×6 = 24"
   expect tab.count(css(".side-partner .falls-left")) == 1
+}
+
+// Wren seldom tips. This game was found by trying every way to play the first few deals.
+test "Wren plays on when it has no safe play, and the verdict gives Wren's own limit" {
+  var progress = Progress { crossing: :frost, deal_number: 4 }
+  your_plays: List<Play> = [
+    Play { card: card_of(1, 0), use: :build },
+    Play { card: card_of(4, 1), use: :build },
+    Play { card: card_of(4, 2), use: :hang },
+    Play { card: card_of(2, -2), use: :build },
+    Play { card: card_of(3, 0), use: :hang },
+    Play { card: card_of(2, -1), use: :hang },
+    Play { card: card_of(2, 0), use: :build },
+  ]
+  for your_play in your_plays {
+    progress.add_partners_play()
+    progress.add_your_play(your_play)
+  }
+
+  tab = open_saved(progress)
+  expect text_of(tab, ".side-partner .load") == "Load −18, limit ±22"
+  expect tab.count(css(".tipped")) == 0
+  wait(2s)
+  expect text_of(tab, "#verdict") == "Wren's tower tipped"
+  expect text_of(tab, "#reason")
+    == "Its load came to −30, past its limit of ±22. Wren had no safe play left."
+  expect text_of(tab, ".tipped .load") == "Load −30, limit ±22"
+  expect tab.count(css(".side-partner .falls-right")) == 1
 }
