@@ -1,16 +1,41 @@
 import widgets/dialog
+import ./cards { shuffled_cards }
 import ./choices { Choices }
 import ./chooser { Chooser }
+import ./debrief { recollections }
+import ./game { Game }
 import ./gauges { Gauges }
 import ./hand { Hand, PartnersHand }
 import ./help { Rules, Welcome }
 import ./keys
 import ./outcome { Outcome }
+import ./progress { Progress }
 import ./scene { Scene }
 import ./session
 import ./sound { MuteButton }
 import ./status { Status }
 import ./tracker { Tracker }
+
+// The page only looks at Wren's seat, or deals the cards, to rebuild the saved game, to add a play
+// to it, and for the debrief, which is empty until the game is over.
+claim never uses Game.seat except [
+  Game.your_seat,
+  Progress.game,
+  Progress.add_your_play,
+  Progress.add_partners_play,
+  recollections,
+]
+
+claim never uses shuffled_cards except [Progress.game]
+
+// Nor does it try out a play to see what would be drawn, or how Wren would answer.
+claim never uses Progress.add_your_play except [session.play_selected]
+claim never uses Progress.add_partners_play except [session.partners_turn]
+
+// The page never tips your tower without asking, whatever another tab does meanwhile.
+claim before Progress.add_your_play(progress, play) {
+  not progress.game().half(:you).would_tip(play) or dialog.confirm returned true
+}
 
 view Page() {
   var is_choosing = false

@@ -8,6 +8,8 @@ import ./progress { Progress }
 pub data Recollection { piece: Piece, hope: Int }
 
 pub fn recollections(progress: Progress) -> List<Recollection> {
+  claim if progress.game().ending() is none { result.is_empty() }
+
   game = progress.game()
   var found = List<Recollection>()
   if game.ending() is none { return found }

@@ -162,6 +162,29 @@ pub fn Game.seat(self, side: Side) -> Seat {
   }
 }
 
+// This is the only seat that the page may ask for, as app.stet claims.
+pub fn Game.your_seat(self) -> Seat { @seat(:you) }
+
+// Wren's cards are turned face up when the game is over, and not before.
+pub fn Game.revealed_cards(self) -> [Card] {
+  claim if @ending() is none { result.is_empty() } else { result == @seat(:partner).hand }
+
+  if @ending() is none { [] } else { @hand(:partner) }
+}
+
+// Neither Wren's hand nor the order of the deck makes any difference to what the page is told.
+pub proof fn your_view_gives_nothing_away(one: Game, another: Game) {
+  require one.crossing == another.crossing and one.you == another.you
+  require one.partner.half == another.partner.half
+  claim one.your_seat() == another.your_seat() and one.join() == another.join()
+  claim one.to_play() == another.to_play() and one.ending() == another.ending()
+  claim one.turns_taken() == another.turns_taken()
+    and one.cards_in_deck() == another.cards_in_deck()
+  claim every side: Side {
+    one.half(side) == another.half(side) and one.cards_held(side) == another.cards_held(side)
+  }
+}
+
 spec fn is_overloaded(half: Half) -> Bool { weight_times_distance(half.pieces).abs() > half.limit }
 
 // This is none while the game goes on.

@@ -10,7 +10,7 @@ pub view Gauges(game: Game) {
       <div><dt>"Gap"</dt><dd>"{game.join().gap}"</dd></div>
       <div><dt>"Step"</dt><dd>"{game.join().step}"</dd></div>
       <div><dt>"Deck"</dt><dd>"{game.cards_in_deck()}"</dd></div>
-      <div><dt>"Turns left"</dt><dd>"{game.seat(:you).turns_left / 2}"</dd></div>
+      <div><dt>"Turns left"</dt><dd>"{game.your_seat().turns_left / 2}"</dd></div>
     </dl>
     <LoadGauge side={:partner} half={game.half(:partner)}/>
   </div>

@@ -65,7 +65,7 @@ view Debrief() {
     </ol>
     <div class="held">
       <p>"I was left with:"</p>
-      for i, card in session.game.seat(:partner).hand key i { <RevealedCard card={card}/> }
+      for i, card in session.game.revealed_cards() key i { <RevealedCard card={card}/> }
     </div>
   </section>
 }

@@ -41,7 +41,7 @@ pub view Scene(game: Game, selected: Card?) {
       <BridgeHalf frame={@frame} side={side} half={game.half(side)}/>
     }
     if selected is some(card) {
-      <Preview frame={@frame} seat={game.seat(:you)} card={card}/>
+      <Preview frame={@frame} seat={game.your_seat()} card={card}/>
     }
     <Van drive={plan_drive(@frame, game)} is_driving={game.ending() is some(:graded(_))}/>
     <Finale frame={@frame} game={game}/>

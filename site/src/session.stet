@@ -15,7 +15,7 @@ var picked: Card? = none
 
 pub live current = @saved.value
 pub live game = @current.game()
-pub live seat = @game.seat(:you)
+pub live seat = @game.your_seat()
 pub live is_your_turn = @game.to_play() == :you
 
 // Another tab may have played the card that was picked up here.

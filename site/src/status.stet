@@ -7,7 +7,7 @@ pub view Status(game: Game) {
     match game.to_play() {
       some(:you) => {
         <b class="side-you">
-          if game.seat(:you).turns_left <= 2 { "Your last turn. " } else { "Your turn. " }
+          if game.your_seat().turns_left <= 2 { "Your last turn. " } else { "Your turn. " }
         </b>
         {news(game)}
       }
