@@ -16,7 +16,7 @@ pub fn recollections(progress: Progress) -> List<Recollection> {
 
   for round, piece in game.half(:partner).pieces {
     turn = 2 * round + 1
-    seat = Progress { ..copy progress, plays: copy progress.plays[..turn] }.game().seat(:partner)
+    seat = progress.game_before(turn).seat(:partner)
     found.push(Recollection {
       piece,
       hope: appraise(seat, forecast(seat), progress.plays[turn]).hope,

@@ -20,12 +20,20 @@ table worth_of(grade: Grade) -> F64 {
 // A number for each reach, and then each height.
 pub type Grid = List<List<F64>>
 
+pub spec fn covers_river(grid: Grid, seat: Seat) -> Bool {
+  grid.size == seat.own.tip.reach + seat.gap + seat.other.tip.reach + 1
+    and every column in grid { column.size == highest_height + 1 }
+}
+
 fn empty_grid(span: Int) -> Grid { List.filled(span + 1, List.filled(highest_height + 1, 0.0)) }
 
 fn span_of(seat: Seat) -> Int { seat.own.tip.reach + seat.gap + seat.other.tip.reach }
 
 // What it's worth, from 0 to 1, for this builder's half to end at each place.
 pub fn forecast(seat: Seat) -> Grid {
+  proved require seat.is_in_bounds()
+  claim covers_river(result, seat)
+
   (span, chances) = (span_of(seat), where_other_may_end(seat))
   var worths = empty_grid(span)
   for reach in 0..=span {
@@ -40,6 +48,9 @@ pub fn forecast(seat: Seat) -> Grid {
 // The other builder will make the best join that they can, so each grade only counts when the
 // better ones are out of their reach. `distance` is measured from their tower.
 fn expected_worth(chances: Grid, distance: Int, height: Int) -> F64 {
+  proved require 0 <= distance < chances.size and lowest_height <= height <= highest_height
+  proved require every column in chances { column.size == highest_height + 1 }
+
   var worth = 0.0, chance_of_nothing_better = 1.0
   for grade in [Grade.seamless, Grade.bumpy, Grade.daring] {
     for gap in 0..=min(1, distance) {
@@ -58,6 +69,9 @@ fn expected_worth(chances: Grid, distance: Int, height: Int) -> F64 {
 
 // The chance that the other builder could end at each place, if they wanted to.
 fn where_other_may_end(seat: Seat) -> Grid {
+  proved require seat.is_in_bounds()
+  claim covers_river(result, seat)
+
   var grid = empty_grid(span_of(seat))
   add_odds(edit grid, seat, seat.unseen_cards(), Route {
     tip: seat.other.tip,
@@ -80,6 +94,12 @@ data Route { tip: Tip, cards: List<Card>, odds: F64 }
 
 // Adds the odds of this route, and of each longer one that begins with it.
 fn add_odds(edit grid: Grid, seat: Seat, unseen: [Card], route: Route) {
+  proved require seat.is_in_bounds() and covers_river(grid, seat)
+  proved require route.cards.size <= most_girders_foreseen
+  proved require route.tip.could_follow(seat.other.tip, route.cards.size, seat.gap)
+  decreases most_girders_foreseen - route.cards.size
+  claim covers_river(grid, seat)
+
   grid[route.tip.reach][route.tip.height] += route.odds
   (turns, girders) = (seat.turns_left / 2, route.cards.size + 1)
   if girders > min(turns, most_girders_foreseen) { return }

@@ -37,6 +37,15 @@ pub fn misfit(card: Card, tip: Tip, gap: Int) -> Misfit? {
 // Everything that one builder knows. `turns_left` counts both builders' turns.
 pub data Seat { hand: List<Card>, own: Half, other: Half, gap: Int, turns_left: Int }
 
+// What the planner relies on. The upper bounds are loose, since they only rule out an overflow.
+pub spec fn Seat.is_in_bounds(self) -> Bool {
+  0 <= @gap <= 100
+    and 0 <= @turns_left <= 100
+    and @hand.size <= 4
+    and @own.is_in_bounds()
+    and @other.is_in_bounds()
+}
+
 // A play that would tip the tower is allowed, since a builder may have no other.
 pub fn Seat.allows(self, play: Play) -> Bool {
   spec fits = play.card.length <= @gap and 1 <= @own.tip.height + play.card.rise <= 9
@@ -62,13 +71,14 @@ spec fn Builder.copies_of(self, card: Card) -> Int {
 }
 
 fn Builder.play_and_draw(edit self, play: Play, drawn: Card?) {
-  proved require @hand.count_of(play.card) == 1
+  proved require @hand.count_of(play.card) == 1 and @half.is_in_bounds()
   claim every card: Card {
     @copies_of(card) == old @copies_of(card) + if drawn == card { 1 } else { 0 }
   }
 
   claim @hand.size == old @hand.size - if drawn is none { 1 } else { 0 }
   claim every card in old @hand { card == play.card or @hand.has(card) }
+  claim never panics
 
   @half.add(play)
   proof size_without(@hand, play.card)
@@ -148,7 +158,7 @@ pub fn Game.join(self) -> Join {
 pub fn Game.seat(self, side: Side) -> Seat {
   claim if side == :partner { result.hand == @partner.hand } else { result.hand == @you.hand }
   claim result.own == @half(side) and result.other == @half(side.other())
-  claim result.gap == @join().gap
+  claim result.gap == @join().gap and result.is_in_bounds()
   claim result.own.pieces.size + result.other.pieces.size + result.turns_left == 14
   claim result.own.limit == if side == :you { @crossing.your_limit } else { @crossing.far_limit }
   claim result.other.limit == if side == :you { @crossing.far_limit } else { @crossing.your_limit }
@@ -229,6 +239,7 @@ pub fn Game.play(edit self, side: Side, play: Play) -> Bool {
   claim @crossing == old @crossing
   claim @half(side.other()) == old @half(side.other())
   claim @hand(side.other()) == old @hand(side.other())
+  claim never panics
 
   if @to_play() != side or not @seat(side).allows(play) { return false }
   drawn = @deck.pop()

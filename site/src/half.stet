@@ -32,6 +32,13 @@ pub fn Tip.after(self, play: Play) -> Tip {
   }
 }
 
+// Whether this tip is no further from `start` than so many plays into that gap could take it.
+pub spec fn Tip.could_follow(self, start: Tip, plays: Int, gap: Int) -> Bool {
+  start.reach <= @reach <= start.reach + gap
+    and lowest_height <= @height <= highest_height
+    and (@load - start.load).abs() <= 1000 * plays
+}
+
 // The height that playing this card hints at. Building it goes there, and hanging it only points.
 pub fn Tip.hint_of(self, card: Card) -> Height {
   (@height + card.rise).clamp(lowest_height, highest_height)
@@ -64,6 +71,7 @@ pub type Half {
   claim @tip.reach == length_built(@pieces)
   claim @tip.height == @bank + rise_built(@pieces)
   claim @tip.load == weight_times_distance(@pieces)
+  claim 0 <= @tip.reach <= 4 * @pieces.size and @tip.load.abs() <= 16 * @pieces.size * @pieces.size
   claim every i in 0..@pieces.size {
     @pieces[i].distance == match @pieces[i].use {
       :build => length_built(@pieces[..i]) + @pieces[i].card.length
@@ -77,6 +85,10 @@ pub fn Half.new(bank: Height, limit: Size) -> Half {
 
 pub spec fn Half.plays(self) -> [Play] {
   @pieces.map(piece => Play { card: piece.card, use: piece.use })
+}
+
+pub spec fn Half.is_in_bounds(self) -> Bool {
+  0 <= @tip.reach <= 100 and 1 <= @tip.height <= 9 and @tip.load.abs() <= 9999 and @limit <= 9999
 }
 
 pub fn Half.add(edit self, play: Play) {

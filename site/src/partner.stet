@@ -14,6 +14,7 @@ fn allowed_plays(seat: Seat) -> List<Play> {
 }
 
 pub fn choose(seat: Seat) -> Play? {
+  proved require seat.is_in_bounds()
   claim (result is none) == seat.hand.is_empty()
   claim if result is some(chosen) { seat.allows(chosen) }
   claim if result is some(chosen) and seat.own.would_tip(chosen) {
@@ -26,6 +27,7 @@ pub fn choose(seat: Seat) -> Play? {
 }
 
 fn best_of(seat: Seat, plays: [Play]) -> Play? {
+  proved require seat.is_in_bounds() and every play in plays { seat.allows(play) }
   claim if result is some(best) { plays.has(best) } else { plays.is_empty() }
 
   worths = forecast(seat)

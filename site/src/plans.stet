@@ -1,6 +1,6 @@
 // How good a play looks to a builder, going by what they could do next with the rest of their hand.
 import ./cards { Card }
-import ./forecast { Grid }
+import ./forecast { Grid, covers_river }
 import ./game { Seat, misfit }
 import ./half { Play, Tip, Use, exceeds, highest_height }
 
@@ -15,6 +15,8 @@ const cost_of_load = 0.002
 pub data Appraisal { score: F64, hope: Int }
 
 pub fn appraise(seat: Seat, worths: Grid, play: Play) -> Appraisal {
+  proved require seat.is_in_bounds() and covers_river(worths, seat) and seat.allows(play)
+
   tip = seat.own.tip.after(play)
   if room_after(seat, tip) == 0 {
     return Appraisal { score: worths[tip.reach][tip.height], hope: tip.height }
@@ -56,6 +58,11 @@ data Plan { tip: Tip, hand: List<Card>, turns: Int, kept: F64 }
 
 // Records, for each height, the worth of the best safe plan that ends there.
 fn explore(edit best_at: [F64], seat: Seat, worths: Grid, plan: Plan) {
+  proved require seat.is_in_bounds() and covers_river(worths, seat)
+  proved require best_at.size == highest_height + 1 and 0 <= plan.turns < 100
+  proved require plan.tip.could_follow(seat.own.tip, 100 - plan.turns, seat.gap)
+  decreases plan.turns
+
   Tip { reach, height, .. } = plan.tip
   best_at[height] = max(best_at[height], plan.kept * worths[reach][height])
   room = room_after(seat, plan.tip)

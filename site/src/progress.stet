@@ -34,6 +34,17 @@ proof fn earlier_plays_are_legal(dealt: Game, plays: [Play], count: Int) {
   }
 }
 
+proof fn legal_plays_are_all_made(progress: Progress) {
+  spec dealt = Game(progress.crossing, progress.deal_number)
+
+  require replayed(dealt, progress.plays) is not none
+
+  claim progress.game().turns_taken() == progress.plays.size
+
+  spec made = progress.game().turns_taken()
+  if made < progress.plays.size { earlier_plays_are_legal(dealt, progress.plays, made + 1) }
+}
+
 // If a saved play breaks the rules, the game goes on from just before it.
 pub fn Progress.game(self) -> Game {
   spec dealt = Game(@crossing, @deal_number)
@@ -50,6 +61,21 @@ pub fn Progress.game(self) -> Game {
   }
 
   game
+}
+
+// The game as it stood when one of its plays was about to be made. Turns are counted from 0.
+pub fn Progress.game_before(self, turn: Int) -> Game {
+  proved require 0 <= turn < @game().turns_taken()
+  claim result.turns_taken() == turn and result.after(@plays[turn]) is not none
+
+  earlier = Progress { ..copy self, plays: copy @plays[..turn] }
+  proof earlier_plays_are_legal(
+    Game(@crossing, @deal_number),
+    @plays[..@game().turns_taken()],
+    turn + 1,
+  )
+  proof legal_plays_are_all_made(earlier)
+  earlier.game()
 }
 
 pub fn Progress.stars_at(self, crossing: Crossing) -> Int { @best_stars.get(crossing) else 0 }
@@ -81,6 +107,7 @@ pub fn Progress.add_your_play(edit self, play: Play) {
   spec before = old @game()
   spec is_allowed = before.to_play() == :you and before.seat(:you).allows(play)
   claim if is_allowed { follows(self, old self, play) } else { identical(self, old self) }
+  claim never panics
 
   var game = @game()
   if game.play(:you, play) { @record(play, game) }
@@ -102,6 +129,10 @@ pub fn Progress.add_partners_play(edit self) {
     }
   }
 
+  // A panic or an endless search would leave Wren thinking for ever.
+  claim never panics except ["deep recursion"]
+  claim terminates
+
   var game = @game()
   if take_partners_turn(edit game) is some(play) { @record(play, game) }
 }
@@ -119,6 +150,5 @@ fn Progress.record(edit self, play: Play, game_after: Game) {
     @best_stars[@crossing] = max(@stars_at(@crossing), ending.stars())
   }
 
-  proof earlier_plays_are_legal(dealt, @plays, min(@game().turns_taken() + 1, @plays.size))
-  prove @game().turns_taken() == @plays.size
+  proof legal_plays_are_all_made(self)
 }
