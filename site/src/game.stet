@@ -21,6 +21,9 @@ pub fn Side.other(self) -> Side {
 pub type Ending = tipped(Side) | graded(Join)
 
 pub fn Ending.stars(self) -> Int {
+  claim if self is :tipped(_) { result == 0 }
+  claim if self is :graded(join) { result == join.grade().stars }
+
   if self is :graded(join) { join.grade().stars } else { 0 }
 }
 

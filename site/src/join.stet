@@ -20,6 +20,10 @@ table grade_of(gap: Int, step: Int) -> Grade {
 
 pub fn Join.grade(self) -> Grade {
   claim (result == :seamless) == (@gap == 0 and @step == 0)
+  claim (result.stars == 3) == (@gap == 0 and @step == 0)
+  claim (result.stars == 2) == (@gap == 0 and @step == 1)
+  claim (result.stars == 1) == ((@gap == 0 and @step == 2) or (@gap == 1 and 0 <= @step <= 1))
+  claim 0 <= result.stars <= 3
 
   grade_of(@gap, @step)
 }
