@@ -23,7 +23,7 @@ pub fn Join.grade(self) -> Grade {
   claim (result.stars == 3) == (@gap == 0 and @step == 0)
   claim (result.stars == 2) == (@gap == 0 and @step == 1)
   claim (result.stars == 1) == ((@gap == 0 and @step == 2) or (@gap == 1 and 0 <= @step <= 1))
-  claim 0 <= result.stars <= 3
+  claim if @gap > 1 or @gap + @step > 2 { result.stars == 0 }
 
   grade_of(@gap, @step)
 }
