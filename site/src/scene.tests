@@ -1,5 +1,7 @@
 import test_tabs { BrowserTab, css, open_tab }
-import ./helpers { gentle_climb, long_climb, play, text_of }
+import ./helpers {
+  gentle_climb, light_drop, long_climb, play, play_to_the_last_girder, short_drop, text_of,
+}
 
 with test_tabs
 
@@ -39,4 +41,19 @@ test "counterweights of one length hang one below another" {
   play(tab, "length 3, weight 2, rise +2", "Hang it")
   lower = css(".side-you .counterweight + .counterweight .weight")
   expect tab.attribute(lower, "transform") == "translate(100 82)"
+}
+
+test "each bank is drawn at its own height" {
+  tab = open_tab("/")
+  expect tab.count(css("[transform='translate(267 280) scale(1 1)'] .pier")) == 1
+  expect tab.count(css("[transform='translate(933 224) scale(-1 1)'] .pier")) == 1
+}
+
+test "a girder that's longer than the gap is only previewed as a counterweight" {
+  tab = open_tab("/")
+  play_to_the_last_girder(tab)
+  tab.click(short_drop)
+  expect tab.count(css(".preview .span")) == 1
+  tab.click(light_drop)
+  expect tab.count(css(".preview .span")) == 0 and tab.count(css(".preview .counterweight")) == 1
 }

@@ -40,6 +40,11 @@ fn expect_figures(tab: BrowserTab, span: Int, towers: [Tower], turns: Int) {
 
   is_over = gap == 0 or turns == 14 or towers.any(tower => tower.load.abs() > tower.limit)
   expect tab.is_visible(css(".verdict")) == is_over
+  if is_over { return }
+  expect tab.count(css("td.is-played")) == turns
+  if turns > 0 and turns % 2 == 0 {
+    expect text_of(tab, ".turn").ends_with("which hints at height {wrens.flag}.")
+  }
 }
 
 // Wren's own choices stand in for yours too, since they make for long games.
