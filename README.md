@@ -29,23 +29,51 @@ There are twenty cards, one for each length and rise, and a chart shows which yo
 
 ## The rules that it keeps
 
-These are proved, for calls that return:
+### Proved
 
-- **A tower tips exactly when its sum of weight times distance is past its limit,** and a game ends in a fall exactly when one has. The sum is in whole numbers, over every card played on that side. (half.stet, game.stet)
-- **Wren chooses from its own hand and the visible plays.** Two games with the same crossing, the same plays and the same hand for Wren get the same play, whatever is in your hand or the deck. (partner.stet)
-- **Wren never tips its tower when it has a safe play.** On its turn, if it holds a card, it makes a legal play. (partner.stet)
-- A play is accepted exactly when it's that builder's turn, they hold the card, and it's hung or it fits. It leaves the other builder's half and hand alone, and the halves never overlap. (game.stet)
-- Only a join with no gap and no step is graded seamless, and a closer join never gets fewer stars. (join.stet)
+The game (half.stet, game.stet, join.stet):
 
-These are only tested:
+- **A tower tips exactly when its sum of weight times distance is past its limit,** and a game ends in a fall exactly when one has. The sum is in whole numbers, over every card played on that side, and the limit is that side's own at that crossing.
+- You go first, the builders take turns, and each has seven at most.
+- Each of the twenty cards is always in just one place: a hand, the deck or a builder's half. A builder holds four on each of their turns.
+- A play is accepted exactly when it's that builder's turn, they hold the card, and it's hung or it fits. It moves their flag as described above, and leaves the other builder's half and hand alone. The halves never overlap.
+- If no tower has fallen, a game is graded exactly when the gap closes or both builders have had seven turns. Its gap and step are those of the girders that were built, and its stars are those in the table above. A closer join never gets fewer.
 
-- The builders take turns, no card is lost or repeated, no hand runs out, and a game takes 14 turns at most.
-- The gap, the step and the flags are worked out correctly, and the grades match the table above.
-- Wren's planning finishes without a panic, follows your flag, and plays well enough to win often.
-- The page's figures, words and drawings match the game, including the limit that it shows.
-- Saving, two tabs sharing a game, the keys and the dialogs work.
+Wren, and the saved game that the page draws (partner.stet, progress.stet):
+
+- **Wren chooses from its own hand and the visible plays.** Two games with the same crossing, the same plays and the same hand for Wren get the same play, whatever is in your hand or the deck.
+- **Wren never tips its tower when it has a safe play.**
+- On its turn Wren always makes a legal play. Its planning comes to an end, and doesn't panic.
+- Saving a play, yours or the one that Wren chose, moves the rebuilt game on by just that play. One that's refused changes nothing. Your best stars change only when a game at that crossing ends with more.
+
+What you're told (outlook.stet, game.stet, app.stet):
+
+- On your turn, a choice's outlook is a warning exactly when your tower would fall. Otherwise the height, flag, gap or step that it gives comes true.
+- The page saves a play that tips your tower only after you've said yes to a question.
+- Your seat, the numbers of cards, whose turn it is and the ending are the same whatever Wren holds. Wren's last cards and its hopes are only given out once the game is over. The compiler refuses a view that asks for Wren's seat.
+
+### Where the proofs stop
+
+- No claim says what a view draws, so a right figure could still be shown wrongly, or for the other tower.
+- The claims are about calls that return. Adding a play is proved not to panic, short of running out of stack or memory, but the views and the debrief aren't.
+- The claims about a save cover the methods of `Progress`. Its fields are public, and nothing proves that the page changes it in no other way, or that a view doesn't make up a save to look ahead.
+- A save that's been edited by hand is replayed as far as its plays are legal, but Wren's plays in it needn't be ones that Wren would choose. If one tips Wren's tower, the verdict still says that it had no safe play.
+- Wren's cards are hidden from a fair player. The deal's number fixes them all, and once the deck is empty, the chart's four unseen cards are Wren's.
+- The claims in app.stet rely on Stet's model of a page, which is experimental.
+
+### Only tested
+
+- The page's figures, words and drawings match the game. Whole games are played at every crossing, against a plain model. (session.tests)
+- The warning, the question and the verdict appear one past the limit and not at it, forward and backward, and give the right tower's limit. (choices.tests, outcome.tests)
+- The whole page says the same for two deals that look alike from your seat, on every turn while there's a deck. Its drawing and labels are compared on two turns, by a list of attributes. (secrecy.tests)
+- The page asks Wren to play, once, and the browser keeps what's saved. Two tabs can share a game, and the keys and the dialogs work.
+- Wren follows your flag, plays well enough to win often, and recalls its hopes correctly.
 
 Nobody has listened to the sound, and the animations have only been seen in still pictures.
+
+### Checked at run time
+
+- A save that can't be read, or has a card's figures or the deal's number out of range, gives a fresh game. A deal number that you type has to be from 1 to 9999.
 
 ## Where the brief was silent
 
@@ -59,7 +87,7 @@ It's all in site/src.
 
 | Part | Files |
 |-|-|
-| The rules | cards, half, join, crossings, game |
+| The rules | cards, half, join, crossings, game, outlook |
 | Wren | partner picks out the safe plays, forecast and plans rank them, and debrief recalls its hopes |
 | The state | progress is what's saved, and session changes it |
 | The river | scene, frame, scenery, bridge, shapes, drive, finale |
