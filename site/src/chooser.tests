@@ -48,3 +48,21 @@ test "your best stars outlast a worse game and a reload" {
   expect tab.count(css(".crossing .earned")) == 3
   expect tab.count(css(".crossing:first-child .earned")) == 3
 }
+
+test "pressing Enter twice on New game doesn't end your game" {
+  tab = open_saved(played_out(:millbrook, 1, rounds: 3))
+  tab.press_in("New game", "enter")
+  tab.press("enter")
+  expect text_of(tab, ".masthead p") == "Millbrook · deal 1"
+  expect tab.is_visible("This will end the game that you're playing.")
+}
+
+test "the warning that your game will end is in sight as the dialog opens, in a short window too" {
+  (width, height) = each((1024, 500), (740, 360), (340, 640))
+  tab = open_saved(played_out(:millbrook, 1, rounds: 3))
+  tab.resize(width, height)
+  tab.click("New game")
+  wait(1s)
+  (frame, warning) = (tab.bounding_box(css("dialog")), tab.bounding_box(css("dialog .warning")))
+  expect frame.y <= warning.y and warning.y + warning.height <= frame.y + frame.height
+}
