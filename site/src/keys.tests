@@ -1,5 +1,9 @@
-import test_tabs { open_tab, wait }
-import ./helpers { text_of }
+import json
+import test_tabs { css, open_tab, wait }
+import ./cards { card_of }
+import ./helpers { open_saved, played_out, text_of }
+import ./progress { Progress }
+import ./words { card_text }
 
 with test_tabs
 
@@ -31,4 +35,27 @@ test "the keys do nothing while the rules are open" {
   expect tab.is_visible("Two builders, and no talking")
   tab.press("1")
   expect not tab.is_visible("Two builders, and no talking")
+}
+
+// The game is under way, and the card that's picked up would tip your tower if it were built.
+test "no button loses your game or tips your tower when its key lands more than once" {
+  set_time_limit(120s)
+  before = played_out(:frost, 4, rounds: 1)
+  tab = open_saved(before)
+  tab.click(card_text(card_of(3, 0)))
+  expect tab.count(css(".choice.tips")) == 1
+
+  key = each("enter", "space")
+  button = each(0..tab.count(css("button")))
+  tab.focus("New game")
+  for _ in 0..button { tab.press("tab") }
+  expect tab.count(css("button:focus")) == 1
+
+  for _ in 0..3 {
+    tab.press(key)
+    now = json.decode<Progress>(tab.stored(:local, "progress") else panic("nothing is saved"))
+    expect (now.crossing, now.deal_number) == (before.crossing, before.deal_number)
+    expect now.plays.size >= 2 and now.plays[..2] == before.plays
+    expect now.game().ending() is none
+  }
 }
