@@ -1,3 +1,6 @@
+h2 { outline: none; }
+.warning { margin: 0; }
+
 .crossings { display: grid; gap: 0.375rem; }
 
 .crossing {

@@ -20,7 +20,11 @@ pub view Chooser(on.close) {
 
   <dialog.Dialog aria-labelledby="chooser-title" on.close={on.close()}>
     <form on.submit={begin()}>
-      <h2 id="chooser-title">"Choose a crossing"</h2>
+      // The focus starts here, since in a field a second Enter would deal before you'd been warned.
+      <h2 id="chooser-title" tabindex="-1" autofocus>"Choose a crossing"</h2>
+      if session.game.turns_taken() > 0 and session.game.ending() is none {
+        <p class="warning">"This will end the game that you're playing."</p>
+      }
       <div class="crossings" role="radiogroup" aria-labelledby="chooser-title">
         for crossing in Crossing.all {
           <label class="crossing">
@@ -29,7 +33,6 @@ pub view Chooser(on.close) {
               name="crossing"
               value={crossing.name}
               checked={@chosen == crossing}
-              autofocus={session.game.crossing == crossing}
               on.change={@chosen = crossing}
             />
             <span><b>{crossing.title}</b><small>{particulars(crossing)}</small></span>
@@ -42,9 +45,6 @@ pub view Chooser(on.close) {
         <input id="deal-number" inputmode="numeric" placeholder="Any" value={edit @deal_number}/>
         <small>"A friend who enters the same number gets the same cards."</small>
       </label>
-      if session.game.turns_taken() > 0 and session.game.ending() is none {
-        <p class="warning">"This will end the game that you're playing."</p>
-      }
       <footer>
         <button type="button" on.click={on.close()}>"Cancel"</button>
         <button class="primary">"Deal"</button>

@@ -66,3 +66,10 @@ test "the warning that your game will end is in sight as the dialog opens, in a 
   (frame, warning) = (tab.bounding_box(css("dialog")), tab.bounding_box(css("dialog .warning")))
   expect frame.y <= warning.y and warning.y + warning.height <= frame.y + frame.height
 }
+
+test "a crossing can be chosen and dealt from the keyboard" {
+  tab = open_saved(played_out(:ember, 1, rounds: 1))
+  tab.press_in("New game", "enter")
+  for key in ["tab", "down", "enter"] { tab.press(key) }
+  expect text_of(tab, ".masthead p").starts_with("Frost Narrows")
+}

@@ -42,6 +42,9 @@ test "no button loses your game or tips your tower when its key lands more than 
   set_time_limit(120s)
   before = played_out(:frost, 4, rounds: 1)
   tab = open_saved(before)
+
+  // With no sound, this can run in the simulated browser.
+  tab.click("Mute")
   tab.click(card_text(card_of(3, 0)))
   expect tab.count(css(".choice.tips")) == 1
 
