@@ -102,3 +102,16 @@ test "Wren plays on when it has no safe play, and the verdict gives Wren's own l
   expect text_of(tab, ".tipped .load") == "Load −30, limit ±22"
   expect tab.count(css(".side-partner .falls-right")) == 1
 }
+
+// You end at height 3. On Wren's last two turns, no card of yours could have earned a star.
+test "Wren doesn't make up a hope when it saw no way to meet" {
+  tab = open_saved(played_out(:millbrook, 37))
+  expect text_of(tab, ".debrief li:nth-child(n+6) b")
+    == "I flagged 8, but saw no way to meet. | I flagged 6, but saw no way to meet."
+}
+
+// On its fifth turn, Wren rates meeting at 5 and at 7 just the same.
+test "Wren stands by a flag that it liked as well as any other height" {
+  tab = open_saved(played_out(:millbrook, 1341))
+  expect text_of(tab, ".debrief li:nth-child(5) b") == "I flagged 7, and meant it."
+}
