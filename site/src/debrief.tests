@@ -1,0 +1,81 @@
+// Wren's hopes, checked against a plain search of the joins that could still be made.
+import ./cards { Card }
+import ./crossings { Crossing }
+import ./game { Seat }
+import ./half { Play, Use }
+import ./join { Join }
+import ./progress { DealNumber }
+
+data Place { reach: Int, height: Int }
+
+fn allowed_plays(seat: Seat) -> List<Play> {
+  plays = seat.hand.flat_map(card => Use.all.map(use => Play { card, use }))
+  plays.filter(play => seat.allows(play))
+}
+
+// Everywhere that Wren could safely end, with this play and then the cards that it already holds.
+fn wrens_ends(take seat: Seat, play: Play) -> List<Place> {
+  seat.own.add(play)
+  if seat.own.is_tipped() { return [] }
+  if play.use == :build { seat.gap -= play.card.length }
+  seat.hand.retain(card => card != play.card)
+  seat.turns_left -= 2
+
+  var ends: List<Place> = [Place { reach: seat.own.tip.reach, height: seat.own.tip.height }]
+  if seat.gap == 0 or seat.turns_left < 1 { return ends }
+  for next in allowed_plays(seat) { ends.append(wrens_ends(seat, next)) }
+
+  ends
+}
+
+// Everywhere that you might end for all that Wren knows, if your tower could bear any load.
+fn your_ends(seat: Seat) -> List<Place> {
+  var fewest_girders = Map<Place, Int>()
+  fewest_girders[Place { reach: seat.other.tip.reach, height: seat.other.tip.height }] = 0
+  for card in seat.unseen_cards() {
+    for from, girders in copy fewest_girders {
+      to = Place { reach: from.reach + card.length, height: from.height + card.rise }
+      if girders >= seat.turns_left / 2 or to.reach > seat.other.tip.reach + seat.gap { continue }
+      fewest_girders[to] = min(girders + 1, fewest_girders.get(to) else girders + 1)
+    }
+  }
+
+  fewest_girders.keys()
+}
+
+fn earns_a_star(span: Int, one: Place, other: Place) -> Bool {
+  join = Join { gap: span - one.reach - other.reach, step: (one.height - other.height).abs() }
+  join.gap >= 0 and join.grade().stars > 0
+}
+
+test "Wren only hoped for a height that could earn a star, and had a hope if one was in reach" (
+  crossing: Crossing,
+  deal_number: DealNumber,
+  whims: [u8; 7],
+) {
+  set_time_limit(120s)
+  var progress = Progress { crossing, deal_number }
+  for whim in whims {
+    seat = progress.game().your_seat()
+    safe = allowed_plays(seat).filter(play => not seat.own.would_tip(play))
+    plays = if safe.is_empty() { allowed_plays(seat) } else { safe }
+    progress.add_your_play(plays[whim % plays.size])
+    progress.add_partners_play()
+  }
+
+  memories = recollections(progress)
+  expect memories.size == progress.plays.size / 2
+  for round, memory in memories {
+    seat = progress.game_before(2 * round + 1).seat(:partner)
+    wrens = wrens_ends(seat, Play { card: memory.piece.card, use: memory.piece.use })
+    hope: Int? = memory.hope
+    if hope is some(height) {
+      yours = your_ends(seat)
+      hoped_for = wrens.filter(end => end.height == height)
+      expect hoped_for.any(end => yours.any(other => earns_a_star(crossing.span, end, other)))
+    } else {
+      yours = Place { reach: seat.other.tip.reach, height: seat.other.tip.height }
+      expect not wrens.any(end => earns_a_star(crossing.span, end, yours))
+    }
+  }
+}
