@@ -5,7 +5,8 @@ import ./half { Piece }
 import ./plans { appraise }
 import ./progress { Progress }
 
-pub data Recollection { piece: Piece, hope: Int }
+// `hope` is none if the partner saw no way to earn a star.
+pub data Recollection { piece: Piece, hope: Int? }
 
 pub fn recollections(progress: Progress) -> List<Recollection> {
   claim if progress.game().ending() is none { result.is_empty() }

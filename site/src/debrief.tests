@@ -68,8 +68,7 @@ test "Wren only hoped for a height that could earn a star, and had a hope if one
   for round, memory in memories {
     seat = progress.game_before(2 * round + 1).seat(:partner)
     wrens = wrens_ends(seat, Play { card: memory.piece.card, use: memory.piece.use })
-    hope: Int? = memory.hope
-    if hope is some(height) {
+    if memory.hope is some(height) {
       yours = your_ends(seat)
       hoped_for = wrens.filter(end => end.height == height)
       expect hoped_for.any(end => yours.any(other => earns_a_star(crossing.span, end, other)))

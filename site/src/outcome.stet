@@ -71,8 +71,12 @@ view Debrief() {
 }
 
 fn hope_text(memory: Recollection) -> Text {
-  if memory.hope == memory.piece.hint { return "I flagged {memory.hope}, and meant it." }
-  "I flagged {memory.piece.hint}, but hoped for {memory.hope}."
+  flag = memory.piece.hint
+  match memory.hope {
+    some(hope) if hope == flag => "I flagged {flag}, and meant it."
+    some(hope) => "I flagged {flag}, but hoped for {hope}."
+    none => "I flagged {flag}, but saw no way to meet."
+  }
 }
 
 fn headline(ending: Ending) -> Text {

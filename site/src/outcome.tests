@@ -101,6 +101,7 @@ test "Wren plays on when it has no safe play, and the verdict gives Wren's own l
     == "Its load came to −30, past its limit of ±22. Wren had no safe play left."
   expect text_of(tab, ".tipped .load") == "Load −30, limit ±22"
   expect tab.count(css(".side-partner .falls-right")) == 1
+  expect text_of(tab, ".debrief li:last-child b").ends_with("but saw no way to meet.")
 }
 
 // You end at height 3. On Wren's last two turns, no card of yours could have earned a star.

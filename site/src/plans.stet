@@ -11,15 +11,18 @@ const luck_per_turn = 0.03
 const cost_of_misleading = 0.1
 const cost_of_load = 0.002
 
-// `hope` is the height that the builder would most like to meet at after the play.
-pub data Appraisal { score: F64, hope: Int }
+// `hope` is the height that the builder would most like to meet at after the play. It's none if
+// they see no way to earn a star.
+pub data Appraisal { score: F64, hope: Int? }
 
 pub fn appraise(seat: Seat, worths: Grid, play: Play) -> Appraisal {
   proved require seat.is_in_bounds() and covers_river(worths, seat) and seat.allows(play)
 
   tip = seat.own.tip.after(play)
+  stands = not seat.own.would_tip(play)
   if room_after(seat, tip) == 0 {
-    return Appraisal { score: worths[tip.reach][tip.height], hope: tip.height }
+    score = worths[tip.reach][tip.height]
+    return Appraisal { score, hope: if stands and score > 0.0 { tip.height } else { none } }
   }
 
   own_turns = (seat.turns_left - 1) / 2
@@ -32,14 +35,17 @@ pub fn appraise(seat: Seat, worths: Grid, play: Play) -> Appraisal {
     kept: kept_if_unfinished,
   })
 
-  var hope = tip.height
+  // The flag wins a tie, since it then misleads nobody.
+  flag = seat.own.tip.hint_of(play.card)
+  var best_height: Int = flag
   for height, worth in best_at {
-    if worth > best_at[hope] { hope = height }
+    if worth > best_at[best_height] { best_height = height }
   }
 
-  worth = best_at[hope]
+  worth = best_at[best_height]
+  hope = if stands and worth > 0.0 { best_height } else { none }
   luck = (1.0 - worth) * luck_per_turn * F64(seat.turns_left - 1)
-  misleading = cost_of_misleading * (worth - best_at[seat.own.tip.hint_of(play.card)])
+  misleading = cost_of_misleading * (worth - best_at[flag])
 
   // A tower that leans a little backward is the readiest for whatever is drawn next.
   strain = if own_turns > 0 {
