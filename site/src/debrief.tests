@@ -1,5 +1,4 @@
 // Wren's hopes, checked against a plain search of the joins that could still be made.
-import ./cards { Card }
 import ./crossings { Crossing }
 import ./game { Seat }
 import ./half { Play, Use }
