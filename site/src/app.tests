@@ -114,3 +114,14 @@ test "you're told when it's your last turn" {
   expect text_of(open_saved(played_out(:frost, 21, rounds: 5)), ".turn b") == "Your turn."
   expect text_of(open_saved(played_out(:frost, 21, rounds: 6)), ".turn b") == "Your last turn."
 }
+
+const style_sheet: [u8] = embed "../style.css"
+
+// This style sheet also reaches Stet's notices, such as that a save failed, whose words are dark. A
+// test can't read a color off the page, so this reads the rules.
+test "a rule that gives buttons a background gives their words a color too" {
+  rules = style_sheet.utf8_lossy().split('}').list()
+  painting = rules.filter(rule => rule.contains("button") and rule.contains("background"))
+  expect not painting.is_empty()
+  expect painting.filter(rule => not rule.contains(" color: ")).map(rule => Text(rule.trim())) == []
+}
