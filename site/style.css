@@ -18,8 +18,8 @@
 html, body, .game { background: var(--table); }
 
 dialog { background: var(--panel); }
-button:not(.plain, .primary, .danger) { border-color: var(--line); background: #243a51; }
-button:not(.plain, .primary, .danger):hover { background: var(--line); }
+button:not(.plain, .primary, .danger) { border-color: var(--line); background: #243a51; color: var(--paper); }
+button:not(.plain, .primary, .danger):hover { background: var(--line); color: var(--paper); }
 
 /* Each builder has a color for steel, a darker one for its edges, and a lighter one for words. */
 .side-you { --steel: #ee6a3a; --steel-dark: #8f2d0e; --steel-light: #ffa982; }
