@@ -235,6 +235,11 @@ pub fn Game.play(edit self, side: Side, play: Play) -> Bool {
   claim if result { @half(side).tip == old @half(side).tip.after(play) }
   claim if result { @half(side).plays() == old @half(side).plays() + [play] }
   claim if result {
+    @half(side).flag() is some(flag)
+      and flag == max(1, min(9, old @half(side).tip.height + play.card.rise))
+  }
+
+  claim if result {
     @turns_taken() == old @turns_taken() + 1 and @to_play() != side
   }
 
