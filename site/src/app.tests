@@ -125,3 +125,23 @@ test "a rule that gives buttons a background gives their words a color too" {
   expect not painting.is_empty()
   expect painting.filter(rule => not rule.contains(" color: ")).map(rule => Text(rule.trim())) == []
 }
+
+// A save doesn't hold the deck, so a change to the shuffle would spoil it as a new format would.
+test "a save from an earlier visit opens as the same game, with its stars" {
+  lines: List<Text> = [
+    `{"crossing":"frost","deal_number":21,"plays":[`,
+    `{"card":{"length":2,"weight":3,"rise":2},"use":"hang"},`,
+    `{"card":{"length":2,"weight":3,"rise":-1},"use":"hang"},`,
+    `{"card":{"length":2,"weight":2,"rise":0},"use":"build"},`,
+    `{"card":{"length":1,"weight":3,"rise":0},"use":"build"}],`,
+    `"best_stars":[["millbrook",3],["heron",1]]}`,
+  ]
+  tab = open_tab("/")
+  tab.store(:local, "progress", lines.join(""))
+  tab.reload()
+  expect text_of(tab, ".sum") == "− 3×2 + 2×2 = −2 | − 3×2 + 3×1 = −3"
+  expect text_of(tab, ".playing-card b") == "3 | 2 | +2 | 2 | 4 | +1 | 1 | 2 | −2 | 3 | 1 | 0"
+  tab.click("New game")
+  stars = List.filled_by(5, i => tab.count(css(".crossing:nth-child({i + 1}) .earned")))
+  expect stars == [3, 1, 0, 0, 0]
+}
