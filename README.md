@@ -8,13 +8,21 @@ It's a web page of HTML and SVG, written in Stet. Stet's pages are experimental,
     stet test           # runs the tests, many of which need Chromium
     stet prove          # proves the claims
 
+## Open questions for the owner
+
+- **Should a tower tip backward?** The brief says that it tips when its sum exceeds the limit. Here a sum of −25 also tips a tower whose limit is 20, which is shown as ±20. Without that, hanging a card would always be safe.
+- **Should every deal be winnable?** They're only shuffled. Of deals 1 to 200 at each crossing, 6 in the 1,000 can't earn three stars however you play, and Lantern Sound's deal 115 can't earn any. Such deals could be skipped.
+- **Should Wren's flag be more honest?** It's not the height that Wren hopes for on about 4 turns in 10, even with a good partner. Weighting honesty more would change how often you win.
+- **Should a replayed deal earn best stars?** It does, though you've seen Wren's cards by then.
+- **Should a save that's been edited by hand be checked further?** It can have Wren tip its tower needlessly, and the verdict then says, wrongly, that Wren had no safe play. It can also claim any best stars. Playing can't lead to either. Checking Wren's plays against its choices would cut short saved games whenever Wren was retuned.
+
 ## How to play
 
 Pick a card (keys 1 to 4), and then build it (B) or hang it (H). Each button says what would happen.
 
 - **Build it,** and its length and rise are added to your half. It has to fit the gap, and end at a height from 1 to 9.
 - **Hang it,** and it's a counterweight, as far behind your tower as it is long. There's no passing.
-- **Either play is a hint.** Your flag moves to the height that your half had, plus the card's rise, and stays within 1 to 9. Wren gives extra weight to meeting at your flag, and prefers plays that keep its own flag honest. Afterward it tells you which of its flags it meant.
+- **Either play is a hint.** Your flag moves to the height that your half had, plus the card's rise, and stays within 1 to 9. Wren gives extra weight to meeting at your flag, and prefers plays that keep its own flag honest. Afterward it tells you which of its flags it meant, and when it saw no way to meet.
 
 The game ends when the gap closes, the turns run out or a tower tips.
 
@@ -25,7 +33,7 @@ The game ends when the gap closes, the turns run out or a tower tips.
 | 1 | No gap and a step of 2, or a gap of 1 and a step of 0 or 1 |
 | 0 | Anything else, or a tipped tower |
 
-There are twenty cards, one for each length and rise, and a chart shows which you haven't seen. New game offers five crossings, and takes a deal number so that a friend can play the same cards. Deals are only shuffled, so three stars may not always be possible. The browser keeps your game and your best stars.
+There are twenty cards, one for each length and rise, and a chart shows which you haven't seen. New game offers five crossings, and takes a deal number so that a friend can play the same cards. A few deals can't be won. The browser keeps your game and your best stars.
 
 ## The rules that it keeps
 
@@ -41,7 +49,7 @@ The game (half.stet, game.stet, join.stet):
 
 Wren, and the saved game that the page draws (partner.stet, progress.stet):
 
-- **Wren chooses from its own hand and the visible plays.** Two games with the same crossing, the same plays and the same hand for Wren get the same play, whatever is in your hand or the deck.
+- **Wren chooses from its own hand and the visible plays.** Two games with the same crossing, the same plays and the same hand for Wren, in the same order, get the same play, whatever is in your hand or the deck.
 - **Wren never tips its tower when it has a safe play.**
 - On its turn Wren always makes a legal play. Its planning comes to an end, and doesn't panic.
 - Saving a play, yours or the one that Wren chose, moves the rebuilt game on by just that play. One that's refused changes nothing. Your best stars change only when a game at that crossing ends with more.
@@ -57,7 +65,7 @@ What you're told (outlook.stet, game.stet, app.stet):
 - No claim says what a view draws, so a right figure could still be shown wrongly, or for the other tower.
 - The claims are about calls that return. Adding a play is proved not to panic, short of running out of stack or memory, but the views and the debrief aren't.
 - The claims about a save cover the methods of `Progress`. Its fields are public, and nothing proves that the page changes it in no other way, or that a view doesn't make up a save to look ahead.
-- A save that's been edited by hand is replayed as far as its plays are legal, but Wren's plays in it needn't be ones that Wren would choose. If one tips Wren's tower, the verdict still says that it had no safe play.
+- A save that's been edited by hand is replayed as far as its plays are legal, but Wren's plays in it needn't be ones that Wren would choose.
 - Wren's cards are hidden from a fair player. The deal's number fixes them all, and once the deck is empty, the chart's four unseen cards are Wren's.
 - The claims in app.stet rely on Stet's model of a page, which is experimental.
 
@@ -67,17 +75,19 @@ What you're told (outlook.stet, game.stet, app.stet):
 - The warning, the question and the verdict appear one past the limit and not at it, forward and backward, and give the right tower's limit. (choices.tests, outcome.tests)
 - The whole page says the same for two deals that look alike from your seat, on every turn while there's a deck. Its drawing and labels are compared on two turns, by a list of attributes. (secrecy.tests)
 - The page asks Wren to play, once, and the browser keeps what's saved. Two tabs can share a game, and the keys and the dialogs work.
-- Wren follows your flag, plays well enough to win often, and recalls its hopes correctly.
+- No button in mid-game loses your game or tips your tower when Enter or Space lands on it more than once. (keys.tests)
+- Wren follows your flag, and plays well enough to win often.
+- Wren only says that it hoped for a height if a star was possible there. (debrief.tests)
 
 Nobody has listened to the sound, and the animations have only been seen in still pictures.
 
 ### Checked at run time
 
-- A save that can't be read, or has a card's figures or the deal's number out of range, gives a fresh game. A deal number that you type has to be from 1 to 9999.
+- A save that can't be read, or has a card's figures or the deal's number out of range, gives a fresh game with no best stars. A deal number that you type has to be from 1 to 9999.
 
 ## Where the brief was silent
 
-- **A tower can also tip backward.** Distances behind it are negative, and the limit is shown as, say, ±20. Otherwise hanging a card would always be safe. A load that equals the limit stands.
+- **Distances behind a tower are negative,** and it can tip either way. A load that equals the limit stands.
 - **A girder's weight acts at its far end,** where it's drawn, which keeps the sums whole.
 - **You may tip your own tower,** since you may have no other play, but the page asks first. A girder that closes the gap and tips the tower loses.
 

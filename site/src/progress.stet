@@ -1,5 +1,6 @@
 // What's kept between visits. A game is kept as its deal and its plays, and is rebuilt by the
-// rules, so no saved text can make a game that couldn't have been played.
+// rules, so no saved text can make an illegal play. Nothing checks that the partner's plays are the
+// ones that it would choose.
 import json { Json }
 import ./crossings { Crossing }
 import ./game { Game }
