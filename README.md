@@ -33,7 +33,7 @@ The game ends when the gap closes, the turns run out or a tower tips.
 | 1 | No gap and a step of 2, or a gap of 1 and a step of 0 or 1 |
 | 0 | Anything else, or a tipped tower |
 
-There are twenty cards, one for each length and rise, and a chart shows which you haven't seen. New game offers five crossings, and takes a deal number so that a friend can play the same cards. A few deals can't be won. The browser keeps your game and your best stars.
+There are twenty cards, one for each length and rise, and a chart shows which you haven't seen. New game offers five crossings, and takes a deal number so that a friend can play the same cards. A few deals can't earn three stars. The browser keeps your game and your best stars.
 
 ## The rules that it keeps
 
