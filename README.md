@@ -8,23 +8,15 @@ It's a web page of HTML and SVG, written in Stet. Stet's pages are experimental,
     stet test           # runs the tests, many of which need Chromium
     stet prove          # proves the claims
 
-## Open questions for the owner
-
-- **Should a tower tip backward?** The brief says that it tips when its sum exceeds the limit. Here a sum of −25 also tips a tower whose limit is 20, which is shown as ±20. Without that, hanging a card would always be safe.
-- **Should every deal be winnable?** They're only shuffled. Of deals 1 to 200 at each crossing, 6 in the 1,000 can't earn three stars however you play, and Lantern Sound's deal 115 can't earn any. Such deals could be skipped.
-- **Should Wren's flag be more honest?** It's not the height that Wren hopes for on about 4 turns in 10, even with a good partner. Weighting honesty more would change how often you win.
-- **Should a replayed deal earn best stars?** It does, though you've seen Wren's cards by then.
-- **Should a save that's been edited by hand be checked further?** It can have Wren tip its tower needlessly, and the verdict then says, wrongly, that Wren had no safe play. It can also claim any best stars. Playing can't lead to either. Checking Wren's plays against its choices would cut short saved games whenever Wren was retuned.
-
 ## How to play
 
 Pick a card (keys 1 to 4), and then build it (B) or hang it (H). Each button says what would happen.
 
 - **Build it,** and its length and rise are added to your half. It has to fit the gap, and end at a height from 1 to 9.
 - **Hang it,** and it's a counterweight, as far behind your tower as it is long. There's no passing.
-- **Either play is a hint.** Your flag moves to the height that your half had, plus the card's rise, and stays within 1 to 9. Wren gives extra weight to meeting at your flag, and prefers plays that keep its own flag honest. Afterward it tells you which of its flags it meant, and when it saw no way to meet.
+- **Either play flies a flag,** which shows where you hope to meet.
 
-The game ends when the gap closes, the turns run out or a tower tips.
+The game ends when the gap closes, the turns run out or a tower tips. A tower tips backward as well as forward, so a load of −25 tips one whose limit is ±20.
 
 | Stars | The join |
 |-|-|
@@ -33,7 +25,29 @@ The game ends when the gap closes, the turns run out or a tower tips.
 | 1 | No gap and a step of 2, or a gap of 1 and a step of 0 or 1 |
 | 0 | Anything else, or a tipped tower |
 
-There are twenty cards, one for each length and rise, and a chart shows which you haven't seen. New game offers five crossings, and takes a deal number so that a friend can play the same cards. A few deals can't earn three stars. The browser keeps your game and your best stars.
+There are twenty cards, one for each length and rise, and a chart shows which you haven't seen. New game offers five crossings, and takes a deal number so that a friend can play the same cards. The browser keeps your game and your best stars. A deal that you replay earns best stars too, though you've seen Wren's cards by then.
+
+### Flags
+
+A height is **within a builder's reach** if their half is at it, or if the cards now in their hand could bring it there: each built or hung, in any order, in the turns that they have left, fitting the present gap, and never tipping their tower.
+
+- **On your turn you can set your flag** to any height from 1 to 9 (F, then the number), or to follow the card (F twice). One that follows the card goes to the height that your half had, plus the card's rise, and stays within 1 to 9. Every new game begins that way. The heights within your reach are marked, and you may flag any other.
+- **A setting goes with your next play,** and stays until you change it. Until you play, Wren doesn't see it, and a reload forgets it. So does a play or a new game in another tab.
+- **Wren picks its flag with its play,** before drawing. It's the height at which Wren then hopes to meet, and in a tie Wren leaves it where it is. Wren gives extra weight to meeting at your flag.
+- **Wren lowers its flag when it sees no way to earn a star,** and may raise it again. If its play ends the game, it flags where its half ends, or lowers the flag if there's no star.
+- **Each tower's gauge lists its flags so far.** After the game, Wren names the cards that it meant to hang and build for each of its flags, or says that it meant to stay put.
+- **A reload keeps every flag,** and the setting of your last play. A save from before flags could be chosen opens as the same game, with its flags where the cards pointed, and Wren says of those only that they followed its cards.
+
+Three rules always hold:
+
+- Wren never bluffs. Just after its play, a flag that it chose is within its reach, using only the cards that it kept.
+- Wren's flag, like its play, comes only from its own hand and the plays and flags that it has seen.
+- A flag never changes a load, what may be played, or a grade.
+
+### Limits
+
+- **Deals stay as they're shuffled,** so a few can't be won. Of deals 1 to 200 at each crossing, 6 in the 1,000 can't earn three stars however you play, and Lantern Sound's deal 115 can't earn any.
+- **A save that's been edited by hand is only checked for legal plays.** It can claim any best stars, and give Wren plays and flags that it wouldn't choose. If Wren then tips needlessly, the verdict still says that it had no safe play.
 
 ## The rules that it keeps
 
