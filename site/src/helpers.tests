@@ -40,6 +40,39 @@ pub fn played_out(crossing: Crossing, deal_number: DealNumber, rounds: Int = 7) 
   progress
 }
 
+// The save that the first release wrote for these plays, yours first, as in "build 4/4/+2, hang
+// 3/1/0". A card is written as length/weight/rise.
+pub fn old_save(crossing: Crossing, deal_number: DealNumber, plays: Str) -> Text {
+  var objects = List<Text>()
+  for play in plays.split(',') {
+    [use, card] = play.words().list() else panic("that's no play")
+    [length, weight, rise] = card.replace("+", "").split('/').list().map(figure => Text(figure))
+      else panic("that's no card")
+    objects.push(
+      "\{\"card\":\{\"length\":{length},\"weight\":{weight},\"rise\":{rise}},\"use\":\"{use}\"}",
+    )
+  }
+
+  "\{\"crossing\":\"{crossing.name}\",\"deal_number\":{deal_number},\"plays\":[{objects.join(",")}]}"
+}
+
+// Unlike `played_out`, a game that's written out stays the same when Wren is retuned.
+pub fn written(crossing: Crossing, deal_number: DealNumber, plays: Str) -> Progress {
+  progress = json.decode<Progress>(old_save(crossing, deal_number, plays))
+  expect progress.game().turns_taken() == progress.plays.size
+  progress
+}
+
+// These are the plays of Millbrook's deal 1, up to a gap of 1.
+pub const to_a_gap_of_one = "build 4/4/+2, build 3/1/0, hang 3/3/+1, build 1/2/+1, "
+  + "hang 3/4/-2, hang 2/2/0, build 3/2/+2, hang 1/3/0"
+
+// These are the plays of Frost Narrows' deal 21, up to your last turn, and then to the end.
+pub const to_the_last_turn = "hang 2/3/+2, hang 2/3/-1, build 2/2/0, build 1/3/0, build 1/2/-2, "
+  + "build 2/1/-2, hang 3/1/0, hang 1/1/+2, hang 3/2/+2, hang 3/4/-2, build 4/2/0, hang 1/1/-1"
+
+pub const to_a_daring_leap = to_the_last_turn + ", hang 2/4/+1, build 4/4/+2"
+
 pub fn open_saved(progress: Progress) -> BrowserTab {
   tab = open_tab("/")
   tab.store(:local, "progress", json.encode(progress))

@@ -1,10 +1,10 @@
 // The end of a game: its grade, what Wren was thinking, and what to play next.
 import ./crossings { Crossing }
 import ./debrief { Recollection, recollections }
-import ./game { Ending, Game }
+import ./game { Ending, Game, Side }
 import ./hand { RevealedCard }
 import ./session
-import ./words { number, piece_text, whose }
+import ./words { name_of, number, piece_text, whose }
 
 pub view Outcome(ending: Ending) {
   <div class="outcome">
@@ -95,7 +95,10 @@ fn reason(game: Game, ending: Ending) -> Text {
     }
     :graded(join) if join.gap > 0 =>
       "The turns ran out with a gap of {join.gap} and a step of {join.step}."
-    :graded(join) if join.step > 0 => "You closed the gap, with a step of {join.step}."
+    :graded(join) if join.step > 0 => {
+      closer: Side = if game.turns_taken() % 2 == 1 { :you } else { :partner }
+      "{name_of(closer)} closed the gap, with a step of {join.step}."
+    }
     :graded(_) => "You met at height {game.half(:you).tip.height}, with no gap and no step."
   }
 }

@@ -4,7 +4,7 @@ import ./half { Play }
 import ./progress { Progress }
 import ./helpers {
   gentle_climb, long_climb, open_saved, play, play_to_the_last_girder, played_out, short_drop,
-  text_of,
+  text_of, to_a_daring_leap, written,
 }
 
 with test_tabs
@@ -55,8 +55,16 @@ test "a step of 1 earns two stars, and Wren owns up to a misleading flag" {
     == "I hung length 2, weight 3, rise +2. I flagged 8, but hoped for 6."
 }
 
+test "the verdict names Wren when its girder closes the gap with a step" {
+  plays = "build 4/4/+2, build 2/3/+2, hang 3/2/+2, build 3/2/-1, build 1/2/+1, hang 3/4/-2, "
+    + "hang 1/3/0, hang 4/4/-1, hang 2/2/0, build 2/4/+1"
+  tab = open_saved(written(:millbrook, 1341, plays))
+  expect text_of(tab, "#verdict, #reason")
+    == "A small bump | Wren closed the gap, with a step of 1."
+}
+
 test "when the turns run out, the join is graded as it stands" {
-  tab = open_saved(played_out(:frost, 21))
+  tab = open_saved(written(:frost, 21, to_a_daring_leap))
   expect text_of(tab, "#verdict, #reason")
     == "A daring leap | The turns ran out with a gap of 1 and a step of 0."
   expect text_of(tab, ".standing dd") == "1 | 0 | 0 | 0"
