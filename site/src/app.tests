@@ -22,17 +22,18 @@ test "you build a girder, Wren answers, and both survive a reload" {
   tab.reload()
   expect picture_label(tab) == one_girder_each
   expect text_of(tab, ".turn")
-    == "Your turn. Wren built length 3, weight 1, rise 0, which hints at height 5."
+    == "Your turn. Wren built length 3, weight 1, rise 0, and flagged height 5."
   expect tab.count(css(".playing-card")) == 4 and not tab.is_visible(long_climb)
 }
 
 test "each choice says what it would lead to" {
   tab = open_tab("/")
   tab.click(long_climb)
-  expect text_of(tab, "#outlook-build") == "End at height 5, with a gap of 8. Load 0 + 4×4 = 16"
+  expect text_of(tab, "#outlook-build")
+    == "End at height 5, with a gap of 8, and flag 5. Load 0 + 4×4 = 16"
   play(tab, long_climb, "Build it")
   tab.click(gentle_climb)
-  expect text_of(tab, "#outlook-build") == "Your tower would tip! Load 16 + 3×7 = 37"
+  expect text_of(tab, "#outlook-build") == "Your tower would tip! You'd flag 6. Load 16 + 3×7 = 37"
   expect text_of(tab, "#outlook-hang") == "Stay at height 5, and flag 6. Load 16 − 3×3 = 7"
 }
 

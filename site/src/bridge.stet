@@ -44,7 +44,9 @@ pub view Preview(frame: Frame, seat: Seat, card: Card) {
       <Span frame={frame} side={:you} from={seat.own.tip} card={card}/>
     }
     <Counterweight frame={frame} side={:you} card={card} earlier={seat.own.pieces}/>
-    <Flag frame={frame} side={:you} height={seat.own.tip.hint_of(card)}/>
+    if seat.own.tip.flag_of(Play { card, use: :hang }) is some(height) {
+      <Flag frame={frame} side={:you} height={height}/>
+    }
   </g>
 }
 

@@ -3,7 +3,7 @@ import ./game { Misfit, Seat }
 import ./half { Play, Use }
 import ./outlook { outlook }
 import ./session
-import ./words { number, term }
+import ./words { flag_text, number, term }
 
 pub view Choices() {
   <div class="choices side-you">
@@ -42,12 +42,13 @@ fn outlook_text(seat: Seat, play: Play) -> Text {
   (now, next) = (seat.own.tip, seat.own.tip.after(play))
   sum =
     "Load {number(now.load)} {term(play.card.weight, now.distance_of(play))} = {number(next.load)}"
+  flag = flag_text(now.flag_of(play))
   match outlook(seat, play) {
     :refused(reason) => misfit_text(reason)
-    :tips => "Your tower would tip!\n{sum}"
-    :stays(height, flag) => "Stay at height {height}, and flag {flag}.\n{sum}"
-    :extends(height, gap) => "End at height {height}, with a gap of {gap}.\n{sum}"
-    :joins(step) if step > 0 => "Join the bridge, with a step of {step}.\n{sum}"
-    :joins(_) => "Join the bridge, dead level!\n{sum}"
+    :tips => "Your tower would tip! You'd flag {flag}.\n{sum}"
+    :stays(height) => "Stay at height {height}, and flag {flag}.\n{sum}"
+    :extends(height, gap) => "End at height {height}, with a gap of {gap}, and flag {flag}.\n{sum}"
+    :joins(step) if step > 0 => "Join the bridge, with a step of {step}, and flag {flag}.\n{sum}"
+    :joins(_) => "Join the bridge, dead level, and flag {flag}!\n{sum}"
   }
 }

@@ -7,7 +7,13 @@ import ./words { card_text }
 // These are second turns at Frost Narrows, where your limit is 10 and Wren's is 22.
 test "a play that takes your tower just to its limit gets no warning, and stands" with test_tabs {
   (deal_number, card, choice, told, load) = each(
-    (4, card_of(2, -2), "Build it", "End at height 5, with a gap of 8. Load 4 + 1×6", "10"),
+    (
+      4,
+      card_of(2, -2),
+      "Build it",
+      "End at height 5, with a gap of 8, and flag 5. Load 4 + 1×6",
+      "10",
+    ),
     (10, card_of(2, 1), "Hang it", "Stay at height 6, and flag 7. Load −2 − 4×2", "−10"),
   )
   tab = open_saved(played_out(:frost, deal_number, rounds: 1))
@@ -21,13 +27,14 @@ test "a play that takes your tower just to its limit gets no warning, and stands
 
 test "a play that goes one past your limit gets a warning and a question, and falls"
     with test_tabs {
-  (deal_number, card, choice, sum, load, way) = each(
-    (4, card_of(3, 0), "Build it", "4 + 1×7", "11", "right"),
-    (13, card_of(2, 1), "Hang it", "−3 − 4×2", "−11", "left"),
+  (deal_number, card, choice, sum, load, way, flag) = each(
+    (4, card_of(3, 0), "Build it", "4 + 1×7", "11", "right", 7),
+    (13, card_of(2, 1), "Hang it", "−3 − 4×2", "−11", "left", 7),
   )
   tab = open_saved(played_out(:frost, deal_number, rounds: 1))
   tab.click(card_text(card))
-  expect text_of(tab, ".tips > *") == "{choice} | Your tower would tip! Load {sum} = {load}"
+  expect text_of(tab, ".tips > *")
+    == "{choice} | Your tower would tip! You'd flag {flag}. Load {sum} = {load}"
   tab.click(choice)
   expect tab.is_visible("Its load would be {load}, and it can only take 10 either way.")
   tab.click("Let it fall")
@@ -50,7 +57,10 @@ test "you're told why a girder can't be built, and not that it would tip" {
 
 test "a girder that closes the gap is only called a join if your tower would stand" {
   card = card_of(3, 1)
-  expect told_of_building(card, 4, 3, limit: 9) == "Join the bridge, dead level!\nLoad 0 + 3×3 = 9"
-  expect told_of_building(card, 2, 3) == "Join the bridge, with a step of 2.\nLoad 0 + 3×3 = 9"
-  expect told_of_building(card, 4, 3, limit: 8) == "Your tower would tip!\nLoad 0 + 3×3 = 9"
+  expect told_of_building(card, 4, 3, limit: 9)
+    == "Join the bridge, dead level, and flag 5!\nLoad 0 + 3×3 = 9"
+  expect told_of_building(card, 2, 3)
+    == "Join the bridge, with a step of 2, and flag 3.\nLoad 0 + 3×3 = 9"
+  expect told_of_building(card, 4, 3, limit: 8)
+    == "Your tower would tip! You'd flag 5.\nLoad 0 + 3×3 = 9"
 }

@@ -3,7 +3,8 @@
 import ./cards { Card, all_cards, copies_in_pack, shuffled_cards }
 import ./crossings { Crossing }
 import ./half {
-  Half, Play, Tip, highest_height, length_built, lowest_height, rise_built, weight_times_distance,
+  Half, Play, Signal, Tip, highest_height, is_flag_for, length_built, lowest_height, rise_built,
+  weight_times_distance,
 }
 import ./join { Join }
 
@@ -235,10 +236,10 @@ pub fn Game.play(edit self, side: Side, play: Play) -> Bool {
   claim if result { @half(side).tip == old @half(side).tip.after(play) }
   claim if result { @half(side).plays() == old @half(side).plays() + [play] }
   claim if result {
-    @half(side).flag() is some(flag)
-      and flag == max(1, min(9, old @half(side).tip.height + play.card.rise))
+    is_flag_for(@half(side).flag(), play, old @half(side).tip.height)
   }
 
+  claim (old @half(side).pieces).is_prefix_of(@half(side).pieces)
   claim if result {
     @turns_taken() == old @turns_taken() + 1 and @to_play() != side
   }
@@ -267,4 +268,26 @@ pub fn Game.after(self, play: Play) -> Game? {
   side = try @to_play()
   var next = copy self
   if next.play(side, play) { next } else { none }
+}
+
+// Whether two games have the same cards in the same places, whatever their flags have been.
+spec fn are_alike_but_for_flags(one: Game, another: Game) -> Bool {
+  one.crossing == another.crossing and one.deck == another.deck and every side: Side {
+    one.hand(side) == another.hand(side)
+      and one.half(side).tip == another.half(side).tip
+      and one.half(side).pieces.size == another.half(side).pieces.size
+  }
+}
+
+// A flag never changes a load, what may be played, or a grade. The two games are still alike after
+// the play, so the same goes for every later turn.
+pub proof fn a_flag_changes_nothing_else(one: Game, another: Game, play: Play, signal: Signal) {
+  require are_alike_but_for_flags(one, another)
+
+  spec reflagged = Play { ..play, signal }
+  claim one.ending() == another.ending() and one.to_play() == another.to_play()
+  claim (one.after(play) is none) == (another.after(reflagged) is none)
+  claim if one.after(play) is some(next) and another.after(reflagged) is some(other_next) {
+    are_alike_but_for_flags(next, other_next)
+  }
 }

@@ -9,8 +9,13 @@ pub type Height = Int where lowest_height <= it <= highest_height
 
 // A card is either built onto the bridge, or hung behind the tower as a counterweight.
 pub type Use = build | hang
-pub data Play { card: Card, use: Use }
+
+// What a play does with its builder's flag. In a save from before flags could be chosen, every play
+// follows its card.
+pub type Signal = follow_card | fly(Height) | lower
+pub data Play { card: Card, use: Use, signal: Signal = :follow_card }
 pub Use is Json
+pub Signal is Json
 pub Play is Json
 
 // Where a half ends, and the sum of weight times distance on its tower.
@@ -39,16 +44,29 @@ pub spec fn Tip.could_follow(self, start: Tip, plays: Int, gap: Int) -> Bool {
     and (@load - start.load).abs() <= 1000 * plays
 }
 
-// The height that playing this card hints at. Building it goes there, and hanging it only points.
-pub fn Tip.hint_of(self, card: Card) -> Height {
-  (@height + card.rise).clamp(lowest_height, highest_height)
+// The height that a play from this tip would flag, or none if it lowers the flag.
+pub fn Tip.flag_of(self, play: Play) -> Height? {
+  match play.signal {
+    :follow_card => (@height + play.card.rise).clamp(lowest_height, highest_height)
+    :fly(height) => height
+    :lower => none
+  }
+}
+
+// Whether this is the flag that the rules give for a play from that height.
+pub spec fn is_flag_for(flag: Height?, play: Play, from: Int) -> Bool {
+  match play.signal {
+    :follow_card => flag is some(height) and height == max(1, min(9, from + play.card.rise))
+    :fly(chosen) => flag == chosen
+    :lower => flag is none
+  }
 }
 
 // A tower can go over either way: into the river, or back onto its bank.
 pub fn exceeds(load: Int, limit: Int) -> Bool { load.abs() > limit }
 
-// A card that's been played, with where its weight acts and the height that it hinted at.
-pub data Piece { card: Card, use: Use, distance: Int, hint: Height }
+// A card that's been played, with where its weight acts and the flag that went with it.
+pub data Piece { card: Card, use: Use, signal: Signal, distance: Int, flag: Height? }
 
 pub spec fn length_built(pieces: [Piece]) -> Int {
   pieces.sum(piece => if piece.use == :build { Int(piece.card.length) } else { 0 })
@@ -84,7 +102,7 @@ pub fn Half.new(bank: Height, limit: Size) -> Half {
 }
 
 pub spec fn Half.plays(self) -> [Play] {
-  @pieces.map(piece => Play { card: piece.card, use: piece.use })
+  @pieces.map(piece => Play { card: piece.card, use: piece.use, signal: piece.signal })
 }
 
 pub spec fn Half.is_in_bounds(self) -> Bool {
@@ -95,10 +113,17 @@ pub fn Half.add(edit self, play: Play) {
   claim @pieces.size == old @pieces.size + 1 and @pieces[..@pieces.size - 1] == old @pieces
   claim @pieces.last() is some(piece) and piece.card == play.card and piece.use == play.use
   claim @is_tipped() == old @would_tip(play)
-  claim @flag() is some(flag) and flag == max(1, min(9, old @tip.height + play.card.rise))
+  claim is_flag_for(@flag(), play, old @tip.height)
 
-  Play { card, use } = play
-  @pieces.push(Piece { card, use, distance: @tip.distance_of(play), hint: @tip.hint_of(card) })
+  Play { card, use, signal } = play
+  @pieces.push(Piece {
+    card,
+    use,
+    signal,
+    distance: @tip.distance_of(play),
+    flag: @tip.flag_of(play),
+  })
+
   @tip = @tip.after(play)
 }
 
@@ -110,8 +135,8 @@ pub fn Half.is_tipped(self) -> Bool {
 
 pub fn Half.would_tip(self, play: Play) -> Bool { exceeds(@tip.after(play).load, @limit) }
 
-// The height that this builder's latest play hinted at.
-pub fn Half.flag(self) -> Height? { @pieces.last()?.hint }
+// This is none before the builder's first play, and while their flag is lowered.
+pub fn Half.flag(self) -> Height? { @pieces.last()?.flag }
 
 // A piece, with the half's tip before and after it was played.
 pub data Stage { piece: Piece, from: Tip, to: Tip }
@@ -119,7 +144,7 @@ pub data Stage { piece: Piece, from: Tip, to: Tip }
 pub fn Half.stages(self) -> List<Stage> {
   var stages = List<Stage>(), from = Tip { reach: 0, height: @bank, load: 0 }
   for piece in @pieces {
-    to = from.after(Play { card: piece.card, use: piece.use })
+    to = from.after(Play { card: piece.card, use: piece.use, signal: piece.signal })
     stages.push(Stage { piece, from, to })
     from = to
   }

@@ -29,13 +29,20 @@ test "a warning that a play would tip the tower comes true" (plays: List<Play>, 
   expect half_after(plays).would_tip(next) == half_after(plays + [next]).is_tipped()
 }
 
-test "each play hints at the tip's height plus its rise, even if it's only hung" {
+test "a flag that follows the card is at the tip's height plus its rise, even if it's only hung" {
   expect half_after([]).flag() is none
   expect half_after([climb]).flag() == 6
   expect half_after([climb, heavy_climb, counterweight]).flag() == 6
 }
 
 test "a flag stops at the top and the bottom of the tower" {
-  expect Half(8, 20).tip.hint_of(card_of(1, 2)) == 9
-  expect Half(2, 20).tip.hint_of(card_of(1, -2)) == 1
+  expect Half(8, 20).tip.flag_of(Play { card: card_of(1, 2), use: :hang }) == 9
+  expect Half(2, 20).tip.flag_of(Play { card: card_of(1, -2), use: :hang }) == 1
+}
+
+test "a play can fly any flag or lower it, and leaves the same tip" {
+  plays = [Play { ..climb, signal: :fly(1) }, Play { ..counterweight, signal: :lower }, heavy_climb]
+  expect half_after(plays).pieces.map(piece => piece.flag) == [1, none, 7]
+  expect half_after(plays[..2]).flag() is none
+  expect half_after(plays).tip == half_after([climb, counterweight, heavy_climb]).tip
 }

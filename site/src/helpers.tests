@@ -49,7 +49,7 @@ pub fn old_save(crossing: Crossing, deal_number: DealNumber, plays: Str) -> Text
     [length, weight, rise] = card.replace("+", "").split('/').list().map(figure => Text(figure))
       else panic("that's no card")
     objects.push(
-      "\{\"card\":\{\"length\":{length},\"weight\":{weight},\"rise\":{rise}},\"use\":\"{use}\"}",
+      "\{\"card\":\{\"length\":{length},\"weight\":{weight},\"rise\":{rise}},\"use\":\"{use}\"}"
     )
   }
 

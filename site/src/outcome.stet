@@ -71,7 +71,7 @@ view Debrief() {
 }
 
 fn hope_text(memory: Recollection) -> Text {
-  flag = memory.piece.hint
+  flag = memory.piece.flag else return "I lowered my flag."
   match memory.hope {
     some(hope) if hope == flag => "I flagged {flag}, and meant it."
     some(hope) => "I flagged {flag}, but hoped for {hope}."

@@ -42,7 +42,8 @@ test "a step of 1 earns two stars, and Wren owns up to a misleading flag" {
   play_to_the_last_girder(tab)
   play(tab, "length 3, weight 2, rise −1", "Hang it")
   tab.click("length 1, weight 2, rise −2")
-  expect text_of(tab, "#outlook-build") == "Join the bridge, with a step of 1. Load 3 + 2×8 = 19"
+  expect text_of(tab, "#outlook-build")
+    == "Join the bridge, with a step of 1, and flag 5. Load 3 + 2×8 = 19"
   tab.click("Build it")
   expect text_of(tab, "#verdict, #reason") == "A small bump | You closed the gap, with a step of 1."
   expect tab.count(css(".earned")) == 2

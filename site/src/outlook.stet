@@ -6,7 +6,7 @@ import ./join { Join }
 pub type Outlook =
   | refused(Misfit)
   | tips
-  | stays(height: Int, flag: Int)
+  | stays(height: Int)
   | extends(height: Int, gap: Int)
   | joins(step: Int)
 
@@ -19,7 +19,7 @@ pub fn outlook(seat: Seat, play: Play) -> Outlook {
   if seat.own.would_tip(play) { return :tips }
   gap = seat.gap - (next.reach - now.reach)
   match play.use {
-    :hang => :stays(now.height, now.hint_of(play.card))
+    :hang => :stays(now.height)
     :build if gap > 0 => :extends(next.height, gap)
     :build => :joins((next.height - seat.other.tip.height).abs())
   }
@@ -33,10 +33,12 @@ pub proof fn an_outlook_comes_true(game: Game, play: Play) {
   claim (told is :refused(_)) == (game.after(play) is none)
   claim if game.after(play) is some(next) { (told == :tips) == (next.ending() == :tipped(:you)) }
   claim if game.after(play) is some(next) {
+    next.half(:you).flag() == game.seat(:you).own.tip.flag_of(play)
+  }
+
+  claim if game.after(play) is some(next) {
     match told {
-      :stays(height, flag) => next.join() == game.join()
-        and next.half(:you).tip.height == height
-        and next.half(:you).flag() == flag
+      :stays(height) => next.join() == game.join() and next.half(:you).tip.height == height
       :extends(height, gap) => next.half(:you).tip.height == height
         and next.join().gap == gap
         and 0 < gap < game.join().gap

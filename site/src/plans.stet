@@ -36,7 +36,7 @@ pub fn appraise(seat: Seat, worths: Grid, play: Play) -> Appraisal {
   })
 
   // The flag wins a tie, since it then misleads nobody.
-  flag = seat.own.tip.hint_of(play.card)
+  flag = (seat.own.tip.height + play.card.rise).clamp(1, highest_height)
   var best_height: Int = flag
   for height, worth in best_at {
     if worth > best_at[best_height] { best_height = height }

@@ -1,4 +1,5 @@
-import ./cards { Card }
+import ./cards { Card, card_of }
+import ./helpers { to_a_gap_of_one, written }
 import ./partner { choose }
 
 fn play_a_round(edit progress: Progress) {
@@ -43,6 +44,14 @@ test "a game that's saved and read back after each play is the game that was pla
     progress = json.decode<Progress>(json.encode(progress))
     expect progress.game() == game
   }
+}
+
+test "a save keeps each flag, and one from before flags could be chosen follows the cards" {
+  var progress = written(:millbrook, 1, to_a_gap_of_one)
+  progress.add_your_play(Play { card: card_of(3, -1), use: :hang, signal: :fly(9) })
+  game = json.decode<Progress>(json.encode(progress)).game()
+  expect game.half(:you).pieces.map(piece => piece.flag) == [5, 6, 3, 7, 9]
+  expect game.half(:partner).pieces.map(piece => piece.flag) == [5, 6, 6, 6]
 }
 
 test "plays that are saved after the end of a game are ignored" {

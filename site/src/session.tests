@@ -43,7 +43,7 @@ fn expect_figures(tab: BrowserTab, span: Int, towers: [Tower], turns: Int) {
   if is_over { return }
   expect tab.count(css("td.is-played")) == turns
   if turns > 0 and turns % 2 == 0 {
-    expect text_of(tab, ".turn").ends_with("which hints at height {wrens.flag}.")
+    expect text_of(tab, ".turn").ends_with("and flagged height {wrens.flag}.")
   }
 }
 

@@ -35,12 +35,13 @@ pub fn announce_play(game: Game, side: Side) {
 // A play's note is higher for a higher flag, so two flags that agree sound the same.
 fn tune(game: Game, side: Side) -> List<F64> {
   scale = [262.0, 294.0, 330.0, 392.0, 440.0, 523.0, 587.0, 659.0, 784.0]
+  lowered = 196.0
   fanfare = [392.0, 523.0, 659.0, 784.0, 1047.0]
   match game.ending() {
     some(:tipped(_)) => [311.0, 262.0, 220.0, 185.0, 156.0, 110.0]
     some(ending) if ending.stars() == 0 => [330.0, 262.0]
     some(ending) => fanfare[..ending.stars() + 2]
-    none => if game.half(side).flag() is some(height) { [scale[height - 1]] } else { [] }
+    none => [if game.half(side).flag() is some(height) { scale[height - 1] } else { lowered }]
   }
 }
 

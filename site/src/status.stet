@@ -21,5 +21,8 @@ fn news(game: Game) -> Text {
   piece = game.half(:partner).pieces.last()
     else return "Pick a card, then build it or hang it. Meet Wren at the same height, and don't tip your tower."
 
-  "Wren {piece_text(piece)}, which hints at height {piece.hint}."
+  match piece.flag {
+    some(height) => "Wren {piece_text(piece)}, and flagged height {height}."
+    none => "Wren {piece_text(piece)}, and lowered its flag. It sees no way to meet."
+  }
 }

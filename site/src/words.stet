@@ -1,7 +1,7 @@
 // How the game's things are put into words.
 import ./cards { Card }
 import ./game { Side }
-import ./half { Piece }
+import ./half { Height, Piece }
 
 pub table name_of(side: Side) -> Str {
   :you     => "You"
@@ -29,6 +29,10 @@ pub fn card_text(card: Card) -> Text {
 pub fn piece_text(piece: Piece) -> Text {
   verb = if piece.use == :build { "built" } else { "hung" }
   "{verb} {card_text(piece.card)}"
+}
+
+pub fn flag_text(flag: Height?) -> Text {
+  if flag is some(height) { "{height}" } else { "lowered" }
 }
 
 // One piece's part in a tower's sum, such as "+ 3×5" or "− 4×2".
