@@ -43,6 +43,7 @@ button:not(.plain, .primary, .danger):hover { background: var(--line); color: va
 .river { position: relative; }
 .turn-bar { display: flex; justify-content: space-between; align-items: center; gap: 1rem; }
 .tabletop { display: grid; grid-template-columns: minmax(0, 30rem) minmax(15rem, 1fr) 18rem; gap: 0.75rem 1rem; }
+.in-hand { display: grid; grid-template-rows: 1fr auto; gap: 0.375rem; }
 
 @media (max-width: 960px) {
   .tabletop { grid-template-columns: minmax(0, 30rem) minmax(15rem, 1fr); }

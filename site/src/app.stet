@@ -3,6 +3,7 @@ import ./cards { shuffled_cards }
 import ./choices { Choices }
 import ./chooser { Chooser }
 import ./debrief { recollections }
+import ./flags { FlagSetting }
 import ./game { Game }
 import ./gauges { Gauges }
 import ./hand { Hand, PartnersHand }
@@ -53,7 +54,7 @@ view Page() {
       </nav>
     </header>
     <div class="river">
-      <Scene game={session.game} selected={session.selected}/>
+      <Scene game={session.game} selected={session.selected} signal={session.signal}/>
       if @is_new_here and session.selected is none {
         <Welcome on.read_rules={@is_reading_rules = true}/>
       }
@@ -72,7 +73,7 @@ view Tabletop() {
     <PartnersHand/>
   </div>
   <div class="tabletop">
-    <Hand/>
+    <div class="in-hand"><Hand/><FlagSetting/></div>
     <Choices/>
     <Tracker seat={session.seat}/>
   </div>

@@ -2,7 +2,7 @@
 import ./cards { Card }
 import ./frame { Frame, Point, facing, jib_y, mast_y, y_of }
 import ./game { Seat, Side, misfit }
-import ./half { Half, Piece, Play, Tip, highest_height, lowest_height }
+import ./half { Half, Piece, Play, Signal, Tip, highest_height, lowest_height }
 import ./shapes { Girder, WeightTag }
 
 pub view BridgeHalf(frame: Frame, side: Side, half: Half) {
@@ -38,13 +38,13 @@ pub view BridgeHalf(frame: Frame, side: Side, half: Half) {
 }
 
 // Shows, faintly, both places where the card could go, and the flag that either play would raise.
-pub view Preview(frame: Frame, seat: Seat, card: Card) {
+pub view Preview(frame: Frame, seat: Seat, card: Card, signal: Signal) {
   <g class="preview side-you">
     if misfit(card, seat.own.tip, seat.gap) is none {
       <Span frame={frame} side={:you} from={seat.own.tip} card={card}/>
     }
     <Counterweight frame={frame} side={:you} card={card} earlier={seat.own.pieces}/>
-    if seat.own.tip.flag_of(Play { card, use: :hang }) is some(height) {
+    if seat.own.tip.flag_of(Play { card, use: :hang, signal }) is some(height) {
       <Flag frame={frame} side={:you} height={height}/>
     }
   </g>

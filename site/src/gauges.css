@@ -5,9 +5,10 @@
 h2, p, dd { margin: 0; }
 h2 { color: var(--steel-light); font: inherit; font-weight: 700; letter-spacing: 0; }
 .reading { display: flex; flex-wrap: wrap; justify-content: space-between; align-items: baseline; column-gap: 0.5rem; }
-.load, .sum, dt { color: var(--soft); }
+.load, .flags, .sum, dt { color: var(--soft); }
 .load b { color: white; font-size: 1.125rem; line-height: 1.2; }
-.sum { font-size: 0.8125rem; }
+.flags, .sum { font-size: 0.8125rem; line-height: 1.3; }
+.flags b { color: var(--steel-light); }
 
 .track {
   position: relative;
@@ -30,7 +31,8 @@ dd { color: var(--paper); font-size: 1.75rem; font-weight: 700; line-height: 1.1
   .gauges { grid-template-columns: repeat(2, minmax(0, 1fr)); }
   .gauge { padding: 0.375rem 0.625rem; }
   .reading { display: block; line-height: 1.2; }
-  .sum { font-size: 0.75rem; line-height: 1.2; min-height: 2lh; }
+  .flags, .sum { font-size: 0.75rem; line-height: 1.2; }
+  .sum { min-height: 2lh; }
   .standing { grid-area: 1 / 1 / 2 / 3; gap: 0.5rem; padding: 0.25rem 0.5rem; }
   .standing div { display: flex; align-items: baseline; gap: 0.375rem; }
   dd { font-size: 1.125rem; }

@@ -1,7 +1,7 @@
 // The figures under the river: each tower's load against its limit, and how the game stands.
 import ./game { Game, Side }
 import ./half { Half }
-import ./words { number, term, whose }
+import ./words { flag_text, number, term, whose }
 
 pub view Gauges(game: Game) {
   <div class="gauges">
@@ -32,6 +32,7 @@ view LoadGauge(side: Side, half: Half) {
       ></div>
       <div class="needle" style.left="{@needle}%"></div>
     </div>
+    <p class="flags">"Flags: " <b>{flags_text(half)}</b></p>
     <p class="sum">{sum_text(half)}</p>
   </section>
 }
@@ -40,6 +41,11 @@ view LoadGauge(side: Side, half: Half) {
 fn needle_percent(side: Side, half: Half) -> Int {
   rightward = if side == :you { half.tip.load } else { -half.tip.load }
   (50 + 40 * rightward / half.limit).clamp(1, 99)
+}
+
+fn flags_text(half: Half) -> Text {
+  if half.pieces.is_empty() { return "none yet" }
+  half.pieces.map(piece => flag_text(piece.flag)).join(", ")
 }
 
 fn sum_text(half: Half) -> Text {

@@ -37,6 +37,7 @@ pub view Rules(on.close) {
       <Grades/>
       <section class="wide-only">
         <h3>"Keys"</h3><shortcuts.Sheet commands={keys.commands}/>
+        <p>"Press F and then a number to set your flag, or F twice to have it follow the card."</p>
       </section>
     </div>
     <footer><button class="primary" on.click={on.close()}>"Got it"</button></footer>

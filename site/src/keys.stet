@@ -1,9 +1,9 @@
 // The keyboard's shortcuts.
 import widgets/shortcuts { Command }
-import ./half { Use }
+import ./half { Signal, Use, highest_height, lowest_height }
 import ./session
 
-pub type Shortcut = pick(position: Int) | play(Use)
+pub type Shortcut = pick(position: Int) | play(Use) | set_flag(Signal)
 
 pub const commands: List<Command<Shortcut>> = [
   Command { id: :pick(0), label: "Pick your first card", keys: "1" },
@@ -14,12 +14,27 @@ pub const commands: List<Command<Shortcut>> = [
   Command { id: :play(:hang), label: "Hang the card", keys: "h" },
 ]
 
+// The rules sum these up in a sentence, in place of ten more rows.
+const flag_commands: List<Command<Shortcut>> = flag_shortcuts()
+
+fn flag_shortcuts() -> List<Command<Shortcut>> {
+  var found: List<Command<Shortcut>> = [
+    Command { id: :set_flag(:follow_card), label: "Follow the card", keys: "f f" },
+  ]
+  for height in lowest_height..=highest_height {
+    found.push(Command { id: :set_flag(:fly(height)), label: "Flag {height}", keys: "f {height}" })
+  }
+
+  found
+}
+
 var listener = shortcuts.Listener()
 
 pub fn press(event: KeyEvent) {
-  shortcut = @listener.press(event, commands) else return
+  shortcut = @listener.press(event, commands + flag_commands) else return
   match shortcut {
     :pick(position) => if session.seat.hand.get(position) is some(card) { session.pick_up(card) }
     :play(use) => session.play_selected(use)
+    :set_flag(signal) => session.set_flag(signal)
   }
 }

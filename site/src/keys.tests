@@ -49,10 +49,10 @@ test "no button loses your game or tips your tower when its key lands more than 
   expect tab.count(css(".choice.tips")) == 1
 
   key = each("enter", "space")
-  button = each(0..tab.count(css("button")))
+  button = each(0..tab.count(css("button, input:checked")))
   tab.focus("New game")
   for _ in 0..button { tab.press("tab") }
-  expect tab.count(css("button:focus")) == 1
+  expect tab.count(css("button:focus, input:focus")) == 1
 
   for _ in 0..3 {
     tab.press(key)

@@ -5,7 +5,7 @@ import ./drive { plan_drive }
 import ./finale { Finale, Van }
 import ./frame { Frame, picture_height, water_y, y_of }
 import ./game { Game, Side }
-import ./half { highest_height, lowest_height }
+import ./half { Signal, highest_height, lowest_height }
 import ./scenery { Backdrop, Bank, Water }
 
 // A phone gets a narrower picture in place of a smaller one, so that its numbers stay legible.
@@ -22,7 +22,7 @@ task follow_window {
   }
 }
 
-pub view Scene(game: Game, selected: Card?) {
+pub view Scene(game: Game, selected: Card?, signal: Signal) {
   live frame = Frame { width: @width, span: game.crossing.span }
 
   <svg
@@ -41,7 +41,7 @@ pub view Scene(game: Game, selected: Card?) {
       <BridgeHalf frame={@frame} side={side} half={game.half(side)}/>
     }
     if selected is some(card) {
-      <Preview frame={@frame} seat={game.your_seat()} card={card}/>
+      <Preview frame={@frame} seat={game.your_seat()} card={card} signal={signal}/>
     }
     <Van drive={plan_drive(@frame, game)} is_driving={game.ending() is some(:graded(_))}/>
     <Finale frame={@frame} game={game}/>

@@ -1,17 +1,21 @@
-// The page's state: the saved game, the card that's picked up, and the partner's turn.
+// The page's state: the saved game, the card that's picked up, your flag's setting, and the partner's turn.
 import storage
 import widgets/dialog
 import ./cards { Card }
 import ./crossings { Crossing }
-import ./half { Play, Use }
+import ./half { Play, Signal, Use }
 import ./progress { DealNumber, Progress, deal_count }
 import ./sound { announce_play }
 import ./words { number }
 
 const thinking_time = 1200ms
 
-live saved = storage.slot("progress", Progress {})
+live saved = storage.slot("progress", Progress {}, on.outside_change: @unplayed_signal = none)
 var picked: Card? = none
+
+// A setting is only saved with a play, so until then Wren can't see it. It's dropped if another tab
+// makes that play, or starts a new game.
+var unplayed_signal: Signal? = none
 
 pub live current = @saved.value
 pub live game = @current.game()
@@ -25,9 +29,12 @@ pub live selected = if @game.ending() is none {
   none
 }
 
+// What your next play will do with your flag.
+pub live signal: Signal = @unplayed_signal else (@seat.own.pieces.last()?.signal else :follow_card)
+
 pub fn start(crossing: Crossing, deal_number: DealNumber) {
   @saved.change(it => it.start(crossing, deal_number))
-  @picked = none
+  (@picked, @unplayed_signal) = (none, none)
   Window.focus("hand")
 }
 
@@ -35,11 +42,15 @@ pub fn deal_afresh(crossing: Crossing) { start(crossing, 1 + Random.below(deal_c
 
 pub fn pick_up(card: Card) { @picked = card }
 
+pub fn set_flag(signal: Signal) {
+  if @is_your_turn { @unplayed_signal = signal }
+}
+
 pub action play_selected(use: Use) {
   skip if running
 
   card = @selected else return
-  play = Play { card, use }
+  play = Play { card, use, signal: @signal }
   if not @is_your_turn or not @seat.allows(play) { return }
 
   // Another tab may move the game on while the question is open, and then the answer is stale.
@@ -47,7 +58,7 @@ pub action play_selected(use: Use) {
   if @seat.own.would_tip(play) and not await confirm_tipping(play) { return }
   @saved.change(it => if it == seen { it.add_your_play(play) })
   announce_play(@game, :you)
-  @picked = none
+  (@picked, @unplayed_signal) = (none, none)
   if @game.ending() is none { Window.focus("hand") }
 }
 
