@@ -1,7 +1,7 @@
 import test_tabs { css, open_tab, wait }
 import ./helpers {
-  gentle_climb, light_drop, long_climb, open_saved, picture_label, play, played_out, short_drop,
-  text_of,
+  gentle_climb, light_drop, long_climb, open_saved, picture_label, play, short_drop, text_of,
+  to_the_last_turn, written,
 }
 
 with test_tabs
@@ -112,8 +112,11 @@ test "clicking at random never breaks the page" {
 }
 
 test "you're told when it's your last turn" {
-  expect text_of(open_saved(played_out(:frost, 21, rounds: 5)), ".turn b") == "Your turn."
-  expect text_of(open_saved(played_out(:frost, 21, rounds: 6)), ".turn b") == "Your last turn."
+  expect text_of(
+    open_saved(written(:frost, 21, to_the_last_turn.replace(", build 4/2/0, hang 1/1/-1", ""))),
+    ".turn b",
+  ) == "Your turn."
+  expect text_of(open_saved(written(:frost, 21, to_the_last_turn)), ".turn b") == "Your last turn."
 }
 
 const style_sheet: [u8] = embed "../style.css"

@@ -1,8 +1,14 @@
 import test_tabs { css }
 import ./cards { Card, card_of }
 import ./half { Half, Height }
-import ./helpers { open_saved, played_out, text_of }
+import ./helpers { open_saved, text_of, written }
 import ./words { card_text }
+
+table first_round(deal_number: Int) -> Str {
+  4    => "build 4/1/+1, build 1/1/+2"
+  10   => "hang 1/2/-2, build 3/2/+2"
+  else => "hang 1/3/0, build 1/2/+1"
+}
 
 // These are second turns at Frost Narrows, where your limit is 10 and Wren's is 22.
 test "a play that takes your tower just to its limit gets no warning, and stands" with test_tabs {
@@ -16,7 +22,7 @@ test "a play that takes your tower just to its limit gets no warning, and stands
     ),
     (10, card_of(2, 1), "Hang it", "Stay at height 6, and flag 7. Load −2 − 4×2", "−10"),
   )
-  tab = open_saved(played_out(:frost, deal_number, rounds: 1))
+  tab = open_saved(written(:frost, deal_number, first_round(deal_number)))
   tab.click(card_text(card))
   expect text_of(tab, "[aria-label='{choice}']:not(.tips) span") == "{told} = {load}"
   tab.click(choice)
@@ -31,7 +37,7 @@ test "a play that goes one past your limit gets a warning and a question, and fa
     (4, card_of(3, 0), "Build it", "4 + 1×7", "11", "right", 7),
     (13, card_of(2, 1), "Hang it", "−3 − 4×2", "−11", "left", 7),
   )
-  tab = open_saved(played_out(:frost, deal_number, rounds: 1))
+  tab = open_saved(written(:frost, deal_number, first_round(deal_number)))
   tab.click(card_text(card))
   expect text_of(tab, ".tips > *")
     == "{choice} | Your tower would tip! You'd flag {flag}. Load {sum} = {load}"

@@ -2,11 +2,12 @@
 // over.
 import ./forecast { forecast }
 import ./half { Piece }
-import ./plans { appraise }
+import ./plans { hope_after }
 import ./progress { Progress }
+import ./reach { Plan }
 
-// `hope` is none if the partner saw no way to earn a star.
-pub data Recollection { piece: Piece, hope: Int? }
+// `plan` is how the partner meant to end at its flag. It's none unless it chose to fly one.
+pub data Recollection { piece: Piece, plan: Plan? }
 
 pub fn recollections(progress: Progress) -> List<Recollection> {
   claim if progress.game().ending() is none { result.is_empty() }
@@ -18,10 +19,9 @@ pub fn recollections(progress: Progress) -> List<Recollection> {
   for round, piece in game.half(:partner).pieces {
     turn = 2 * round + 1
     seat = progress.game_before(turn).seat(:partner)
-    found.push(Recollection {
-      piece,
-      hope: appraise(seat, forecast(seat), progress.plays[turn]).hope,
-    })
+    hope = hope_after(seat, forecast(seat), progress.plays[turn])
+    is_flagged = piece.signal is :fly(height) and hope is some(plan) and plan.end.height == height
+    found.push(Recollection { piece, plan: if is_flagged { hope } else { none } })
   }
 
   found

@@ -1,7 +1,7 @@
 // Wren's hopes, checked against a plain search of the joins that could still be made.
 import ./crossings { Crossing }
 import ./game { Seat }
-import ./half { Play, Use }
+import ./half { Play, Signal, Use }
 import ./join { Join }
 import ./progress { DealNumber }
 
@@ -42,23 +42,37 @@ fn your_ends(seat: Seat) -> List<Place> {
   fewest_girders.keys()
 }
 
+// Makes these plays by the game's rules, with no draws, and with your half left as it is.
+fn height_after(take seat: Seat, plays: [Play]) -> Int {
+  for play in plays {
+    expect seat.gap > 0 and seat.turns_left > 0 and seat.allows(play)
+    seat.own.add(play)
+    expect not seat.own.is_tipped()
+    if play.use == :build { seat.gap -= play.card.length }
+    seat.hand.retain(card => card != play.card)
+    seat.turns_left -= 2
+  }
+
+  seat.own.tip.height
+}
+
 fn earns_a_star(span: Int, one: Place, other: Place) -> Bool {
   join = Join { gap: span - one.reach - other.reach, step: (one.height - other.height).abs() }
   join.gap >= 0 and join.grade().stars > 0
 }
 
-test "Wren only hoped for a height that could earn a star, and had a hope if one was in reach" (
+test "Wren only flags a height that its plan reaches and that could earn a star, and flags one if it can" (
   crossing: Crossing,
   deal_number: DealNumber,
-  whims: [u8; 7],
+  whims: [(u8, Signal); 7],
 ) {
   set_time_limit(120s)
   var progress = Progress { crossing, deal_number }
-  for whim in whims {
+  for (whim, signal) in whims {
     seat = progress.game().your_seat()
     safe = allowed_plays(seat).filter(play => not seat.own.would_tip(play))
     plays = if safe.is_empty() { allowed_plays(seat) } else { safe }
-    progress.add_your_play(plays[whim % plays.size])
+    progress.add_your_play(Play { ..plays[whim % plays.size], signal })
     progress.add_partners_play()
   }
 
@@ -67,7 +81,11 @@ test "Wren only hoped for a height that could earn a star, and had a hope if one
   for round, memory in memories {
     seat = progress.game_before(2 * round + 1).seat(:partner)
     wrens = wrens_ends(seat, Play { card: memory.piece.card, use: memory.piece.use })
-    if memory.hope is some(height) {
+    expect memory.piece.signal != :follow_card
+    expect memory.plan.map(plan => plan.end.height) == memory.piece.flag.map(flag => Int(flag))
+    if memory.plan is some(plan) {
+      height = plan.end.height
+      expect height_after(seat, [progress.plays[2 * round + 1]] + plan.plays) == height
       yours = your_ends(seat)
       hoped_for = wrens.filter(end => end.height == height)
       expect hoped_for.any(end => yours.any(other => earns_a_star(crossing.span, end, other)))

@@ -1,6 +1,8 @@
 import json
 import test_tabs { BrowserTab, css, open_tab, wait }
 import ./crossings { Crossing }
+import ./game { Game }
+import ./half { Play }
 import ./partner { choose }
 import ./progress { DealNumber, Progress }
 
@@ -29,11 +31,17 @@ pub fn play_to_the_last_girder(tab: BrowserTab) {
   play(tab, "length 3, weight 2, rise +2", "Build it")
 }
 
+// What Wren would play in your place. You can't lower your flag, so it follows the card instead.
+pub fn stand_in(game: Game) -> Play {
+  play = choose(game.seat(:you)) else panic("your hand is empty")
+  if play.signal == :lower { Play { ..play, signal: :follow_card } } else { play }
+}
+
 // A game in which you make the plays that Wren would make in your place.
 pub fn played_out(crossing: Crossing, deal_number: DealNumber, rounds: Int = 7) -> Progress {
   var progress = Progress { crossing, deal_number }
   for _ in 0..rounds {
-    progress.add_your_play(choose(progress.game().seat(:you)) else panic("your hand is empty"))
+    progress.add_your_play(stand_in(progress.game()))
     progress.add_partners_play()
   }
 

@@ -1,7 +1,7 @@
 import json
 import test_tabs { css, open_tab, wait }
 import ./cards { card_of }
-import ./helpers { open_saved, played_out, text_of }
+import ./helpers { open_saved, text_of, written }
 import ./progress { Progress }
 import ./words { card_text }
 
@@ -40,7 +40,7 @@ test "the keys do nothing while the rules are open" {
 // The game is under way, and the card that's picked up would tip your tower if it were built.
 test "no button loses your game or tips your tower when its key lands more than once" {
   set_time_limit(120s)
-  before = played_out(:frost, 4, rounds: 1)
+  before = written(:frost, 4, "build 4/1/+1, build 1/1/+2")
   tab = open_saved(before)
 
   // With no sound, this can run in the simulated browser.

@@ -4,7 +4,7 @@ import ./debrief { Recollection, recollections }
 import ./game { Ending, Game, Side }
 import ./hand { RevealedCard }
 import ./session
-import ./words { name_of, number, piece_text, whose }
+import ./words { card_text, name_of, number, piece_text, whose }
 
 pub view Outcome(ending: Ending) {
   <div class="outcome">
@@ -71,12 +71,14 @@ view Debrief() {
 }
 
 fn hope_text(memory: Recollection) -> Text {
-  flag = memory.piece.flag else return "I lowered my flag."
-  match memory.hope {
-    some(hope) if hope == flag => "I flagged {flag}, and meant it."
-    some(hope) => "I flagged {flag}, but hoped for {hope}."
-    none => "I flagged {flag}, but saw no way to meet."
-  }
+  flag = memory.piece.flag else return "I lowered my flag, as I saw no way to meet."
+  if memory.piece.signal == :follow_card { return "My flag of {flag} followed my card." }
+
+  // Only a save that's been edited by hand has a chosen flag with no plan behind it.
+  plan = memory.plan else return "I flagged {flag}."
+  if plan.plays.is_empty() { return "I flagged {flag}, and meant to stay put." }
+  steps = plan.plays.map(play => "{play.use.name} {card_text(play.card)}")
+  "I flagged {flag}, and meant to {steps.join(", then ")}."
 }
 
 fn headline(ending: Ending) -> Text {

@@ -3,11 +3,13 @@ import ./cards { card_of }
 import ./half { Play }
 import ./progress { Progress }
 import ./helpers {
-  gentle_climb, long_climb, open_saved, play, play_to_the_last_girder, played_out, short_drop,
+  gentle_climb, long_climb, open_saved, play, play_to_the_last_girder, short_drop, stand_in,
   text_of, to_a_daring_leap, written,
 }
 
 with test_tabs
+
+const no_way = "I lowered my flag, as I saw no way to meet."
 
 test "a level join earns three stars, and leads on to the next crossing" {
   tab = open_tab("/")
@@ -37,7 +39,7 @@ test "a tower can tip backward, and the same deal can be tried again" {
   expect tab.is_visible(long_climb) and text_of(tab, ".standing dd") == "12 | 2 | 12 | 7"
 }
 
-test "a step of 1 earns two stars, and Wren owns up to a misleading flag" {
+test "a step of 1 earns two stars, and Wren says what it meant by each flag" {
   tab = open_tab("/")
   play_to_the_last_girder(tab)
   play(tab, "length 3, weight 2, rise −1", "Hang it")
@@ -51,9 +53,9 @@ test "a step of 1 earns two stars, and Wren owns up to a misleading flag" {
   expect tab.attribute(css(".revealed-card:last-child"), "aria-label")
     == "length 4, weight 4, rise −1"
   expect text_of(tab, ".debrief li:first-child")
-    == "I built length 3, weight 1, rise 0. I flagged 5, and meant it."
+    == "I built length 3, weight 1, rise 0. I flagged 5, and meant to stay put."
   expect text_of(tab, ".debrief li:last-child")
-    == "I hung length 2, weight 3, rise +2. I flagged 8, but hoped for 6."
+    == "I hung length 1, weight 1, rise +2. I flagged 6, and meant to stay put."
 }
 
 test "the verdict names Wren when its girder closes the gap with a step" {
@@ -86,22 +88,9 @@ test "Wren's tower tips by the same rule as yours" {
 
 // Wren seldom tips. This game was found by trying every way to play the first few deals.
 test "Wren plays on when it has no safe play, and the verdict gives Wren's own limit" {
-  var progress = Progress { crossing: :frost, deal_number: 4 }
-  your_plays: List<Play> = [
-    Play { card: card_of(1, 0), use: :build },
-    Play { card: card_of(4, 1), use: :build },
-    Play { card: card_of(4, 2), use: :hang },
-    Play { card: card_of(2, -2), use: :build },
-    Play { card: card_of(3, 0), use: :hang },
-    Play { card: card_of(2, -1), use: :hang },
-    Play { card: card_of(2, 0), use: :build },
-  ]
-  for your_play in your_plays {
-    progress.add_partners_play()
-    progress.add_your_play(your_play)
-  }
-
-  tab = open_saved(progress)
+  plays = "build 1/3/0, build 1/1/+2, build 4/1/+1, build 3/3/+1, hang 4/4/+2, hang 4/4/-1, "
+    + "build 2/1/-2, build 1/1/-1, hang 3/1/0, hang 4/2/0, hang 2/3/-1, hang 4/3/-2, build 2/2/0"
+  tab = open_saved(written(:frost, 4, plays))
   expect text_of(tab, ".side-partner .load") == "Load −18, limit ±22"
   expect tab.count(css(".tipped")) == 0
   wait(2s)
@@ -110,18 +99,52 @@ test "Wren plays on when it has no safe play, and the verdict gives Wren's own l
     == "Its load came to −30, past its limit of ±22. Wren had no safe play left."
   expect text_of(tab, ".tipped .load") == "Load −30, limit ±22"
   expect tab.count(css(".side-partner .falls-right")) == 1
-  expect text_of(tab, ".debrief li:last-child b").ends_with("but saw no way to meet.")
+  expect text_of(tab, ".debrief li:last-child b") == no_way
 }
 
 // You end at height 3. On Wren's last two turns, no card of yours could have earned a star.
-test "Wren doesn't make up a hope when it saw no way to meet" {
-  tab = open_saved(played_out(:millbrook, 37))
-  expect text_of(tab, ".debrief li:nth-child(n+6) b")
-    == "I flagged 8, but saw no way to meet. | I flagged 6, but saw no way to meet."
+test "Wren lowers its flag when it sees no way to meet, and says so then and afterward" {
+  plays = "build 2/3/+2, build 3/2/+2, hang 2/2/0, build 2/1/-2, build 1/3/0, hang 3/4/-2, "
+    + "build 1/2/-2, hang 4/2/0, hang 3/1/0, build 1/1/+2, hang 4/4/-1"
+  tab = open_saved(written(:millbrook, 37, plays))
+  expect text_of(tab, ".half.side-partner .flag") == "7"
+  wait(2s)
+  tab.reload()
+  expect text_of(tab, ".turn").ends_with(", and lowered its flag. It sees no way to meet.")
+  expect tab.count(css(".half.side-partner .flag")) == 0
+
+  play(tab, gentle_climb, "Hang it")
+  expect text_of(tab, "#verdict") == "No crossing today"
+  expect text_of(tab, ".side-partner .flags b") == "7, 5, 3, 5, 7, lowered, lowered"
+  expect text_of(tab, ".debrief li:nth-child(n+5) b")
+    == "My flag of 7 followed my card. | {no_way} | {no_way}"
 }
 
-// On its fifth turn, Wren rates meeting at 5 and at 7 just the same.
+fn finished(take progress: Progress) -> Progress {
+  while progress.game().ending() is none {
+    progress.add_partners_play()
+    progress.add_your_play(stand_in(progress.game()))
+  }
+
+  progress
+}
+
+// This girder leaves Wren at height 7 and load 8, so the next needs a counterweight first.
+test "Wren names the cards that it meant to hang and build, in order" {
+  plays = "build 2/2/0, hang 3/2/+2, build 2/3/+2, build 1/2/+1, hang 3/4/-2"
+  tab = open_saved(finished(written(:millbrook, 24, plays)))
+  expect text_of(tab, ".debrief li:nth-child(3)")
+    == "I built length 3, weight 3, rise +1. I flagged 5, and meant to "
+      + "hang length 4, weight 4, rise +2, then build length 4, weight 3, rise −2."
+}
+
+// Wren's flag is at 7, and on its fifth turn it rates meeting at 6 and at 7 just the same.
 test "Wren stands by a flag that it liked as well as any other height" {
-  tab = open_saved(played_out(:millbrook, 1341))
-  expect text_of(tab, ".debrief li:nth-child(5) b") == "I flagged 7, and meant it."
+  plays = "hang 2/3/-1, hang 3/3/+1, build 1/2/+1, build 1/3/0, build 1/2/-2, hang 1/1/-1, "
+    + "hang 3/2/-1, build 4/4/+2, build 2/1/-2"
+  var progress = written(:frost, 277, plays)
+  progress.plays[7].signal = :fly(7)
+  progress.plays[8].signal = :fly(5)
+  tab = open_saved(finished(progress))
+  expect text_of(tab, ".debrief li:nth-child(5) b").starts_with("I flagged 7, and meant to ")
 }

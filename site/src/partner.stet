@@ -1,12 +1,15 @@
-// The partner's choice of play. The planner only ranks the plays that this file offers it, so no
-// mistake in its guesswork can break the partner's rules.
-import ./forecast { forecast }
+// The partner's choice of play and flag. The planner only ranks the plays that this file offers it,
+// so no mistake in its guesswork can break the partner's rules.
+import ./forecast { Grid, covers_river, forecast }
 import ./game { Game, Seat }
 import ./half { Play }
-import ./plans { appraise }
+import ./plans { hope_after, score_of }
 
 fn allowed_plays(seat: Seat) -> List<Play> {
-  claim every play: Play { result.has(play) == seat.allows(play) }
+  claim every play in result { seat.allows(play) }
+  claim every play: Play {
+    result.has(Play { ..play, signal: :follow_card }) == seat.allows(play)
+  }
 
   builds = seat.hand.map(card => Play { card, use: :build })
   hangs = seat.hand.map(card => Play { card, use: :hang })
@@ -23,20 +26,26 @@ pub fn choose(seat: Seat) -> Play? {
 
   allowed = allowed_plays(seat)
   safe = allowed.filter(play => not seat.own.would_tip(play))
-  best_of(seat, if safe.is_empty() { allowed } else { safe })
+  worths = forecast(seat)
+  best = try best_of(seat, worths, if safe.is_empty() { allowed } else { safe })
+  match hope_after(seat, worths, best) {
+    some(plan) => Play { ..best, signal: :fly(plan.end.height) }
+    none => Play { ..best, signal: :lower }
+  }
 }
 
-fn best_of(seat: Seat, plays: [Play]) -> Play? {
-  proved require seat.is_in_bounds() and every play in plays { seat.allows(play) }
+fn best_of(seat: Seat, worths: Grid, plays: [Play]) -> Play? {
+  proved require seat.is_in_bounds() and covers_river(worths, seat)
+  proved require every play in plays { seat.allows(play) }
   claim if result is some(best) { plays.has(best) } else { plays.is_empty() }
 
-  worths = forecast(seat)
-  plays.max_by(play => appraise(seat, worths, play).score)
+  plays.max_by(play => score_of(seat, worths, play))
 }
 
 pub fn partners_play(game: Game) -> Play? { choose(game.seat(:partner)) }
 
-// Neither your hand nor the order of the deck makes any difference to the partner's play.
+// Neither your hand nor the order of the deck makes any difference to the partner's play, or
+// to the flag that's part of it.
 pub proof fn the_partner_never_peeks(one: Game, another: Game) {
   require one.crossing == another.crossing
   require one.half(:you) == another.half(:you) and one.half(:partner) == another.half(:partner)

@@ -1,16 +1,16 @@
 import ./cards { Card, card_of }
 import ./crossings { Crossing }
-import ./half { Half }
+import ./half { Half, Height, Signal }
 
-fn build(card: Card) -> Play { Play { card, use: :build } }
-fn hang(card: Card) -> Play { Play { card, use: :hang } }
+fn build(card: Card, signal: Signal = :follow_card) -> Play { Play { card, use: :build, signal } }
+fn hang(card: Card, signal: Signal = :follow_card) -> Play { Play { card, use: :hang, signal } }
 
 fn seat_with(hand: List<Card>, gap: Int, limit: Size = 20) -> Seat {
   Seat { hand, own: Half(5, limit), other: Half(5, 20), gap, turns_left: 5 }
 }
 
 test "the partner makes a seamless join when it can" {
-  expect choose(seat_with([card_of(3, 1), card_of(3, 0)], 3)) == build(card_of(3, 0))
+  expect choose(seat_with([card_of(3, 1), card_of(3, 0)], 3)) == build(card_of(3, 0), :fly(5))
 }
 
 test "the partner gives up a seamless join that would tip its tower" {
@@ -19,43 +19,82 @@ test "the partner gives up a seamless join that would tip its tower" {
 }
 
 test "the partner still plays when every play tips its tower" {
-  expect choose(seat_with([card_of(4, 2)], 3, limit: 7)) == hang(card_of(4, 2))
+  expect choose(seat_with([card_of(4, 2)], 3, limit: 7)) == hang(card_of(4, 2), :lower)
 }
 
 test "the partner builds toward your flag" {
   var seat = seat_with([card_of(3, 1), card_of(3, -1)], 7)
   rise = each(-1, 1)
-  seat.other.add(hang(card_of(1, rise)))
-  expect choose(seat) == build(card_of(3, rise))
+
+  // A flag that you've set counts, and not the card that went with it.
+  seat.other.add(each(hang(card_of(1, rise)), hang(card_of(1, -rise), :fly(5 + rise))))
+  expect choose(seat) == build(card_of(3, rise), :fly(5 + rise))
 }
 
-test "of two equal counterweights, the partner hangs the one that points where it can meet" {
+test "the partner flags where it can meet, whichever way its counterweight points" {
   rise = each(-1, 1)
-  pointers = [-1, 1].map(way => Card { length: 4, weight: 3, rise: way })
+  counterweight = Card { length: 4, weight: 3, rise: each(-1, 1) }
 
   // This card would join your half, but not until there's a counterweight.
   closer = Card { length: 3, weight: 4, rise }
-  var seat = Seat { ..seat_with(pointers + [closer], 3, limit: 12), other: Half(5 + rise, 20) }
+  var seat = Seat { ..seat_with([counterweight, closer], 3, limit: 12), other: Half(5 + rise, 20) }
   seat.own.add(build(Card { length: 1, weight: 1, rise: 0 }))
-  expect choose(seat) == hang(Card { length: 4, weight: 3, rise })
+  expect choose(seat) == hang(counterweight, :fly(5 + rise))
+}
+
+test "in a tie, the partner leaves its flag where it is" {
+  // After a counterweight, either girder would close the gap with a step of 1. Your tower can't
+  // take a girder, so waiting for you is no use.
+  girders = [-1, 1].map(rise => Card { length: 3, weight: 4, rise })
+  var seat = Seat {
+    ..seat_with(girders + [card_of(4, 1)], 3, limit: 9),
+    other: Half(5, 0),
+    turns_left: 3,
+  }
+
+  flag: Height = each(4, 6)
+  seat.own.add(hang(card_of(1, -1), :fly(flag)))
+  expect choose(seat) == hang(card_of(4, 1), :fly(flag))
+}
+
+test "the partner lowers its flag while it sees no star, and raises it again with a better card" {
+  var seat = Seat {
+    ..seat_with([card_of(1, 2), card_of(2, 2)], 1),
+    other: Half(1, 0),
+    turns_left: 3,
+  }
+
+  first = choose(seat) else panic("no play")
+  expect first.use == :hang and first.signal == :lower
+  seat.own.add(first)
+  seat.hand = [card_of(1, -2)]
+  expect choose(seat) == build(card_of(1, -2), :fly(3))
 }
 
 test "however you play, the partner answers, and tips only if it must" (
   crossing: Crossing,
   deal_number: Int,
-  whims: [u8; 7],
+  whims: [(u8, Signal); 7],
 ) {
   var game = Game(crossing, deal_number)
-  for whim in whims {
+  for (whim, signal) in whims {
     seat = game.seat(:you)
     safe = allowed_plays(seat).filter(play => not seat.own.would_tip(play))
-    if safe.is_empty() or not game.play(:you, safe[whim % safe.size]) { return }
+    if safe.is_empty() or not game.play(:you, Play { ..safe[whim % safe.size], signal }) { return }
     if game.ending() is not none { return }
 
     could_stand = allowed_plays(game.seat(:partner)).any(play => stands_after(game, play))
     expect take_partners_turn(edit game) is not none
     expect game.half(:partner).is_tipped() == not could_stand
+    expect_last_flag(game)
   }
+}
+
+// If the partner has just ended the game, its flag is where its half ends, or lowered for no star.
+fn expect_last_flag(game: Game) {
+  ending = game.ending() else return
+  half = game.half(:partner)
+  expect half.flag() == if ending.stars() > 0 { Height.of(half.tip.height) } else { none }
 }
 
 fn stands_after(take game: Game, play: Play) -> Bool {
@@ -70,6 +109,7 @@ fn tally(crossing: Crossing, deals: Int) -> List<Int> {
     while game.to_play() is some(side) {
       play = choose(game.seat(side)) else panic("a hand ran out")
       if not game.play(side, play) { panic("a chosen play was refused") }
+      if side == :partner { expect_last_flag(game) }
     }
 
     counts[if game.ending() is some(:graded(join)) { join.grade().stars } else { 4 }] += 1
@@ -82,4 +122,18 @@ test "two builders as good as the partner often meet, and seldom tip" {
   set_time_limit(120s)
   counts = tally(Crossing.all[each(0..Crossing.all.size)], 30)
   expect counts[3] >= 10 and counts[4] <= 3
+}
+
+// These are the figures from when each flag had to follow its card.
+test "choosing for both seats, the partner earns three stars as often as it did, and none as seldom" {
+  set_time_limit(120s)
+  (crossing, seamless, starless) = each(
+    (Crossing.millbrook, 881, 11),
+    (Crossing.heron, 785, 23),
+    (Crossing.ember, 695, 47),
+    (Crossing.frost, 635, 58),
+    (Crossing.lantern, 590, 75),
+  )
+  counts = tally(crossing, 1000)
+  expect counts[3] >= seamless and counts[0] + counts[4] <= starless
 }

@@ -1,4 +1,5 @@
-// The page's state: the saved game, the card that's picked up, your flag's setting, and the partner's turn.
+// The page's state: the saved game, the card that's picked up, your flag's setting, and the
+// partner's turn.
 import storage
 import widgets/dialog
 import ./cards { Card }

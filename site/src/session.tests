@@ -2,17 +2,22 @@
 import json
 import test_tabs { BrowserTab, css, wait }
 import ./game { Game, Side }
-import ./helpers { open_saved, picture_label, text_of }
+import ./helpers { open_saved, picture_label, stand_in, text_of }
 import ./partner { choose }
 import ./words { card_text }
 
 with test_tabs
 
-data Tower { height: Int, limit: Int, reach: Int = 0, load: Int = 0, flag: Text = "" }
+data Tower { height: Int, limit: Int, reach: Int = 0, load: Int = 0, flags: List<Text> = [] }
 
 fn Tower.add(edit self, play: Play) {
   Card { length, weight, rise } = play.card
-  @flag = "{max(1, min(9, @height + rise))}"
+  @flags.push(match play.signal {
+    :follow_card => "{max(1, min(9, @height + rise))}"
+    :fly(height) => "{height}"
+    :lower => "lowered"
+  })
+
   if play.use == :build {
     @reach += length
     @height += rise
@@ -27,7 +32,10 @@ fn expect_figures(tab: BrowserTab, span: Int, towers: [Tower], turns: Int) {
     tower = towers[Int(side)]
     expect text_of(tab, ".side-{side.name} .load").replace("−", "-")
       == "Load {tower.load}, limit ±{tower.limit}"
-    expect text_of(tab, ".half.side-{side.name} .flag") == tower.flag
+    flag = tower.flags.last() else ""
+    expect text_of(tab, ".half.side-{side.name} .flag") == if flag == "lowered" { "" } else { flag }
+    expect text_of(tab, ".side-{side.name} .flags b")
+      == if tower.flags.is_empty() { "none yet" } else { tower.flags.join(", ") }
     expect tab.is_visible(css(".side-{side.name}.tipped")) == (tower.load.abs() > tower.limit)
   }
 
@@ -42,8 +50,14 @@ fn expect_figures(tab: BrowserTab, span: Int, towers: [Tower], turns: Int) {
   expect tab.is_visible(css(".verdict")) == is_over
   if is_over { return }
   expect tab.count(css("td.is-played")) == turns
-  if turns > 0 and turns % 2 == 0 {
-    expect text_of(tab, ".turn").ends_with("and flagged height {wrens.flag}.")
+  if turns % 2 == 0 and wrens.flags.last() is some(flag) {
+    news = if flag == "lowered" {
+      "lowered its flag. It sees no way to meet"
+    } else {
+      "flagged height {flag}"
+    }
+
+    expect text_of(tab, ".turn").ends_with("and {news}.")
   }
 }
 
@@ -63,12 +77,18 @@ test "at every crossing the page shows each play as it was chosen, with the righ
   ]
   expect_figures(tab, crossing.span, towers, 0)
   while played.to_play() is some(side) {
-    play = choose(played.seat(side)) else panic("a hand ran out")
+    play = if side == :you {
+      stand_in(played)
+    } else {
+      choose(played.seat(side)) else panic("a hand ran out")
+    }
+
     expect played.play(side, play)
     plays.push(play)
     towers[Int(side)].add(play)
     if side == :you {
       tab.click(card_text(play.card))
+      tab.click(if play.signal is :fly(height) { "Flag {height}" } else { "Follow the card" })
       tab.click(if play.use == :build { "Build it" } else { "Hang it" })
       if towers[0].load.abs() > towers[0].limit { tab.click("Let it fall") }
     } else {

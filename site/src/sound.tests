@@ -1,4 +1,6 @@
 import test_tabs { open_tab }
+import ./cards { card_of }
+import ./half { Play }
 import ./helpers { played_out }
 
 test "two flags that agree sound the same" {
@@ -12,4 +14,10 @@ test "muting outlasts a reload" with test_tabs {
   tab.click("Mute")
   tab.reload()
   expect tab.attribute("Mute", "aria-pressed") == "true"
+}
+
+test "a lowered flag sounds below every height" {
+  var game = Game(:millbrook, 1)
+  expect game.play(:you, Play { card: card_of(3, 1), use: :hang, signal: :lower })
+  expect tune(game, :you) == [196.0]
 }
