@@ -28,11 +28,11 @@ button:not(.plain, .primary, .danger):hover { background: var(--line); color: va
 .game {
   display: grid;
   grid-template-columns: minmax(0, 1fr);
-  gap: 0.625rem;
+  gap: 0.5rem;
   /* The river's height follows its width, so a short window gets a narrower game. */
-  max-width: clamp(58rem, (100dvh - 23.5rem) * 2.8, 90rem);
+  max-width: clamp(58rem, (100dvh - 25.5rem) * 2.8, 90rem);
   margin-inline: auto;
-  padding: 0.625rem 1rem 1rem;
+  padding: 0.5rem 1rem;
 }
 
 .masthead { display: flex; flex-wrap: wrap; align-items: center; gap: 0.25rem 1rem; }
@@ -51,8 +51,10 @@ button:not(.plain, .primary, .danger):hover { background: var(--line); color: va
 }
 
 @media (max-width: 700px) {
-  .tabletop { grid-template-columns: minmax(0, 1fr); }
-  .game { padding-inline: 0.5rem; gap: 0.5rem; }
+  /* The gauges go below the buttons, so that the bridge and all that you play with are in sight. */
+  .tabletop { display: contents; }
+  .gauges, .outcome, .tabletop > :last-child { order: 1; }
+  .game { padding-block-start: 0.25rem; padding-inline: 0.5rem; gap: 0.375rem; }
   .masthead { display: grid; grid-template-columns: 1fr auto; gap: 0 0.25rem; }
   .masthead h1 { font-size: 1.0625rem; line-height: 1.1; }
   .masthead p { font-size: 0.75rem; }

@@ -1,7 +1,7 @@
-import test_tabs { css, open_tab, wait }
+import test_tabs { BrowserTab, css, open_tab, wait }
 import ./helpers {
   gentle_climb, light_drop, long_climb, open_saved, picture_label, play, short_drop, text_of,
-  to_the_last_turn, written,
+  played_out, to_a_gap_of_one, to_the_last_turn, written,
 }
 
 with test_tabs
@@ -96,6 +96,29 @@ test "the page fits a phone" {
   tab.resize(340, 700)
   play(tab, long_climb, "Build it")
   expect not tab.overflows_horizontally(css("html"))
+}
+
+fn expect_in_sight(tab: BrowserTab, width: F64, height: F64) {
+  for part in [".scene", ".hand", ".flag-setting", ".choices"] {
+    box = tab.bounding_box(css(part))
+    expect 0.0 <= box.y and box.y + box.height <= height
+    expect 0.0 <= box.x and box.x + box.width <= width and box.height > 40.0
+  }
+}
+
+test "the bridge, your cards, your flag's setting and both buttons are in sight together" {
+  set_time_limit(120s)
+  (width, height) = each((360, 640), (1280, 720))
+  tab = open_saved(
+    each(Progress {}, written(:millbrook, 1, to_a_gap_of_one), played_out(:lantern, 115, rounds: 6))
+  )
+  tab.resize(width, height)
+  wait(1s)
+  expect_in_sight(tab, F64(width), F64(height))
+  for key in ["1", "2", "3", "4"] {
+    tab.press(key)
+    expect_in_sight(tab, F64(width), F64(height))
+  }
 }
 
 test "a save that can't be read gives a fresh game" {

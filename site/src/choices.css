@@ -35,5 +35,6 @@
 
 @media (max-width: 700px) {
   .choices { grid-template-columns: 1fr 1fr; }
-  .choice { min-height: 6rem; }
+  .choice { min-height: 5.25rem; padding: 0.25rem 0.5rem; font-size: 0.75rem; line-height: 1.25; }
+  .choice b { font-size: 1rem; }
 }

@@ -44,3 +44,11 @@
 
 .revealed-card { padding: 0.125rem; border-radius: 0.375rem; background: var(--paper); color: var(--ink); font-size: 0.6875rem; text-align: center; }
 .revealed-card svg { display: block; width: 100%; }
+
+@media (max-width: 700px) {
+  .hand { padding-block-start: 0.25rem; }
+  .playing-card { padding: 0.25rem; }
+  .playing-card svg { height: 2.75rem; margin-bottom: 0.125rem; }
+  .figure { font-size: 0.75rem; line-height: 1.15; }
+  .figure b { font-size: 0.9375rem; }
+}

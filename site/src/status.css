@@ -2,4 +2,4 @@
 .turn b { color: var(--steel-light); }
 
 /* This keeps the cards from jumping as the line wraps and unwraps. */
-@media (max-width: 700px) { .turn { min-height: 3lh; font-size: 0.8125rem; line-height: 1.3; align-content: center; } }
+@media (max-width: 700px) { .turn { min-height: 3lh; font-size: 0.75rem; line-height: 1.25; align-content: center; } }
