@@ -3,7 +3,7 @@ import ./cards { Card }
 import ./frame { Frame, Point, facing, jib_y, mast_y, y_of }
 import ./game { Seat, Side, misfit }
 import ./half { Half, Piece, Play, Signal, Tip, highest_height, lowest_height }
-import ./shapes { Girder, WeightTag }
+import ./shapes { Girder, WeightTag, weight_inset }
 
 pub view BridgeHalf(frame: Frame, side: Side, half: Half) {
   live foot = frame.point(side, 0, half.bank)
@@ -20,7 +20,7 @@ pub view BridgeHalf(frame: Frame, side: Side, half: Half) {
     >
       for i, stage in half.stages() key i {
         if stage.piece.use == :build {
-          <Span frame={frame} side={side} from={stage.from} card={stage.piece.card}/>
+          <Span frame={frame} side={side} from={stage.from} card={stage.piece.card} earlier={half.pieces[..i]}/>
         } else {
           <Counterweight
             frame={frame}
@@ -41,7 +41,7 @@ pub view BridgeHalf(frame: Frame, side: Side, half: Half) {
 pub view Preview(frame: Frame, seat: Seat, card: Card, signal: Signal) {
   <g class="preview side-you">
     if misfit(card, seat.own.tip, seat.gap) is none {
-      <Span frame={frame} side={:you} from={seat.own.tip} card={card}/>
+      <Span frame={frame} side={:you} from={seat.own.tip} card={card} earlier={seat.own.pieces}/>
     }
     <Counterweight frame={frame} side={:you} card={card} earlier={seat.own.pieces}/>
     if seat.own.tip.flag_of(Play { card, use: :hang, signal }) is some(height) {
@@ -60,7 +60,7 @@ view Tower(frame: Frame, side: Side, bank: Int) {
     <text class="mark" x={frame.x(side, -hook)} y={jib_y}>"{hook}"</text>
   }
   <path
-    class="steel"
+    class="steel mast"
     d="M{@x} {mast_y - 6.0}l9 22L{@x + 13.0} {y_of(bank) + 13.0}h-26L{@x - 9.0} {mast_y + 16.0}Z"
   />
   <path class="lattice" d="M{@x - 9.0} 36l18 15l-18 15l18 15l-18 15h18l-18-15l18-15l-18-15l18-15Z"/>
@@ -73,13 +73,17 @@ view HeightMarks(x: F64, from: Int, to: Int) {
   }
 }
 
-view Span(frame: Frame, side: Side, from: Tip, card: Card) {
+view Span(frame: Frame, side: Side, from: Tip, card: Card, earlier: [Piece]) {
   live to = from.after(Play { card, use: :build })
   live end = frame.point(side, @to.reach, @to.height)
 
+  // On a phone, a short girder's weight moves out to clear the tower and the weights before it.
+  live clearance = 26.0 + 24.0 * F64(earlier.count(piece => piece.use == :build))
+  live inset = min(weight_inset, (@end.x - frame.x(side, 0)).abs() - @clearance)
+
   <g class="span">
     <line class="cable" x1={frame.x(side, 0)} y1={mast_y} x2={@end.x} y2={@end.y}/>
-    <Girder from={frame.point(side, from.reach, from.height)} to={@end} card={card}/>
+    <Girder from={frame.point(side, from.reach, from.height)} to={@end} card={card} inset={@inset}/>
   </g>
 }
 

@@ -1,6 +1,7 @@
-import test_tabs { BrowserTab, css, open_tab }
+import test_tabs { BrowserTab, css, open_tab, wait }
 import ./helpers {
-  gentle_climb, light_drop, long_climb, play, play_to_the_last_girder, short_drop, text_of,
+  gentle_climb, light_drop, long_climb, open_saved, play, play_to_the_last_girder, short_drop,
+  text_of, written,
 }
 
 with test_tabs
@@ -56,4 +57,21 @@ test "a girder that's longer than the gap is only previewed as a counterweight" 
   expect tab.count(css(".preview .span")) == 1
   tab.click(light_drop)
   expect tab.count(css(".preview .span")) == 0 and tab.count(css(".preview .counterweight")) == 1
+}
+
+// Each builder begins with girders of length 1, and Frost Narrows is among the widest rivers.
+test "on a phone, a girder's weight at distance 1 is clear of the tower and of the next weight" {
+  plays = "build 1/3/0, build 1/1/+2, hang 4/1/+1, build 1/1/-1"
+  tab = open_saved(written(:frost, 4, plays))
+  tab.resize(360, 640)
+  wait(1s)
+  left_to_right = [
+    ".side-you .mast",
+    ".side-you .span .weight",
+    ".side-partner .span + .span .weight",
+    ".side-partner .span:first-child .weight",
+    ".side-partner .mast",
+  ]
+  boxes = left_to_right.map(part => tab.bounding_box(css(part)))
+  for i in 1..boxes.size { expect boxes[i - 1].x + boxes[i - 1].width <= boxes[i].x }
 }

@@ -4,11 +4,13 @@ import ./cards { Card }
 
 const girder_depth = 12.0
 
+// A girder's weight is set in from its far end, so that it clears the other half's when they meet.
+pub const weight_inset = 12.0
+
 // The road runs along the top, from `from` to `to`, and the truss has a bay for each unit of
 // length.
-pub view Girder(from: Point, to: Point, card: Card) {
-  // The weight is set in from the far end, so that it clears the other half's when they meet.
-  live hook = to.toward(from, 12.0 / (to.x - from.x).abs())
+pub view Girder(from: Point, to: Point, card: Card, inset: F64 = weight_inset) {
+  live hook = to.toward(from, inset / (to.x - from.x).abs())
 
   <path
     class="web"
