@@ -15,8 +15,13 @@ text { font-weight: 700; text-anchor: middle; dominant-baseline: central; }
 .hat { fill: #ffd23f; stroke: #a87b00; stroke-width: 0.8; }
 
 .half .span, .half .counterweight { animation: lower 0.5s cubic-bezier(0.3, 1.3, 0.6, 1); }
-.preview { opacity: 0.5; animation: glimmer 1s ease-in-out infinite alternate; }
+.faint { opacity: 0.5; animation: glimmer 1s ease-in-out infinite alternate; }
 .preview .sightline { display: none; }
+
+.dangerous { --steel: #ffd9de; --steel-dark: #d10f2f; --road: #d10f2f; --iron: #d10f2f; --on-iron: white; }
+.dangerous .cable { stroke: #d10f2f; stroke-width: 2; stroke-dasharray: 6 5; opacity: 1; }
+.warning-sign path { fill: #ffd23f; stroke: #d10f2f; stroke-width: 3; stroke-linejoin: round; }
+.warning-sign text { fill: var(--ink); font-size: 20px; }
 
 .structure { --fall: 52deg; }
 .leans-back { --fall: 24deg; }

@@ -38,14 +38,36 @@ pub view BridgeHalf(frame: Frame, side: Side, half: Half) {
 }
 
 // Shows, faintly, both places where the card could go, and the flag that either play would raise.
+// A play that would tip the tower is shown boldly instead, in red and with a warning sign.
 pub view Preview(frame: Frame, seat: Seat, card: Card, signal: Signal) {
+  live build = Play { card, use: :build, signal }
+  live hang = Play { card, use: :hang, signal }
+
   <g class="preview side-you">
     if misfit(card, seat.own.tip, seat.gap) is none {
-      <Span frame={frame} side={:you} from={seat.own.tip} card={card} earlier={seat.own.pieces}/>
+      end = seat.own.tip.after(@build)
+      <Trial tips={seat.own.would_tip(@build)} sign_at={frame.point(:you, end.reach, end.height + 1)}>
+        <Span frame={frame} side={:you} from={seat.own.tip} card={card} earlier={seat.own.pieces}/>
+      </Trial>
     }
-    <Counterweight frame={frame} side={:you} card={card} earlier={seat.own.pieces}/>
-    if seat.own.tip.flag_of(Play { card, use: :hang, signal }) is some(height) {
-      <Flag frame={frame} side={:you} height={height}/>
+    hook = hook_for(frame, :you, card, seat.own.pieces)
+    <Trial tips={seat.own.would_tip(@hang)} sign_at={Point { ..hook, y: hook.y + 46.0 }}>
+      <Counterweight frame={frame} side={:you} card={card} earlier={seat.own.pieces}/>
+    </Trial>
+    if seat.own.tip.flag_of(@hang) is some(height) {
+      <g class="faint"><Flag frame={frame} side={:you} height={height}/></g>
+    }
+  </g>
+}
+
+view Trial(tips: Bool, sign_at: Point, children: view()) {
+  <g class={if tips { "dangerous" } else { "faint" }}>
+    children()
+    if tips {
+      <g class="warning-sign" transform="translate({sign_at.x} {sign_at.y})">
+        <path d="M0-18L18 13H-18Z"/>
+        <text y="3">"!"</text>
+      </g>
     }
   </g>
 }
@@ -88,11 +110,15 @@ view Span(frame: Frame, side: Side, from: Tip, card: Card, earlier: [Piece]) {
 }
 
 // Counterweights of the same length share a hook, one below another.
-view Counterweight(frame: Frame, side: Side, card: Card, earlier: [Piece]) {
-  live above = earlier.count(piece => piece.distance == -card.length)
-  live at = Point { x: frame.x(side, -card.length), y: jib_y + 7.0 + 23.0 * F64(@above) }
+fn hook_for(frame: Frame, side: Side, card: Card, earlier: [Piece]) -> Point {
+  above = earlier.count(piece => piece.distance == -card.length)
+  Point { x: frame.x(side, -card.length), y: jib_y + 7.0 + 23.0 * F64(above) }
+}
 
-  <g class="counterweight"><WeightTag at={@at} weight={card.weight}/></g>
+view Counterweight(frame: Frame, side: Side, card: Card, earlier: [Piece]) {
+  <g class="counterweight">
+    <WeightTag at={hook_for(frame, side, card, earlier)} weight={card.weight}/>
+  </g>
 }
 
 view Flag(frame: Frame, side: Side, height: Int) {

@@ -75,3 +75,18 @@ test "on a phone, a girder's weight at distance 1 is clear of the tower and of t
   boxes = left_to_right.map(part => tab.bounding_box(css(part)))
   for i in 1..boxes.size { expect boxes[i - 1].x + boxes[i - 1].width <= boxes[i].x }
 }
+
+// At Frost Narrows your limit is 10. These plays come to loads of 10, 11, −10 and −11.
+test "only a play that would tip your tower is previewed as dangerous, with a warning sign" {
+  (deal_number, plays, card, part, tips) = each(
+    (4, "build 4/1/+1, build 1/1/+2", "length 2, weight 1, rise −2", ".span", false),
+    (4, "build 4/1/+1, build 1/1/+2", "length 3, weight 1, rise 0", ".span", true),
+    (10, "hang 1/2/-2, build 3/2/+2", "length 2, weight 4, rise +1", ".counterweight", false),
+    (13, "hang 1/3/0, build 1/2/+1", "length 2, weight 4, rise +1", ".counterweight", true),
+  )
+  tab = open_saved(written(:frost, deal_number, plays))
+  tab.click(card)
+  expect tab.count(css(".dangerous {part} + .warning-sign")) == if tips { 1 } else { 0 }
+  expect tab.count(css(".faint {part}")) == if tips { 0 } else { 1 }
+  expect tab.count(css(".dangerous")) == if tips { 1 } else { 0 }
+}
