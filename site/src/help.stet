@@ -9,7 +9,7 @@ pub view Welcome(on.read_rules) {
   <aside class="welcome">
     <h2>"Two builders, and no talking"</h2>
     <p>
-      "You build from the left, and Wren from the right. Each card that you play flags the height where you hope to meet."
+      "You build from the left, and Wren from the right. With each card that you play, flag the height where you hope to meet."
     </p>
     <button class="primary small" on.click={on.read_rules()}>"How to play"</button>
   </aside>
@@ -29,7 +29,10 @@ pub view Rules(on.close) {
         "It becomes a counterweight, as far behind your tower as it is long. So a weight of 3 with a length of 4 takes 3×4 off your load. You can't pass, so this is also how you wait."
       </Topic>
       <Topic title="Every play is a hint">
-        "Your flag moves to your half's height plus the card's rise. Building goes there, and hanging only points. Wren plans around your flag, and tries to keep its own honest, but the cards don't always let it."
+        "Each play flies your flag, to show where you hope to meet. Set it to any height, or let it follow the card: your half's height plus the card's rise. A ▲ marks each height within your reach: you're there, or the cards in your hand could safely get you there."
+      </Topic>
+      <Topic title="Wren never bluffs">
+        "Wren plans around your flag. Its own is where it hopes to meet, and is within its reach. It lowers it when it sees no way to earn a star. Each tower lists its flags so far, and after the game Wren tells you what it meant."
       </Topic>
       <Topic title="Mind the limit">
         "If a tower's load goes past its limit, forward or backward, it tips and you both lose. Exactly at the limit, it stands."

@@ -29,9 +29,10 @@ test "a key can't build a girder that doesn't fit, or tip your tower without ask
 test "the keys do nothing while the rules are open" {
   tab = open_tab("/")
   tab.click(each("Rules", "How to play"))
-  expect tab.is_visible("Every play is a hint")
-  for key in ["1", "b"] { tab.press(key) }
+  expect tab.is_visible("Every play is a hint") and tab.is_visible("Wren never bluffs")
+  for key in ["1", "b", "f", "7"] { tab.press(key) }
   tab.click("Got it")
+  expect tab.is_checked("Follow the card")
   expect tab.is_visible("Two builders, and no talking")
   tab.press("1")
   expect not tab.is_visible("Two builders, and no talking")
