@@ -42,6 +42,17 @@ test "the partner flags where it can meet, whichever way its counterweight point
   expect choose(seat) == hang(counterweight, :fly(5 + rise))
 }
 
+test "the partner sees the height of your flag, and not how you set it" (
+  crossing: Crossing,
+  deal_number: Int,
+) {
+  game = Game(crossing, deal_number)
+  followed = game.after(hang(game.your_seat().hand[0])) else panic("a card can always be hung")
+  flag = followed.half(:you).flag() else panic("a card always points somewhere")
+  chosen = game.after(hang(game.your_seat().hand[0], :fly(flag))) else panic("it's the same play")
+  expect partners_play(followed) == partners_play(chosen)
+}
+
 test "in a tie, the partner leaves its flag where it is" {
   // After a counterweight, either girder would close the gap with a step of 1. Your tower can't
   // take a girder, so waiting for you is no use.

@@ -6,7 +6,7 @@ import test_tabs { BrowserTab, css, open_blank_tab }
 import ./cards { Card, shuffled_cards }
 import ./crossings { Crossing }
 import ./game { Game }
-import ./half { Play, Use }
+import ./half { Play, Signal, Use }
 import ./progress { DealNumber, Progress, deal_count }
 
 with test_tabs
@@ -18,7 +18,8 @@ fn cards_you_see(deal_number: Int, turns: Int) -> List<Card> {
   (drawn + cards[..4]).sorted_by(card => (card.length, card.rise))
 }
 
-// Makes the same safe plays in both deals, at random. It's none if they end up looking different.
+// Makes the same safe plays and flags in both deals, at random. It's none if they end up looking
+// different.
 fn try_twins(
   deals: (DealNumber, DealNumber),
   turns: Int,
@@ -29,7 +30,8 @@ fn try_twins(
   for _ in 0..turns {
     side = try one.to_play()
     shared = one.seat(side).hand.filter(card => another.seat(side).hand.has(card))
-    choices = shared.flat_map(card => Use.all.map(use => Play { card, use }))
+    signal = try rng.choice([Signal.follow_card, :fly(2), :fly(7), :lower])
+    choices = shared.flat_map(card => Use.all.map(use => Play { card, use, signal }))
     play = try rng.choice(choices.filter(choice => one.after(choice)?.to_play() is not none))
     (one, another) = (try one.after(play), try another.after(play))
     plays.push(play)
@@ -106,8 +108,8 @@ test "the page says the same whatever Wren holds, on every turn while there's a 
 // A test can't list an element's attributes, so these are the ones that could say or draw a card.
 const attribute_names: List<Text> = [
   "class", "id", "style", "title", "hidden", "disabled", "aria-label", "aria-description",
-  "aria-pressed", "transform", "fill", "stroke", "d", "points", "x", "y", "x1", "y1", "x2", "y2",
-  "cx", "cy", "r", "width", "height",
+  "aria-describedby", "aria-pressed", "transform", "fill", "stroke", "d", "points", "x", "y", "x1",
+  "y1", "x2", "y2", "cx", "cy", "r", "width", "height",
 ]
 
 // Adds a line for each of these attributes in or below an element, even one that doesn't show.
