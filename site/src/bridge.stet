@@ -20,7 +20,13 @@ pub view BridgeHalf(frame: Frame, side: Side, half: Half) {
     >
       for i, stage in half.stages() key i {
         if stage.piece.use == :build {
-          <Span frame={frame} side={side} from={stage.from} card={stage.piece.card} earlier={half.pieces[..i]}/>
+          <Span
+            frame={frame}
+            side={side}
+            from={stage.from}
+            card={stage.piece.card}
+            earlier={half.pieces[..i]}
+          />
         } else {
           <Counterweight
             frame={frame}
@@ -46,7 +52,10 @@ pub view Preview(frame: Frame, seat: Seat, card: Card, signal: Signal) {
   <g class="preview side-you">
     if misfit(card, seat.own.tip, seat.gap) is none {
       end = seat.own.tip.after(@build)
-      <Trial tips={seat.own.would_tip(@build)} sign_at={frame.point(:you, end.reach, end.height + 1)}>
+      <Trial
+        tips={seat.own.would_tip(@build)}
+        sign_at={frame.point(:you, end.reach, end.height + 1)}
+      >
         <Span frame={frame} side={:you} from={seat.own.tip} card={card} earlier={seat.own.pieces}/>
       </Trial>
     }

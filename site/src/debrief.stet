@@ -20,7 +20,7 @@ pub fn recollections(progress: Progress) -> List<Recollection> {
     turn = 2 * round + 1
     seat = progress.game_before(turn).seat(:partner)
     hope = hope_after(seat, forecast(seat), progress.plays[turn])
-    is_flagged = piece.signal is :fly(height) and hope is some(plan) and plan.end.height == height
+    is_flagged = hope is some(plan) and piece.signal == :fly(plan.height)
     found.push(Recollection { piece, plan: if is_flagged { hope } else { none } })
   }
 

@@ -82,9 +82,9 @@ test "Wren only flags a height that its plan reaches and that could earn a star,
     seat = progress.game_before(2 * round + 1).seat(:partner)
     wrens = wrens_ends(seat, Play { card: memory.piece.card, use: memory.piece.use })
     expect memory.piece.signal != :follow_card
-    expect memory.plan.map(plan => plan.end.height) == memory.piece.flag.map(flag => Int(flag))
+    expect memory.plan?.height == memory.piece.flag
     if memory.plan is some(plan) {
-      height = plan.end.height
+      height = plan.height
       expect height_after(seat, [progress.plays[2 * round + 1]] + plan.plays) == height
       yours = your_ends(seat)
       hoped_for = wrens.filter(end => end.height == height)

@@ -4,6 +4,7 @@ import ./forecast { Grid, covers_river, forecast }
 import ./game { Game, Seat }
 import ./half { Play }
 import ./plans { hope_after, score_of }
+import ./reach { leads_to, means_of }
 
 fn allowed_plays(seat: Seat) -> List<Play> {
   claim every play in result { seat.allows(play) }
@@ -24,14 +25,19 @@ pub fn choose(seat: Seat) -> Play? {
     every play: Play { not seat.allows(play) or seat.own.would_tip(play) }
   }
 
+  claim if result is some(chosen) { chosen.signal != :follow_card }
+  claim if result is some(chosen) and chosen.signal is :fly(height) {
+    any plays: List<Play> { means_of(seat).after(chosen).could_play(plays, height) }
+  }
+
+  claim never panics except ["deep recursion"]
+
   allowed = allowed_plays(seat)
   safe = allowed.filter(play => not seat.own.would_tip(play))
   worths = forecast(seat)
   best = try best_of(seat, worths, if safe.is_empty() { allowed } else { safe })
-  match hope_after(seat, worths, best) {
-    some(plan) => Play { ..best, signal: :fly(plan.end.height) }
-    none => Play { ..best, signal: :lower }
-  }
+  plan = hope_after(seat, worths, best) else return Play { ..best, signal: :lower }
+  Play { ..best, signal: :fly(plan.height) }
 }
 
 fn best_of(seat: Seat, worths: Grid, plays: [Play]) -> Play? {
@@ -59,7 +65,25 @@ pub fn take_partners_turn(edit game: Game) -> Play? {
   spec had_safe_play = any play: Play { seat.allows(play) and not seat.own.would_tip(play) }
   claim (result is not none) == (old game.to_play() == :partner)
   claim if result is not none { result == partners_play(old game) }
+  claim if result is some(play) { (old game).after(play) == game }
   claim if result is not none and had_safe_play { not game.half(:partner).is_tipped() }
+
+  // The partner never bluffs: the cards that it kept could bring its half to its flag.
+  claim if result is some(play) and game.half(:partner).flag() is some(flag) {
+    half = game.half(:partner)
+    kept = seat.hand.filter(card => card != play.card)
+    not half.is_tipped() and any plays: List<Play> {
+      leads_to(flag, plays, half.tip, half.limit, kept, game.join().gap, 7 - half.pieces.size)
+    }
+  }
+
+  // If it ends the game, it flags where its half ends, or lowers the flag if there's no star.
+  claim if result is not none and game.ending() is some(ending) {
+    match game.half(:partner).flag() {
+      some(flag) => ending.stars() > 0 and flag == game.half(:partner).tip.height
+      none => ending.stars() == 0
+    }
+  }
 
   play = try partners_play(game)
   if game.play(:partner, play) { play } else { none }

@@ -3,7 +3,7 @@ import ./forecast { Grid, covers_river }
 import ./game { Seat }
 import ./half { Play }
 import ./join { Join }
-import ./reach { Plan, means_of, plans_for }
+import ./reach { Plan, means_of, plan_to_stay, plans_for }
 
 // A plan keeps this share of its worth for each turn that it needs, since the other half may move.
 const kept_per_turn = 0.9
@@ -43,14 +43,14 @@ pub fn score_of(seat: Seat, worths: Grid, play: Play) -> F64 {
 pub fn hope_after(seat: Seat, worths: Grid, play: Play) -> Plan? {
   proved require seat.is_in_bounds() and covers_river(worths, seat) and seat.allows(play)
   claim if result is some(plan) {
-    means_of(seat).after(play).could_play(plan.plays, plan.end.height)
+    means_of(seat).after(play).could_play(plan.plays, plan.height)
   }
 
   if seat.own.would_tip(play) { return none }
   means = means_of(seat).after(play)
   if means.gap == 0 or seat.turns_left == 1 {
     join = Join { gap: means.gap, step: (means.tip.height - seat.other.tip.height).abs() }
-    return if join.grade() == :missed { none } else { Plan { plays: [], end: means.tip } }
+    return if join.grade() == :missed { none } else { plan_to_stay(means) }
   }
 
   plans = plans_for(means)
@@ -59,8 +59,7 @@ pub fn hope_after(seat: Seat, worths: Grid, play: Play) -> Plan? {
 
   // In a tie, the flag stays where it is.
   best = plans.filter(plan => worth_of(plan, worths) >= most * (1.0 - rounding))
-  best.first_where(plan => seat.own.flag() is some(flag) and plan.end.height == flag)
-    else best.first()
+  best.first_where(plan => seat.own.flag() is some(flag) and plan.height == flag) else best.first()
 }
 
 fn best_worth(plans: [Plan], worths: Grid) -> F64 {
@@ -74,5 +73,5 @@ fn worth_of(plan: Plan, worths: Grid) -> F64 {
   var kept = kept_if_unfinished
   for _ in plan.plays { kept *= kept_per_turn }
 
-  kept * worths[plan.end.reach][plan.end.height]
+  kept * worths[plan.reach][plan.height]
 }

@@ -6,6 +6,14 @@ import ./half { Height, Play, Tip, Use, exceeds, highest_height, lowest_height }
 // What a builder has to work with. `turns` counts only their own.
 pub data Means { tip: Tip, limit: Size, hand: List<Card>, gap: Int, turns: Int }
 
+// The upper bounds are loose, since they only rule out an overflow.
+pub spec fn Means.is_in_bounds(self) -> Bool {
+  0 <= @tip.reach <= @tip.reach + @gap <= 200
+    and 1 <= @tip.height <= 9
+    and @tip.load.abs() <= 99_999
+    and @limit <= 9999
+}
+
 pub fn means_of(seat: Seat) -> Means {
   turns = turns_in_a_game / 2 - seat.own.pieces.size
   Means { tip: seat.own.tip, limit: seat.own.limit, hand: seat.hand, gap: seat.gap, turns }
@@ -54,21 +62,46 @@ pub spec fn Means.could_play(self, plays: [Play], height: Int) -> Bool {
 }
 
 // Some plays that a builder could make, in order, and where their half would then end.
-pub data Plan { plays: List<Play>, end: Tip }
+pub data Plan { plays: List<Play>, reach: Int, height: Height }
+
+pub fn plan_to_stay(means: Means) -> Plan {
+  Plan { plays: [], reach: means.tip.reach, height: means.tip.height }
+}
 
 // Every plan that's safe, beginning with the one to stay put.
 pub fn plans_for(means: Means) -> List<Plan> {
-  claim every plan in result { means.could_play(plan.plays, plan.end.height) }
+  proved require means.is_in_bounds()
+  decreases max(0, means.turns)
+  claim result.size > 0
+  claim every plan in result { means.could_play(plan.plays, plan.height) }
+  claim every plan in result { 0 <= plan.reach <= means.tip.reach + means.gap }
 
-  var plans: List<Plan> = [Plan { plays: [], end: means.tip }]
+  // No height is missed.
+  claim every height: Int, plays: List<Play> {
+    if means.could_play(plays, height) { result.any(plan => plan.height == height) }
+  }
+
+  var plans: List<Plan> = [plan_to_stay(means)]
   if means.turns <= 0 or means.gap == 0 { return plans }
-  for card in means.hand {
-    for use in Use.all {
+  for i, card in means.hand {
+    invariant every height: Int, plays: List<Play> {
+      is_tried = plays.is_empty() or means.hand[..i].has(plays[0].card)
+      if is_tried and means.could_play(plays, height) { plans.any(plan => plan.height == height) }
+    }
+
+    for j, use in Use.all {
+      invariant every height: Int, plays: List<Play> {
+        is_tried = plays.is_empty()
+          or means.hand[..i].has(plays[0].card)
+          or (plays[0].card == card and Int(plays[0].use) < j)
+        if is_tried and means.could_play(plays, height) { plans.any(plan => plan.height == height) }
+      }
+
       if use == :build and misfit(card, means.tip, means.gap) is not none { continue }
       first = Play { card, use }
       next = means.after(first)
       if exceeds(next.tip.load, means.limit) { continue }
-      plans.append(plans_for(next).map(rest => Plan { plays: [first] + rest.plays, end: rest.end }))
+      plans.append(plans_for(next).map(rest => Plan { ..rest, plays: [first] + rest.plays }))
     }
   }
 
@@ -76,6 +109,7 @@ pub fn plans_for(means: Means) -> List<Plan> {
 }
 
 pub fn heights_within_reach(seat: Seat) -> Set<Int> {
+  proved require seat.is_in_bounds()
   spec turns = 7 - seat.own.pieces.size
   claim every height: Int {
     result.has(height) == any plays: List<Play> {
@@ -83,5 +117,5 @@ pub fn heights_within_reach(seat: Seat) -> Set<Int> {
     }
   }
 
-  Set.of(plans_for(means_of(seat)).map(plan => plan.end.height))
+  Set.of(plans_for(means_of(seat)).map(plan => Int(plan.height)))
 }
