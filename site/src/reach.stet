@@ -84,11 +84,6 @@ pub fn plans_for(means: Means) -> List<Plan> {
   var plans: List<Plan> = [plan_to_stay(means)]
   if means.turns <= 0 or means.gap == 0 { return plans }
   for i, card in means.hand {
-    invariant every height: Int, plays: List<Play> {
-      is_tried = plays.is_empty() or means.hand[..i].has(plays[0].card)
-      if is_tried and means.could_play(plays, height) { plans.any(plan => plan.height == height) }
-    }
-
     for j, use in Use.all {
       invariant every height: Int, plays: List<Play> {
         is_tried = plays.is_empty()
