@@ -2,7 +2,8 @@
 section { padding: 0.75rem 1.25rem; border-radius: 0.625rem; background: var(--panel); outline: none; }
 h2, p, ol { margin: 0; }
 
-.verdict { display: grid; align-content: center; gap: 0.75rem; }
+/* A long debrief mustn't push the verdict out of sight. */
+.verdict { display: grid; align-self: start; gap: 0.75rem; }
 .verdict h2, .verdict .stars { font-size: 2rem; }
 .verdict h2 { color: var(--paper); }
 .verdict p { font-size: 1rem; }
