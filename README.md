@@ -53,33 +53,38 @@ Three rules always hold:
 
 ### Proved
 
-The game (half.stet, game.stet, join.stet):
+The game (half.stet, game.stet, join.stet, reach.stet):
 
 - **A tower tips exactly when its sum of weight times distance is past its limit,** and a game ends in a fall exactly when one has. The sum is in whole numbers, over every card played on that side, and the limit is that side's own at that crossing.
 - You go first, the builders take turns, and each has seven at most.
 - Each of the twenty cards is always in just one place: a hand, the deck or a builder's half. A builder holds four on each of their turns.
-- A play is accepted exactly when it's that builder's turn, they hold the card, and it's hung or it fits. It moves their flag as described above, and leaves the other builder's half and hand alone. The halves never overlap.
+- A play is accepted exactly when it's that builder's turn, they hold the card, and it's hung or it fits. It flies the flag that goes with it, keeps their earlier flags, and leaves the other builder's half and hand alone. The halves never overlap.
 - If no tower has fallen, a game is graded exactly when the gap closes or both builders have had seven turns. Its gap and step are those of the girders that were built, and its stars are those in the table above. A closer join never gets fewer.
+- **A flag never changes a load, what may be played, or a grade.** Two games that differ only in their flags allow the same plays, end alike, and still differ only in their flags after the same card is played.
+- The heights that are worked out as within a builder's reach are exactly those that are.
 
 Wren, and the saved game that the page draws (partner.stet, progress.stet):
 
-- **Wren chooses from its own hand and the visible plays.** Two games with the same crossing, the same plays and the same hand for Wren, in the same order, get the same play, whatever is in your hand or the deck.
+- **Wren chooses from its own hand and the visible plays.** Two games with the same crossing, the same plays and flags and the same hand for Wren, in the same order, get the same play and the same flag, whatever is in your hand or the deck.
 - **Wren never tips its tower when it has a safe play.**
+- **Wren never bluffs.** It always flies a height or lowers its flag, and just after its play, any height that it flew is within its reach with only the cards that it kept.
+- If Wren's play ends the game, its flag is where its half ends if there's a star, and is lowered if there's none.
 - On its turn Wren always makes a legal play. Its planning comes to an end, and doesn't panic.
-- Saving a play, yours or the one that Wren chose, moves the rebuilt game on by just that play. One that's refused changes nothing. Your best stars change only when a game at that crossing ends with more.
+- Saving a play, yours or the one that Wren chose, moves the rebuilt game on by just that play and its flag. One that's refused changes nothing. Your best stars change only when a game at that crossing ends with more.
 
 What you're told (outlook.stet, game.stet, app.stet):
 
-- On your turn, a choice's outlook is a warning exactly when your tower would fall. Otherwise the height, flag, gap or step that it gives comes true.
+- On your turn, a choice's outlook is a warning exactly when your tower would fall. Otherwise the height, gap or step that it gives comes true. The flag that's worked out for a play is the one that it flies.
 - The page saves a play that tips your tower only after you've said yes to a question.
-- Your seat, the numbers of cards, whose turn it is and the ending are the same whatever Wren holds. Wren's last cards and its hopes are only given out once the game is over. The compiler refuses a view that asks for Wren's seat.
+- Your seat, the numbers of cards, whose turn it is and the ending are the same whatever Wren holds. Wren's last cards and its plans are only given out once the game is over. The compiler refuses a view that asks for Wren's seat.
 
 ### Where the proofs stop
 
 - No claim says what a view draws, so a right figure could still be shown wrongly, or for the other tower.
 - The claims are about calls that return. Adding a play is proved not to panic, short of running out of stack or memory, but the views and the debrief aren't.
 - The claims about a save cover the methods of `Progress`. Its fields are public, and nothing proves that the page changes it in no other way, or that a view doesn't make up a save to look ahead.
-- A save that's been edited by hand is replayed as far as its plays are legal, but Wren's plays in it needn't be ones that Wren would choose.
+- A save that's been edited by hand is replayed as far as its plays are legal, but Wren's plays and flags in it needn't be ones that Wren would choose. Nor did Wren choose the flags in a save from before it could, so those may be out of its reach.
+- No claim says that Wren's flag is its best hope, or when it's lowered in mid-game.
 - Wren's cards are hidden from a fair player. The deal's number fixes them all, and once the deck is empty, the chart's four unseen cards are Wren's.
 - The claims in app.stet rely on Stet's model of a page, which is experimental.
 
@@ -90,8 +95,11 @@ What you're told (outlook.stet, game.stet, app.stet):
 - The whole page says the same for two deals that look alike from your seat, on every turn while there's a deck. Its drawing and labels are compared on two turns, by a list of attributes. (secrecy.tests)
 - The page asks Wren to play, once, and the browser keeps what's saved. Two tabs can share a game, and the keys and the dialogs work.
 - No button in mid-game loses your game or tips your tower when Enter or Space lands on it more than once. (keys.tests)
-- Wren follows your flag, and plays well enough to win often.
-- Wren only says that it hoped for a height if a star was possible there. (debrief.tests)
+- Your flag's setting: what a reload, a new game and another tab do to it, and that pointer, touch and keys all set it. The marks, the lists of flags, and old saves are read back from the page. (flags.tests)
+- Wren heeds your flag, and leaves its own alone in a tie. Choosing for both seats on deals 1 to 1,000, it earns three stars on 939, 855, 744, 716 and 656, from Millbrook to Lantern Sound. The test holds it to the 881, 785, 695, 635 and 590 that it earned before flags could be chosen. (partner.tests)
+- Wren only flags a height if a star was possible there, and doesn't lower its flag if it could earn one with your half as it stands. The cards that it names afterward do lead to its flag. (debrief.tests)
+- At 360 by 640, the bridge, your cards, your flag's setting and both buttons are in sight together. The towers' gauges are just below them. (app.tests)
+- A play that would tip your tower is previewed with a warning sign, and on a phone the tower hides no girder's weight. (scene.tests)
 
 Nobody has listened to the sound, and the animations have only been seen in still pictures.
 
@@ -101,7 +109,7 @@ Nobody has listened to the sound, and the animations have only been seen in stil
 
 ## Where the brief was silent
 
-- **Distances behind a tower are negative,** and it can tip either way. A load that equals the limit stands.
+- **Distances behind a tower are negative.** A load that equals the limit stands.
 - **A girder's weight acts at its far end,** where it's drawn, which keeps the sums whole.
 - **You may tip your own tower,** since you may have no other play, but the page asks first. A girder that closes the gap and tips the tower loses.
 
@@ -111,10 +119,10 @@ It's all in site/src.
 
 | Part | Files |
 |-|-|
-| The rules | cards, half, join, crossings, game, outlook |
-| Wren | partner picks out the safe plays, forecast and plans rank them, and debrief recalls its hopes |
+| The rules | cards, half, join, crossings, game, reach, outlook |
+| Wren | partner picks out the safe plays, forecast and plans rank them and find its hope, and debrief recalls its plans |
 | The state | progress is what's saved, and session changes it |
 | The river | scene, frame, scenery, bridge, shapes, drive, finale |
-| The rest of the page | app, gauges, status, hand, choices, tracker, outcome, chooser, help, keys, sound, words |
+| The rest of the page | app, gauges, status, hand, flags, choices, tracker, outcome, chooser, help, keys, sound, words |
 
-It uses Stet's look, dialogs, shortcuts and icons. It leaves out extra/data_table, because the chart of cards is a fixed grid with headings on two sides, and sorting it or folding its rows into cards would spoil it. It also leaves out toasts and tooltips, because Wren's last play and the effect of yours have to stay in sight while you think, on a touch screen too.
+It uses Stet's look, dialogs, shortcuts and icons. It leaves out extra/data_table, because the chart of cards is a fixed grid with headings on two sides, and sorting it or folding its rows into cards would spoil it. It also leaves out toasts and tooltips, because Wren's last play and the effect of yours have to stay in sight while you think, on a touch screen too. Your flag's setting is the browser's own radio buttons and not a menu, so that all the marks show at once.
