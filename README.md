@@ -34,15 +34,24 @@ A height is **within a builder's reach** if their half is at it, or if the cards
 - **On your turn you can set your flag** to any height from 1 to 9 (F, then the number), or to follow the card (F twice). One that follows the card goes to the height that your half had, plus the card's rise, and stays within 1 to 9. Every new game begins that way. The heights within your reach are marked, and you may flag any other.
 - **A setting goes with your next play,** and stays until you change it. Until you play, Wren doesn't see it, and a reload forgets it. So does a play or a new game in another tab.
 - **Wren picks its flag with its play,** before drawing. It's the height at which Wren then hopes to meet, and in a tie Wren leaves it where it is. Wren gives extra weight to meeting at your flag.
-- **Wren lowers its flag when it sees no way to earn a star,** and may raise it again. If its play ends the game, it flags where its half ends, or lowers the flag if there's no star.
+- **Wren lowers its flag when it sees no way to earn a star,** unless it's going along with you, and may raise it again. If its play ends the game, it flags where its half ends, or lowers the flag if there's no star.
 - **Each tower's gauge lists its flags so far.** After the game, Wren names the cards that it meant to hang and build for each of its flags, or says that it meant to stay put.
 - **A reload keeps every flag,** and the setting of your last play. A save from before flags could be chosen opens as the same game, with its flags where the cards pointed, and Wren says of those only that they followed its cards.
 
-Three rules always hold:
+### Insisting
+
+- **The Insist switch (I) works on your turn, while your flag is set to a height.** It stays on if you change the height, and turns off if you choose to follow the card, or when a setting would be forgotten. It goes with your next play alone, whose flag is listed as "5!". After that, yours is an ordinary flag.
+- **Wren goes along with you.** It makes its best play toward that height and flags it, even if it likes another better or expects no star there. If it expects none whatever it plays, it takes the shortest way there. It says that it went along, then and after the game.
+- **If Wren would have ended the game had you only flagged that height,** it makes that same play and flag. That only counts as going along if the flag is at your height. It never closes the gap just to go along.
+- **Wren won't bluff or tip its tower to go along.** If no safe play that leaves the gap open would keep that height within its reach, it answers as if you'd only flagged it, and says that it couldn't go along.
+
+### Rules that always hold
 
 - Wren never bluffs. Just after its play, a flag that it chose is within its reach, using only the cards that it kept.
 - Wren's flag, like its play, comes only from its own hand and the plays and flags that it has seen.
 - A flag never changes a load, what may be played, or a grade.
+- Wren never turns down a height that you insist on just because it likes another better.
+- A game in which you never insist goes exactly as it did before you could.
 
 ### Limits
 
