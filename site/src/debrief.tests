@@ -1,7 +1,9 @@
 // Wren's hopes, checked against a plain search of the joins that could still be made.
+import json
+import random
 import ./crossings { Crossing }
 import ./game { Seat }
-import ./half { Play, Signal, Use }
+import ./half { Height, Play, Signal, Use }
 import ./join { Join }
 import ./progress { DealNumber }
 
@@ -61,6 +63,15 @@ fn earns_a_star(span: Int, one: Place, other: Place) -> Bool {
   join.gap >= 0 and join.grade().stars > 0
 }
 
+// The whim picks one of your plays, which is a safe one if you have any.
+fn play_a_round(edit progress: Progress, whim: Int, signal: Signal) {
+  seat = progress.game().your_seat()
+  safe = allowed_plays(seat).filter(play => not seat.own.would_tip(play))
+  plays = if safe.is_empty() { allowed_plays(seat) } else { safe }
+  progress.add_your_play(Play { ..plays[whim % plays.size], signal })
+  progress.add_partners_play()
+}
+
 test "Wren only flags a height that its plan reaches and that could earn a star, and flags one if it can" (
   crossing: Crossing,
   deal_number: DealNumber,
@@ -68,13 +79,7 @@ test "Wren only flags a height that its plan reaches and that could earn a star,
 ) {
   set_time_limit(120s)
   var progress = Progress { crossing, deal_number }
-  for (whim, signal) in whims {
-    seat = progress.game().your_seat()
-    safe = allowed_plays(seat).filter(play => not seat.own.would_tip(play))
-    plays = if safe.is_empty() { allowed_plays(seat) } else { safe }
-    progress.add_your_play(Play { ..plays[whim % plays.size], signal })
-    progress.add_partners_play()
-  }
+  for (whim, signal) in whims { play_a_round(edit progress, whim, signal) }
 
   memories = recollections(progress)
   expect memories.size == progress.plays.size / 2
@@ -94,4 +99,32 @@ test "Wren only flags a height that its plan reaches and that could earn a star,
       expect not wrens.any(end => earns_a_star(crossing.span, end, yours))
     }
   }
+}
+
+// Sums up every play, flag and plan of Wren's in 100 games, in which you play and flag at random.
+fn fingerprint(crossing: Crossing) -> Int {
+  var sum = 0, rng = random.new(Int(crossing))
+  for deal_number in 1..=100 {
+    var progress = Progress { crossing, deal_number }
+    while progress.game().ending() is none {
+      signal = if Height.of(rng.below(12)) is some(height) {
+        Signal.fly(height)
+      } else {
+        :follow_card
+      }
+
+      play_a_round(edit progress, rng.below(8), signal)
+    }
+
+    plans = recollections(progress).flat_map(memory => memory.plan?.plays else [])
+    for byte in json.encode(progress.plays + plans).bytes { sum = (sum * 257 + byte) % 999_999_937 }
+  }
+
+  sum
+}
+
+// These were taken before you could insist.
+test "a game in which you never insist goes exactly as it did" {
+  set_time_limit(120s)
+  expect Crossing.all.map(fingerprint) == [395916848, 1091986, 877963554, 28508957, 157366726]
 }
