@@ -42,13 +42,14 @@ fn outlook_text(seat: Seat, play: Play) -> Text {
   (now, next) = (seat.own.tip, seat.own.tip.after(play))
   sum =
     "Load {number(now.load)} {term(play.card.weight, now.distance_of(play))} = {number(next.load)}"
-  flag = flag_text(now.flag_of(play))
+  verb = if play.signal is :insist(_) { "insist on" } else { "flag" }
+  flagging = "{verb} {flag_text(now.flag_of(play))}"
   match outlook(seat, play) {
     :refused(reason) => misfit_text(reason)
-    :tips => "Your tower would tip! You'd flag {flag}.\n{sum}"
-    :stays(height) => "Stay at height {height}, and flag {flag}.\n{sum}"
-    :extends(height, gap) => "End at height {height}, with a gap of {gap}, and flag {flag}.\n{sum}"
-    :joins(step) if step > 0 => "Join the bridge, with a step of {step}, and flag {flag}.\n{sum}"
-    :joins(_) => "Join the bridge, dead level, and flag {flag}!\n{sum}"
+    :tips => "Your tower would tip! You'd {flagging}.\n{sum}"
+    :stays(height) => "Stay at height {height}, and {flagging}.\n{sum}"
+    :extends(height, gap) => "End at height {height}, with a gap of {gap}, and {flagging}.\n{sum}"
+    :joins(step) if step > 0 => "Join the bridge, with a step of {step}, and {flagging}.\n{sum}"
+    :joins(_) => "Join the bridge, dead level, and {flagging}!\n{sum}"
   }
 }

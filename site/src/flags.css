@@ -1,4 +1,5 @@
-.flag-setting { display: grid; grid-template-columns: 3.5rem repeat(9, minmax(0, 1fr)); gap: 0.125rem; }
+.flag-setting { display: grid; grid-template-columns: minmax(0, 1fr) auto; gap: 0.25rem; }
+.settings { display: grid; grid-template-columns: 3.25rem repeat(9, minmax(0, 1fr)); gap: 0.125rem; }
 
 .caption { display: flex; grid-column: 1 / -1; justify-content: space-between; margin: 0; color: var(--soft); font-size: 0.75rem; line-height: 1.2; }
 .caption b { color: var(--steel-light); }
@@ -32,5 +33,27 @@
 .setting:has(:checked) { border: 1px solid var(--steel); background: var(--steel-light); color: var(--ink); }
 .setting:has(:focus-visible) { z-index: 1; outline: 2px solid white; outline-offset: 1px; }
 .setting:has(:disabled) { opacity: 0.6; }
+
+/* The switch is no taller than the setting beside it, since a small phone has no height to spare. */
+.insist {
+  display: grid;
+  grid-template-columns: minmax(0, 1fr);
+  align-content: center;
+  justify-items: center;
+  gap: 0.25rem;
+  width: 2.625rem;
+  margin: 0;
+  border-radius: 0.375rem;
+  background: #243a51;
+  color: var(--steel-light);
+  font-size: 0.75rem;
+  font-weight: 700;
+  line-height: 1.2;
+  cursor: pointer;
+}
+
+.insist input { margin: 0; }
+.insist input:checked { background-color: var(--steel); }
+.insist:has(:disabled) { background: none; color: var(--soft); cursor: default; }
 
 @media (forced-colors: active) { .setting:has(:checked) { border-width: 3px; } }

@@ -1,15 +1,13 @@
 import test_tabs { BrowserTab, css, open_blank_tab, open_tab, wait }
 import ./helpers {
-  gentle_climb, light_drop, old_save, open_saved, play, short_drop, text_of, to_a_daring_leap,
-  to_a_gap_of_one, to_the_last_turn,
+  gentle_climb, light_drop, old_save, open_saved, play, setting, short_drop, text_of,
+  to_a_daring_leap, to_a_gap_of_one, to_the_last_turn, your_figures,
 }
 import ./progress { Progress }
 
 with test_tabs
 
 fn marked(tab: BrowserTab) -> Text { text_of(tab, ".setting:has(.reach-mark) .words") }
-fn setting(tab: BrowserTab) -> Text { text_of(tab, ".setting:has(:checked) .words") }
-fn your_figures(tab: BrowserTab) -> Text { text_of(tab, ".side-you :is(.load, .flags) b") }
 
 fn your_height(tab: BrowserTab, height: Int) -> Bool {
   tab.attribute(css(".scene"), "aria-label")?.contains("at height {height}. Wren's") == true

@@ -1,6 +1,6 @@
 // The figures under the river: each tower's load against its limit, and how the game stands.
 import ./game { Game, Side }
-import ./half { Half }
+import ./half { Half, Piece }
 import ./words { flag_text, number, term, whose }
 
 pub view Gauges(game: Game) {
@@ -45,7 +45,11 @@ fn needle_percent(side: Side, half: Half) -> Int {
 
 fn flags_text(half: Half) -> Text {
   if half.pieces.is_empty() { return "none yet" }
-  half.pieces.map(piece => flag_text(piece.flag)).join(", ")
+  half.pieces.map(listed_flag).join(", ")
+}
+
+fn listed_flag(piece: Piece) -> Text {
+  if piece.signal is :insist(height) { "{height}!" } else { flag_text(piece.flag) }
 }
 
 fn sum_text(half: Half) -> Text {

@@ -11,12 +11,20 @@ pub type Height = Int where lowest_height <= it <= highest_height
 pub type Use = build | hang
 
 // What a play does with its builder's flag. In a save from before flags could be chosen, every play
-// follows its card.
-pub type Signal = follow_card | fly(Height) | lower
+// follows its card. To insist is to fly a height, and ask the other builder to go along with it.
+pub type Signal = follow_card | fly(Height) | insist(Height) | lower
 pub data Play { card: Card, use: Use, signal: Signal = :follow_card }
 pub Use is Json
 pub Signal is Json
 pub Play is Json
+
+// The same flag, insisted on or not. Only a height that's been chosen can be insisted on.
+pub fn Signal.with_insistence(self, is_insistent: Bool) -> Signal {
+  match self {
+    :fly(height) | :insist(height) => if is_insistent { :insist(height) } else { :fly(height) }
+    :follow_card | :lower => self
+  }
+}
 
 // Where a half ends, and the sum of weight times distance on its tower.
 pub data Tip { reach: Int, height: Int, load: Int }
@@ -48,7 +56,7 @@ pub spec fn Tip.could_follow(self, start: Tip, plays: Int, gap: Int) -> Bool {
 pub fn Tip.flag_of(self, play: Play) -> Height? {
   match play.signal {
     :follow_card => (@height + play.card.rise).clamp(lowest_height, highest_height)
-    :fly(height) => height
+    :fly(height) | :insist(height) => height
     :lower => none
   }
 }
@@ -57,7 +65,7 @@ pub fn Tip.flag_of(self, play: Play) -> Height? {
 pub spec fn is_flag_for(flag: Height?, play: Play, from: Int) -> Bool {
   match play.signal {
     :follow_card => flag is some(height) and height == max(1, min(9, from + play.card.rise))
-    :fly(chosen) => flag == chosen
+    :fly(chosen) | :insist(chosen) => flag == chosen
     :lower => flag is none
   }
 }

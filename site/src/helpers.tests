@@ -21,6 +21,16 @@ pub fn play(tab: BrowserTab, card: Str, choice: Str) {
 
 pub fn text_of(tab: BrowserTab, selector: Str) -> Text { tab.texts(css(selector)).join(" | ") }
 
+pub fn setting(tab: BrowserTab) -> Text { text_of(tab, ".setting:has(:checked) .words") }
+
+// Your load, and then your list of flags.
+pub fn your_figures(tab: BrowserTab) -> Text { text_of(tab, ".side-you :is(.load, .flags) b") }
+
+pub fn insist_on(tab: BrowserTab, height: Int) {
+  tab.click("Flag {height}")
+  tab.click("Insist")
+}
+
 pub fn picture_label(tab: BrowserTab) -> Text? { tab.attribute(css(".scene"), "aria-label") }
 
 // This leaves a gap of 1 in deal 1, with you to play at height 7 and load 9, and Wren at height 6.

@@ -3,7 +3,7 @@ import widgets/shortcuts { Command }
 import ./half { Signal, Use, highest_height, lowest_height }
 import ./session
 
-pub type Shortcut = pick(position: Int) | play(Use) | set_flag(Signal)
+pub type Shortcut = pick(position: Int) | play(Use) | set_flag(Signal) | toggle_insisting
 
 pub const commands: List<Command<Shortcut>> = [
   Command { id: :pick(0), label: "Pick your first card", keys: "1" },
@@ -12,6 +12,7 @@ pub const commands: List<Command<Shortcut>> = [
   Command { id: :pick(3), label: "Pick your fourth card", keys: "4" },
   Command { id: :play(:build), label: "Build the card", keys: "b" },
   Command { id: :play(:hang), label: "Hang the card", keys: "h" },
+  Command { id: :toggle_insisting, label: "Turn Insist on or off", keys: "i" },
 ]
 
 // The rules sum these up in a sentence, in place of ten more rows.
@@ -36,5 +37,6 @@ pub fn press(event: KeyEvent) {
     :pick(position) => if session.seat.hand.get(position) is some(card) { session.pick_up(card) }
     :play(use) => session.play_selected(use)
     :set_flag(signal) => session.set_flag(signal)
+    :toggle_insisting => if not event.repeat { session.toggle_insisting() }
   }
 }

@@ -30,8 +30,13 @@ pub live selected = if @game.ending() is none {
   none
 }
 
-// What your next play will do with your flag.
-pub live signal: Signal = @unplayed_signal else (@seat.own.pieces.last()?.signal else :follow_card)
+// What your next play will do with your flag. A setting outlasts a play, but insisting doesn't.
+pub live signal: Signal =
+  @unplayed_signal else (@seat.own.pieces.last()?.signal else :follow_card).with_insistence(false)
+
+pub live setting = @signal.with_insistence(false)
+pub live is_insisting = @signal is :insist(_)
+pub live can_insist = @is_your_turn and @setting is :fly(_)
 
 pub fn start(crossing: Crossing, deal_number: DealNumber) {
   @saved.change(it => it.start(crossing, deal_number))
@@ -44,7 +49,13 @@ pub fn deal_afresh(crossing: Crossing) { start(crossing, 1 + Random.below(deal_c
 pub fn pick_up(card: Card) { @picked = card }
 
 pub fn set_flag(signal: Signal) {
-  if @is_your_turn { @unplayed_signal = signal }
+  if @is_your_turn { @unplayed_signal = signal.with_insistence(@is_insisting) }
+}
+
+pub fn toggle_insisting() {
+  if @can_insist {
+    @unplayed_signal = @signal.with_insistence(not @is_insisting)
+  }
 }
 
 pub action play_selected(use: Use) {

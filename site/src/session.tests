@@ -15,6 +15,7 @@ fn Tower.add(edit self, play: Play) {
   @flags.push(match play.signal {
     :follow_card => "{max(1, min(9, @height + rise))}"
     :fly(height) => "{height}"
+    :insist(height) => "{height}!"
     :lower => "lowered"
   })
 

@@ -1,0 +1,118 @@
+// The Insist switch, and what the page says of Wren's answer.
+import test_tabs { BrowserTab, css, open_blank_tab, open_tab, wait }
+import ./helpers {
+  gentle_climb, insist_on, open_saved, play, setting, short_drop, text_of, your_figures,
+}
+import ./progress { Progress }
+
+with test_tabs
+
+const heavy_drop = "length 4, weight 4, rise −1"
+
+fn open_frost() -> BrowserTab { open_saved(Progress { crossing: :frost, deal_number: 2 }) }
+
+test "insisting goes with one play, and the setting stays, also after a reload" {
+  tab = open_frost()
+  insist_on(tab, 5)
+  tab.click(short_drop)
+  expect text_of(tab, "#outlook-build")
+    == "End at height 5, with a gap of 14, and insist on 5. Load 0 + 1×1 = 1"
+  expect text_of(tab, "#outlook-hang") == "Stay at height 6, and insist on 5. Load 0 − 1×1 = −1"
+  play(tab, short_drop, "Hang it")
+  if each(false, true) { tab.reload() }
+  expect your_figures(tab) == "−1 | 5!" and text_of(tab, ".half.side-you .flag") == "5"
+  expect setting(tab) == "5" and not tab.is_checked("Insist")
+
+  is_insisting_again = each(false, true)
+  if is_insisting_again { tab.click("Insist") }
+  for key in ["1", "h"] { tab.press(key) }
+  expect text_of(tab, ".side-you .flags b") == if is_insisting_again { "5!, 5!" } else { "5!, 5" }
+}
+
+test "a switch that's turned on and off again leaves an ordinary flag" {
+  tab = open_frost()
+  insist_on(tab, 5)
+  tab.click("Insist")
+  play(tab, short_drop, "Hang it")
+  expect your_figures(tab) == "−1 | 5"
+  expect text_of(tab, ".turn")
+    == "Your turn. Wren built length 2, weight 1, rise −2, and flagged height 2."
+}
+
+test "the switch needs a height, outlasts a new one and a play that's taken back, and isn't saved" {
+  tab = open_frost()
+  saved = tab.stored(:local, "progress")
+  tab.press("i")
+  expect tab.is_disabled("Insist") and not tab.is_checked("Insist")
+  expect setting(tab) == "Follow the card"
+
+  insist_on(tab, 5)
+  tab.click("Flag 4")
+  expect tab.is_checked("Insist") and setting(tab) == "4"
+  tab.click(heavy_drop)
+  expect text_of(tab, "#outlook-build")
+    == "Your tower would tip! You'd insist on 4. Load 0 + 4×4 = 16"
+  tab.click("Build it")
+  tab.click("Think again")
+  expect tab.is_checked("Insist")
+
+  tab.click("Follow the card")
+  expect not tab.is_checked("Insist")
+  tab.click("Flag 4")
+  expect not tab.is_checked("Insist")
+
+  tab.click("Insist")
+  expect tab.is_checked("Insist") and tab.stored(:local, "progress") == saved
+  tab.reload()
+  expect not tab.is_checked("Insist") and setting(tab) == "Follow the card"
+}
+
+test "whatever forgets a setting turns the switch off, even if the height was already flown" {
+  (tab, other) = (open_tab("/"), open_tab("/"))
+
+  // With no sound, this can run in the simulated browser.
+  tab.click("Mute")
+  tab.click("Flag 7")
+  play(tab, gentle_climb, "Hang it")
+  tab.click("Insist")
+  expect tab.is_checked("Insist") and not other.is_checked("Insist")
+  match each("reload", "play there", "deal there", "deal here") {
+    "reload" => tab.reload()
+    "play there" => play(other, short_drop, "Hang it")
+    "deal there" => for button in ["New game", "Deal"] { other.click(button) }
+    else => for button in ["New game", "Deal"] { tab.click(button) }
+  }
+
+  expect not tab.is_checked("Insist") and not text_of(tab, ".side-you .flags b").contains("!")
+}
+
+test "the I key works the switch, once if it's held, and not while Wren thinks" {
+  tab = open_tab("/")
+  for key in ["f", "2", "i", "i"] { tab.press(key) }
+  expect not tab.is_checked("Insist")
+  tab.key_down("i")
+  tab.key_repeat("i")
+  tab.key_up("i")
+  for key in ["4", "h", "i"] { tab.press(key) }
+  expect your_figures(tab) == "−9 | 2!" and tab.is_disabled("Insist")
+  wait(2s)
+  expect not tab.is_checked("Insist") and not tab.is_disabled("Insist")
+}
+
+test "Tab and Space work the switch too, and the other keys still work from there" {
+  tab = open_tab("/")
+  tab.click("Flag 2")
+  for key in ["tab", "space"] { tab.press(key) }
+  expect tab.is_focused("Insist") and tab.is_checked("Insist")
+  for key in ["f", "f", "f", "3", "i", "4", "h"] { tab.press(key) }
+  expect your_figures(tab) == "−9 | 3!"
+}
+
+test "a finger works the switch" {
+  tab = open_blank_tab()
+  tab.add_touch_screen()
+  tab.resize(360, 640)
+  tab.visit("/")
+  for target in [gentle_climb, "Flag 9", "Insist", "Hang it"] { tab.tap(target) }
+  expect your_figures(tab) == "−9 | 9!"
+}
