@@ -2,7 +2,7 @@
 import json
 import random
 import ./crossings { Crossing }
-import ./game { Seat }
+import ./game { Game, Seat }
 import ./half { Height, Play, Signal, Use }
 import ./join { Join }
 import ./progress { DealNumber }
@@ -72,7 +72,7 @@ fn play_a_round(edit progress: Progress, whim: Int, signal: Signal) {
   progress.add_partners_play()
 }
 
-test "Wren only flags a height that its plan reaches and that could earn a star, and flags one if it can" (
+test "Wren only flags a height that its plan reaches and that could earn a star or was insisted on, and flags one if it can" (
   crossing: Crossing,
   deal_number: DealNumber,
   whims: [(u8, Signal); 7],
@@ -93,12 +93,68 @@ test "Wren only flags a height that its plan reaches and that could earn a star,
       expect height_after(seat, [progress.plays[2 * round + 1]] + plan.plays) == height
       yours = your_ends(seat)
       hoped_for = wrens.filter(end => end.height == height)
-      expect hoped_for.any(end => yours.any(other => earns_a_star(crossing.span, end, other)))
+      expect memory.went_along == (progress.plays[2 * round].signal == :insist(height))
+      expect memory.went_along
+        or hoped_for.any(end => yours.any(other => earns_a_star(crossing.span, end, other)))
     } else {
+      expect not memory.went_along
       yours = Place { reach: seat.other.tip.reach, height: seat.other.tip.height }
       expect not wrens.any(end => earns_a_star(crossing.span, end, yours))
     }
   }
+}
+
+fn answered(take progress: Progress, whim: Int, signal: Signal) -> Progress {
+  play_a_round(edit progress, whim, signal)
+  progress
+}
+
+// Whether Wren has a safe play that leaves the game going and this height within its reach.
+fn could_go_along(game: Game, height: Int) -> Bool {
+  seat = game.seat(:partner)
+  going_on = allowed_plays(seat).filter(play => game.after(play)?.to_play() == :you)
+  going_on.any(play => wrens_ends(seat, play).any(end => end.height == height))
+}
+
+// Tries insisting on this height, beside only flagging it, and says which rule applied.
+fn expect_answer(progress: Progress, whim: Int, height: Height) -> Str {
+  turn = progress.plays.size + 1
+  flagged = answered(progress, whim, :fly(height))
+  insisted = answered(progress, whim, :insist(height))
+  usual = flagged.plays.get(turn) else return "you ended it"
+  answer = insisted.plays[turn]
+  if flagged.game().ending() is not none {
+    expect answer == usual
+    return "Wren ended it"
+  }
+
+  expect insisted.game().ending() is none
+  if not could_go_along(insisted.game_before(turn), height) {
+    expect answer == usual and answer.signal != :fly(height)
+    return "out of reach"
+  }
+
+  expect answer.signal == :fly(height)
+  if usual.signal != :fly(height) { return "went along" }
+  expect answer == usual
+  "already agreed"
+}
+
+test "Wren goes along whenever it can, and otherwise answers as if you'd only flagged the height" {
+  set_time_limit(120s)
+  crossing = Crossing.all[each(0..Crossing.all.size)]
+  var rules = Set<Text>(), rng = random.new(Int(crossing))
+  for deal_number in 1..=20 {
+    var progress = Progress { crossing, deal_number }
+    while progress.game().ending() is none {
+      whim = rng.below(8)
+      for height in 1..=9 { rules.add(expect_answer(progress, whim, height)) }
+
+      play_a_round(edit progress, whim, Signal.fly(1 + rng.below(9)).with_insistence(whim < 4))
+    }
+  }
+
+  expect rules.size == 5
 }
 
 // Sums up every play, flag and plan of Wren's in 100 games, in which you play and flag at random.

@@ -146,6 +146,16 @@ pub fn Half.would_tip(self, play: Play) -> Bool { exceeds(@tip.after(play).load,
 // This is none before the builder's first play, and while their flag is lowered.
 pub fn Half.flag(self) -> Height? { @pieces.last()?.flag }
 
+// The height that the builder's last play insisted on, if it did.
+pub fn Half.insistence(self) -> Height? {
+  if @pieces.last()?.signal is some(:insist(height)) { height } else { none }
+}
+
+// Whether this piece flies the height that the other builder has just insisted on.
+pub fn Piece.goes_along_with(self, other: Half) -> Bool {
+  other.insistence() is some(height) and @signal == :fly(height)
+}
+
 // A piece, with the half's tip before and after it was played.
 pub data Stage { piece: Piece, from: Tip, to: Tip }
 

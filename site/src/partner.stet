@@ -2,8 +2,8 @@
 // so no mistake in its guesswork can break the partner's rules.
 import ./forecast { Grid, covers_river, forecast }
 import ./game { Game, Seat }
-import ./half { Play }
-import ./plans { hope_after, score_of }
+import ./half { Height, Play }
+import ./plans { hope_after, rank_toward, score_of }
 import ./reach { leads_to, means_of }
 
 fn allowed_plays(seat: Seat) -> List<Play> {
@@ -31,6 +31,31 @@ pub fn choose(seat: Seat) -> Play? {
   }
 
   claim never panics except ["deep recursion"]
+
+  liked = try own_choice(seat)
+  height = seat.other.insistence() else return liked
+  if ends_game(seat, liked) { liked } else { play_along(seat, height) else liked }
+}
+
+fn ends_game(seat: Seat, play: Play) -> Bool {
+  closes_gap = play.use == :build and play.card.length == seat.gap
+  closes_gap or seat.turns_left == 1 or seat.own.would_tip(play)
+}
+
+// The best play toward this height, or none if it would take a bluff or the end of the game.
+fn play_along(seat: Seat, height: Height) -> Play? {
+  proved require seat.is_in_bounds()
+
+  worths = forecast(seat)
+  plays = allowed_plays(seat).filter(play => not ends_game(seat, play))
+  ranked = plays.filter_map(play => (play, try rank_toward(height, seat, worths, play)))
+  (best, _) = try ranked.max_by(((_, rank)) => rank)
+  Play { ..best, signal: :fly(height) }
+}
+
+// What the partner likes best, taking the other builder's flag as an ordinary one.
+fn own_choice(seat: Seat) -> Play? {
+  proved require seat.is_in_bounds()
 
   allowed = allowed_plays(seat)
   safe = allowed.filter(play => not seat.own.would_tip(play))

@@ -82,6 +82,40 @@ test "the partner lowers its flag while it sees no star, and raises it again wit
   expect choose(seat) == build(card_of(1, -2), :fly(3))
 }
 
+test "the partner goes along by its best play toward your height, though it likes another better" {
+  var seat = Seat { ..seat_with([card_of(3, 1), card_of(3, -1)], 7), other: Half(3, 20) }
+  var flagged = copy seat
+  flagged.other.add(hang(card_of(1, 2), :fly(6)))
+  expect choose(flagged) == build(card_of(3, -1), :fly(4))
+
+  // Hanging the other card would keep 6 within reach too.
+  seat.other.add(hang(card_of(1, 2), :insist(6)))
+  expect choose(seat) == build(card_of(3, 1), :fly(6))
+}
+
+test "the partner takes the shortest way to your height if it expects no star there" {
+  // Your half is at 1, and your tower can't take a girder.
+  var seat = Seat {
+    ..seat_with([card_of(1, 1), card_of(2, 1), card_of(2, 2), card_of(3, 0)], 9),
+    other: Half(1, 0),
+  }
+
+  var flagged = copy seat
+  flagged.other.add(hang(card_of(1, -1), :fly(7)))
+  expect choose(flagged)?.signal == :lower
+  seat.other.add(hang(card_of(1, -1), :insist(7)))
+  expect choose(seat) == build(card_of(2, 2), :fly(7))
+}
+
+test "insisting binds one answer, and after that yours is an ordinary flag" {
+  var game = Game(:frost, 2)
+  expect game.play(:you, hang(card_of(1, -1), :insist(5)))
+  var seat = game.seat(:partner)
+  expect choose(seat)?.signal == :fly(5)
+  seat.other.add(hang(card_of(1, 2), :fly(5)))
+  expect choose(seat)?.signal == :fly(2)
+}
+
 test "however you play, the partner answers, and tips only if it must" (
   crossing: Crossing,
   deal_number: Int,

@@ -1,7 +1,7 @@
 // How good a play looks to a builder, going by what they could do next with the rest of their hand.
 import ./forecast { Grid, covers_river }
 import ./game { Seat }
-import ./half { Play }
+import ./half { Height, Play }
 import ./join { Join }
 import ./reach { Plan, means_of, plan_to_stay, plans_for }
 
@@ -15,14 +15,15 @@ const risk_per_unsafe_turn = 0.1
 // Equal worths can differ in their last digits, since their parts are added in different orders.
 const rounding = 1e-9
 
-pub fn score_of(seat: Seat, worths: Grid, play: Play) -> F64 {
+// If there's a height to aim at, ending at any other is worth nothing.
+pub fn score_of(seat: Seat, worths: Grid, play: Play, aim: Height? = none) -> F64 {
   proved require seat.is_in_bounds() and covers_river(worths, seat) and seat.allows(play)
 
   means = means_of(seat).after(play)
   if means.gap == 0 { return worths[means.tip.reach][means.tip.height] }
 
   plans = plans_for(means)
-  worth = best_worth(plans, worths)
+  worth = best_worth(plans, worths, aim)
   luck = (1.0 - worth) * luck_per_turn * F64(seat.turns_left - 1)
 
   // A tower that leans a little backward is the readiest for whatever is drawn next.
@@ -54,7 +55,7 @@ pub fn hope_after(seat: Seat, worths: Grid, play: Play) -> Plan? {
   }
 
   plans = plans_for(means)
-  most = best_worth(plans, worths)
+  most = best_worth(plans, worths, none)
   if most == 0.0 { return none }
 
   // In a tie, the flag stays where it is.
@@ -62,9 +63,35 @@ pub fn hope_after(seat: Seat, worths: Grid, play: Play) -> Plan? {
   best.first_where(plan => seat.own.flag() is some(flag) and plan.height == flag) else best.first()
 }
 
-fn best_worth(plans: [Plan], worths: Grid) -> F64 {
+// The best plan for ending at this height after this play, even if it would earn no star. It's none
+// if the play leaves the height out of reach.
+pub fn plan_toward(height: Height, seat: Seat, worths: Grid, play: Play) -> Plan? {
+  proved require seat.is_in_bounds() and covers_river(worths, seat) and seat.allows(play)
+  spec means = means_of(seat).after(play)
+  spec is_in_reach = any plays: List<Play> { means.could_play(plays, height) }
+  claim (result is not none) == (is_in_reach and not seat.own.would_tip(play))
+  claim if result is some(plan) { plan.height == height and means.could_play(plan.plays, height) }
+
+  if seat.own.would_tip(play) { return none }
+  plans = plans_for(means_of(seat).after(play)).filter(plan => plan.height == height)
+  plans.max_by(plan => (worth_of(plan, worths), -plan.plays.size))
+}
+
+// How good a play looks as a way to this height, or none if it leaves the height out of reach. Any
+// hope of a star comes first, and without one, the sooner that the half gets there the better.
+pub fn rank_toward(height: Height, seat: Seat, worths: Grid, play: Play) -> (Int, F64)? {
+  proved require seat.is_in_bounds() and covers_river(worths, seat) and seat.allows(play)
+
+  plan = try plan_toward(height, seat, worths, play)
+  hopeless_turns = if worths[plan.reach][height] > 0.0 { 0 } else { 1 + plan.plays.size }
+  (-hopeless_turns, score_of(seat, worths, play, aim: height))
+}
+
+fn best_worth(plans: [Plan], worths: Grid, aim: Height?) -> F64 {
   var most = 0.0
-  for plan in plans { most = max(most, worth_of(plan, worths)) }
+  for plan in plans {
+    if aim is none or aim == plan.height { most = max(most, worth_of(plan, worths)) }
+  }
 
   most
 }
