@@ -43,7 +43,7 @@ A height is **within a builder's reach** if their half is at it, or if the cards
 - **The Insist switch (I) works on your turn, while your flag is set to a height.** It stays on if you change the height, and turns off if you choose to follow the card, or when a setting would be forgotten. It goes with your next play alone, whose flag is listed as "5!". After that, yours is an ordinary flag.
 - **Wren goes along with you.** It makes its best play toward that height and flags it, even if it likes another better or expects no star there. If it expects none whatever it plays, it takes the shortest way there. It says that it went along, then and after the game.
 - **If Wren would have ended the game had you only flagged that height,** it makes that same play and flag. That only counts as going along if the flag is at your height. It never closes the gap just to go along.
-- **Wren won't bluff or tip its tower to go along.** If no safe play that leaves the gap open would keep that height within its reach, it answers as if you'd only flagged it, and says that it couldn't go along.
+- **Wren won't bluff or tip its tower to go along.** If no safe play that leaves the gap open would keep that height within its reach, it answers as if you'd only flagged it, and says that it couldn't go along, or that it sees no way to meet.
 
 ### Rules that always hold
 

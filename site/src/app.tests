@@ -1,7 +1,7 @@
 import test_tabs { BrowserTab, css, open_tab, wait }
 import ./helpers {
-  gentle_climb, light_drop, long_climb, open_saved, picture_label, play, short_drop, text_of,
-  played_out, to_a_gap_of_one, to_the_last_turn, written,
+  gentle_climb, insist_on, light_drop, long_climb, open_saved, picture_label, play, short_drop,
+  text_of, played_out, to_a_gap_of_one, to_the_last_turn, written,
 }
 
 with test_tabs
@@ -104,6 +104,12 @@ fn expect_in_sight(tab: BrowserTab, width: F64, height: F64) {
     expect 0.0 <= box.y and box.y + box.height <= height
     expect 0.0 <= box.x and box.x + box.width <= width and box.height > 40.0
   }
+
+  for part in [".insist", ".standing"] {
+    box = tab.bounding_box(css(part))
+    expect 0.0 <= box.y and box.y + box.height <= height and box.height >= 24.0
+    expect 0.0 <= box.x and box.x + box.width <= width and box.width >= 24.0
+  }
 }
 
 test "the bridge, your cards, your flag's setting and both buttons are in sight together" {
@@ -118,6 +124,27 @@ test "the bridge, your cards, your flag's setting and both buttons are in sight 
   for key in ["1", "2", "3", "4"] {
     tab.press(key)
     expect_in_sight(tab, F64(width), F64(height))
+  }
+}
+
+test "on a small phone all that stays in sight while you insist, and when Wren has answered" {
+  set_time_limit(120s)
+  (progress, height) = each(
+    (Progress { crossing: :frost, deal_number: 2 }, 9),
+    (written(:millbrook, 1, to_a_gap_of_one), 8),
+  )
+  tab = open_saved(progress)
+  tab.resize(360, 640)
+  insist_on(tab, height)
+  if each(false, true) {
+    play(tab, short_drop, "Hang it")
+    tab.click("Insist")
+    expect text_of(tab, ".turn").contains("along with you")
+  }
+
+  for key in ["1", "2", "3", "4"] {
+    tab.press(key)
+    expect_in_sight(tab, 360.0, 640.0)
   }
 }
 

@@ -1,7 +1,8 @@
 // The Insist switch, and what the page says of Wren's answer.
 import test_tabs { BrowserTab, css, open_blank_tab, open_tab, wait }
 import ./helpers {
-  gentle_climb, insist_on, open_saved, play, setting, short_drop, text_of, your_figures,
+  gentle_climb, insist_on, light_drop, open_saved, play, setting, short_drop, text_of,
+  to_a_gap_of_one, to_the_last_turn, written, your_figures,
 }
 import ./progress { Progress }
 
@@ -22,11 +23,15 @@ test "insisting goes with one play, and the setting stays, also after a reload" 
   if each(false, true) { tab.reload() }
   expect your_figures(tab) == "−1 | 5!" and text_of(tab, ".half.side-you .flag") == "5"
   expect setting(tab) == "5" and not tab.is_checked("Insist")
+  expect text_of(tab, ".side-partner .flags b") == "5"
+  expect text_of(tab, ".turn").ends_with(", and flagged height 5. It went along with you.")
 
   is_insisting_again = each(false, true)
   if is_insisting_again { tab.click("Insist") }
   for key in ["1", "h"] { tab.press(key) }
   expect text_of(tab, ".side-you .flags b") == if is_insisting_again { "5!, 5!" } else { "5!, 5" }
+  wait(2s)
+  expect text_of(tab, ".turn").contains("along") == is_insisting_again
 }
 
 test "a switch that's turned on and off again leaves an ordinary flag" {
@@ -115,4 +120,56 @@ test "a finger works the switch" {
   tab.visit("/")
   for target in [gentle_climb, "Flag 9", "Insist", "Hang it"] { tab.tap(target) }
   expect your_figures(tab) == "−9 | 9!"
+}
+
+test "Wren goes along without closing the gap, and afterward says so and names its plan" {
+  tab = open_saved(written(:millbrook, 1, to_a_gap_of_one))
+  insist_on(tab, 8)
+  play(tab, light_drop, "Hang it")
+  cards = ["4, weight 3, rise −2", "2, weight 3, rise +2", "2, weight 3, rise −1"]
+  expect cards.any(
+    card => text_of(tab, ".turn")
+      == "Your turn. Wren hung length {card}, and flagged height 8. It went along with you."
+  )
+  expect text_of(tab, ".measure") == "gap 1"
+
+  play(tab, short_drop, "Build it")
+  if each(false, true) { tab.reload() }
+  expect text_of(tab, "#reason") == "You met at height 6, with no gap and no step."
+  expect tab.count(css(".earned")) == 3
+  expect text_of(tab, ".side-you .flags b") == "5, 6, 3, 7, 8!, 8"
+  hopes = tab.texts(css(".debrief li b"))
+  expect hopes.map(hope => hope.contains("along")) == [false, false, false, false, true]
+  expect hopes[4].starts_with("I went along with you. I flagged 8, and meant to ")
+  expect hopes[4].ends_with("build length 1, weight 1, rise +2.")
+}
+
+test "Wren closes the gap if it would have anyway, which is only going along at your height" {
+  tab = open_saved(written(:millbrook, 5, "hang 2/3/-1, build 4/3/-2, build 1/1/-1, hang 4/4/+2"))
+  (height, reply) = each((4, ""), (3, "I went along with you. "))
+  insist_on(tab, height)
+  play(tab, "length 4, weight 1, rise +1", "Build it")
+  expect text_of(tab, "#reason") == "You met at height 3, with no gap and no step."
+  expect tab.count(css(".earned")) == 3 and text_of(tab, ".side-you .flags b") == "2, 2, {height}!"
+  expect text_of(tab, ".debrief li:last-child")
+    == "I built length 3, weight 1, rise 0. {reply}I flagged 3, and meant to stay put."
+  expect tab.screen().contains("along") == (height == 3)
+}
+
+test "on its last turn Wren plays as if you'd only flagged the height" {
+  tab = open_saved(written(:frost, 21, to_the_last_turn))
+  if each(false, true) { insist_on(tab, 2) } else { tab.click("Flag 2") }
+  play(tab, "length 2, weight 4, rise +1", "Hang it")
+  expect text_of(tab, ".debrief li:last-child")
+    == "I built length 4, weight 4, rise +2. I flagged 4, and meant to stay put."
+  expect tab.count(css(".earned")) == 1
+}
+
+test "Wren won't bluff to go along, and says that it couldn't" {
+  tab = open_frost()
+  insist_on(tab, 9)
+  play(tab, short_drop, "Hang it")
+  expect text_of(tab, ".turn")
+    == "Your turn. Wren built length 2, weight 1, rise −2, and flagged height 2. "
+      + "It couldn't go along with you."
 }

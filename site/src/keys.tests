@@ -30,6 +30,7 @@ test "the keys do nothing while the rules are open" {
   tab = open_tab("/")
   tab.click(each("Rules", "How to play"))
   expect tab.is_visible("Every play is a hint") and tab.is_visible("Wren never bluffs")
+  expect tab.is_visible("You can insist") and tab.is_visible("Turn Insist on or off")
   for key in ["1", "b", "f", "7"] { tab.press(key) }
   tab.click("Got it")
   expect tab.is_checked("Follow the card")

@@ -74,11 +74,17 @@ fn hope_text(memory: Recollection) -> Text {
   flag = memory.piece.flag else return "I lowered my flag, as I saw no way to meet."
   if memory.piece.signal == :follow_card { return "My flag of {flag} followed my card." }
 
+  flagged = if memory.went_along {
+    "I went along with you. I flagged {flag}"
+  } else {
+    "I flagged {flag}"
+  }
+
   // Only a save that's been edited by hand has a chosen flag with no plan behind it.
-  plan = memory.plan else return "I flagged {flag}."
-  if plan.plays.is_empty() { return "I flagged {flag}, and meant to stay put." }
+  plan = memory.plan else return "{flagged}."
+  if plan.plays.is_empty() { return "{flagged}, and meant to stay put." }
   steps = plan.plays.map(play => "{play.use.name} {card_text(play.card)}")
-  "I flagged {flag}, and meant to {steps.join(", then ")}."
+  "{flagged}, and meant to {steps.join(", then ")}."
 }
 
 fn headline(ending: Ending) -> Text {

@@ -30,7 +30,7 @@ fn try_twins(
   for _ in 0..turns {
     side = try one.to_play()
     shared = one.seat(side).hand.filter(card => another.seat(side).hand.has(card))
-    signal = try rng.choice([Signal.follow_card, :fly(2), :fly(7), :lower])
+    signal = try rng.choice([Signal.follow_card, :fly(2), :fly(7), :insist(7), :lower])
     choices = shared.flat_map(card => Use.all.map(use => Play { card, use, signal }))
     play = try rng.choice(choices.filter(choice => one.after(choice)?.to_play() is not none))
     (one, another) = (try one.after(play), try another.after(play))

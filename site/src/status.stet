@@ -21,8 +21,17 @@ fn news(game: Game) -> Text {
   piece = game.half(:partner).pieces.last()
     else return "Pick a card, then build it or hang it. Meet Wren at the same height, and don't tip your tower."
 
+  yours = game.half(:you)
+  reply = if piece.goes_along_with(yours) {
+    " It went along with you."
+  } else if yours.insistence() is not none {
+    " It couldn't go along with you."
+  } else {
+    ""
+  }
+
   match piece.flag {
-    some(height) => "Wren {piece_text(piece)}, and flagged height {height}."
+    some(height) => "Wren {piece_text(piece)}, and flagged height {height}.{reply}"
     none => "Wren {piece_text(piece)}, and lowered its flag. It sees no way to meet."
   }
 }
