@@ -132,15 +132,20 @@ view Counterweight(frame: Frame, side: Side, card: Card, earlier: [Piece]) {
 
 view Flag(frame: Frame, side: Side, height: Int) {
   <g class="flag" style.translate="{frame.x(side, 0)}px {y_of(height)}px">
-    <line
-      class="sightline"
-      x2={frame.x(side, frame.span * 2 / 3) - frame.x(side, 0)}
-      y1={facing(side) * 1.5}
-      y2={facing(side) * 1.5}
-    />
     <path class="cloth" transform="scale({facing(side)} 1)" d="M-12-12H-52L-43 0L-52 12H-12Z"/>
     <text x={-27.0 * facing(side)}>"{height}"</text>
   </g>
+}
+
+// The dashed line that carries a flag's height out over the river.
+pub view Sightline(frame: Frame, side: Side, height: Int) {
+  <line
+    class="sightline side-{side.name}"
+    style.translate="{frame.x(side, 0)}px {y_of(height)}px"
+    x2={frame.x(side, frame.span * 2 / 3) - frame.x(side, 0)}
+    y1={facing(side) * 1.5}
+    y2={facing(side) * 1.5}
+  />
 }
 
 view Worker(frame: Frame, side: Side, tip: Tip) {

@@ -29,4 +29,3 @@
 .dots { fill: var(--chalk); opacity: 0.3; }
 .measure path { fill: none; stroke: white; stroke-width: 1.5; }
 .measure text { fill: white; font-size: 18px; font-weight: 700; text-anchor: middle; }
-.is-over :global(.sightline) { display: none; }

@@ -1,5 +1,5 @@
 // The picture of the river, with the bridge as it stands.
-import ./bridge { BridgeHalf, Preview }
+import ./bridge { BridgeHalf, Preview, Sightline }
 import ./cards { Card }
 import ./drive { plan_drive }
 import ./finale { Finale, Van }
@@ -27,7 +27,6 @@ pub view Scene(game: Game, selected: Card?, signal: Signal) {
 
   <svg
     class="scene at-{game.crossing.name}"
-    class.is-over={game.ending() is not none}
     viewBox="0 0 {@width} {picture_height}"
     role="img"
     aria-label={description(game)}
@@ -36,7 +35,16 @@ pub view Scene(game: Game, selected: Card?, signal: Signal) {
     for side in Side.all {
       <Bank frame={@frame} side={side} height={game.half(side).bank}/>
     }
-    if game.ending() is none { <Grid frame={@frame}/> }
+    if game.ending() is none {
+      <Grid frame={@frame}/>
+
+      // Either line can run past either half's weights, so both go behind both halves.
+      for side in Side.all {
+        if game.half(side).flag() is some(height) {
+          <Sightline frame={@frame} side={side} height={height}/>
+        }
+      }
+    }
     for side in Side.all {
       <BridgeHalf frame={@frame} side={side} half={game.half(side)}/>
     }

@@ -1,7 +1,7 @@
 import test_tabs { BrowserTab, css, open_tab, wait }
 import ./helpers {
   gentle_climb, light_drop, long_climb, open_saved, play, play_to_the_last_girder, short_drop,
-  text_of, written,
+  text_of, to_a_daring_leap, written,
 }
 
 with test_tabs
@@ -89,4 +89,18 @@ test "only a play that would tip your tower is previewed as dangerous, with a wa
   expect tab.count(css(".dangerous {part} + .warning-sign")) == if tips { 1 } else { 0 }
   expect tab.count(css(".faint {part}")) == if tips { 0 } else { 1 }
   expect tab.count(css(".dangerous")) == if tips { 1 } else { 0 }
+}
+
+// A test can't read a color off the picture, so this goes by the order in which it's painted.
+test "a flag's line passes behind the weights of both halves, until the game is over" {
+  plays = "hang 3/2/-1, hang 2/3/+2, build 4/4/+2, build 1/3/0, hang 3/4/-2, hang 2/1/-2, "
+    + "build 4/2/0, build 4/4/-1"
+  tab = open_saved(written(:lantern, 7, plays))
+  wait(1s)
+  number = tab.bounding_box(css(".side-partner .span .weight text", text: "3"))
+  line = tab.bounding_box(css(".sightline.side-partner"))
+  expect number.y < line.y < number.y + number.height and line.x < number.x < line.x + line.width
+  expect tab.count(css(".sightline")) == 2 and tab.count(css(".scene .weight")) == 8
+  expect tab.count(css(".sightline.side-you ~ .sightline.side-partner ~ .half .weight")) == 8
+  expect open_saved(written(:frost, 21, to_a_daring_leap)).count(css(".sightline")) == 0
 }
