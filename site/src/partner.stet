@@ -2,8 +2,8 @@
 // so no mistake in its guesswork can break the partner's rules.
 import ./forecast { Grid, covers_river, forecast }
 import ./game { Game, Seat }
-import ./half { Height, Play }
-import ./plans { hope_after, rank_toward, score_of }
+import ./half { Height, Play, Signal }
+import ./plans { hope_after, plan_toward, rank_toward, score_of }
 import ./reach { leads_to, means_of }
 
 fn allowed_plays(seat: Seat) -> List<Play> {
@@ -25,9 +25,23 @@ pub fn choose(seat: Seat) -> Play? {
     every play: Play { not seat.allows(play) or seat.own.would_tip(play) }
   }
 
-  claim if result is some(chosen) { chosen.signal != :follow_card }
+  claim if result is some(chosen) { chosen.signal is :fly(_) | :lower }
   claim if result is some(chosen) and chosen.signal is :fly(height) {
     any plays: List<Play> { means_of(seat).after(chosen).could_play(plays, height) }
+  }
+
+  // The partner goes along if it can, unless it would have ended the game. Nothing else changes.
+  claim if seat.other.insistence() is some(height) and result is some(chosen) {
+    ends_game(seat, chosen)
+      or chosen.signal == :fly(height)
+      or every play: Play { not leaves_open(height, seat, play) }
+  }
+
+  claim if own_choice(seat) returns some(liked) and result is some(chosen) and chosen != liked {
+    not ends_game(seat, liked)
+      and seat.other.insistence() is some(height)
+      and chosen.signal == :fly(height)
+      and leaves_open(height, seat, chosen)
   }
 
   claim never panics except ["deep recursion"]
@@ -38,24 +52,79 @@ pub fn choose(seat: Seat) -> Play? {
 }
 
 fn ends_game(seat: Seat, play: Play) -> Bool {
-  closes_gap = play.use == :build and play.card.length == seat.gap
-  closes_gap or seat.turns_left == 1 or seat.own.would_tip(play)
+  proved require seat.is_in_bounds() and seat.allows(play)
+
+  means_of(seat).after(play).gap == 0 or seat.turns_left == 1 or seat.own.would_tip(play)
+}
+
+// Whether this play is safe, leaves the game going, and keeps the height within reach.
+spec fn leaves_open(height: Int, seat: Seat, play: Play) -> Bool {
+  means = means_of(seat).after(play)
+  seat.allows(play)
+    and not seat.own.would_tip(play)
+    and means.gap > 0
+    and seat.turns_left != 1
+    and any plays: List<Play> { means.could_play(plays, height) }
+}
+
+fn ways_toward(height: Height, seat: Seat, worths: Grid) -> List<Play> {
+  proved require seat.is_in_bounds() and covers_river(worths, seat)
+  claim every play in result { leaves_open(height, seat, play) }
+  claim every play: Play {
+    if leaves_open(height, seat, play) { not result.is_empty() }
+  }
+
+  allowed = allowed_plays(seat)
+  var ways = List<Play>()
+  for i, play in allowed {
+    invariant every way in ways { leaves_open(height, seat, way) }
+    invariant every earlier in allowed[..i] {
+      if leaves_open(height, seat, earlier) { not ways.is_empty() }
+    }
+
+    if ends_game(seat, play) or plan_toward(height, seat, worths, play) is none { continue }
+    ways.push(play)
+  }
+
+  prove every play: Play {
+    if leaves_open(height, seat, play) {
+      plain = Play { ..play, signal: :follow_card }
+      allowed.has(plain) and leaves_open(height, seat, plain)
+    }
+  }
+
+  ways
 }
 
 // The best play toward this height, or none if it would take a bluff or the end of the game.
 fn play_along(seat: Seat, height: Height) -> Play? {
   proved require seat.is_in_bounds()
+  claim if result is some(chosen) {
+    chosen.signal == :fly(height) and leaves_open(height, seat, chosen)
+  }
+
+  claim if result is none {
+    every play: Play { not leaves_open(height, seat, play) }
+  }
 
   worths = forecast(seat)
-  plays = allowed_plays(seat).filter(play => not ends_game(seat, play))
-  ranked = plays.filter_map(play => (play, try rank_toward(height, seat, worths, play)))
-  (best, _) = try ranked.max_by(((_, rank)) => rank)
+  plays = ways_toward(height, seat, worths)
+  best = try plays.max_by(play => rank_toward(height, seat, worths, play))
   Play { ..best, signal: :fly(height) }
 }
 
 // What the partner likes best, taking the other builder's flag as an ordinary one.
 fn own_choice(seat: Seat) -> Play? {
   proved require seat.is_in_bounds()
+  claim (result is none) == seat.hand.is_empty()
+  claim if result is some(chosen) { seat.allows(chosen) and chosen.signal is :fly(_) | :lower }
+  claim if result is some(chosen) and seat.own.would_tip(chosen) {
+    every play: Play { not seat.allows(play) or seat.own.would_tip(play) }
+  }
+
+  claim if result is some(chosen) and chosen.signal is :fly(height) {
+    any plays: List<Play> { means_of(seat).after(chosen).could_play(plays, height) }
+  }
 
   allowed = allowed_plays(seat)
   safe = allowed.filter(play => not seat.own.would_tip(play))
@@ -112,4 +181,35 @@ pub fn take_partners_turn(edit game: Game) -> Play? {
 
   play = try partners_play(game)
   if game.play(:partner, play) { play } else { none }
+}
+
+// Whatever height the partner likes, it only turns yours down if it ends the game, or if every play
+// that leaves the game going would put your height out of its reach.
+pub proof fn the_partner_never_turns_you_down(game: Game, height: Height, possible: Play) {
+  spec seat = game.seat(:partner)
+
+  require game.to_play() == :partner
+  require game.half(:you).pieces.last()?.signal == some(Signal.insist(height))
+  require game.after(possible) is some(next) and next.ending() is none
+  require any plays: List<Play> { means_of(seat).after(possible).could_play(plays, height) }
+
+  claim partners_play(game) is some(play)
+    and game.after(play) is some(next)
+    and (next.ending() is not none or next.half(:partner).flag() == height)
+
+  prove seat.other.insistence() == height
+  prove leaves_open(height, seat, possible)
+  prove partners_play(game) is some(play) and (ends_game(seat, play) or play.signal == :fly(height))
+}
+
+// Insisting never brings the end of a game about, or changes how the partner ends it.
+pub proof fn the_partner_only_ends_a_game_by_its_own_choice(game: Game) {
+  require game.to_play() == :partner
+
+  spec liked = own_choice(game.seat(:partner))
+  claim if partners_play(game) != liked {
+    every play in [partners_play(game), liked] {
+      play is some(made) and game.after(made) is some(next) and next.ending() is none
+    }
+  }
 }

@@ -70,24 +70,34 @@ pub fn plan_toward(height: Height, seat: Seat, worths: Grid, play: Play) -> Plan
   spec means = means_of(seat).after(play)
   spec is_in_reach = any plays: List<Play> { means.could_play(plays, height) }
   claim (result is not none) == (is_in_reach and not seat.own.would_tip(play))
-  claim if result is some(plan) { plan.height == height and means.could_play(plan.plays, height) }
+  claim if result is some(plan) {
+    plan.height == height and means.could_play(plan.plays, height)
+  }
+
+  claim if result is some(plan) { 0 <= plan.reach < worths.size }
 
   if seat.own.would_tip(play) { return none }
   plans = plans_for(means_of(seat).after(play)).filter(plan => plan.height == height)
   plans.max_by(plan => (worth_of(plan, worths), -plan.plays.size))
 }
 
-// How good a play looks as a way to this height, or none if it leaves the height out of reach. Any
-// hope of a star comes first, and without one, the sooner that the half gets there the better.
-pub fn rank_toward(height: Height, seat: Seat, worths: Grid, play: Play) -> (Int, F64)? {
+// How good a play looks as a way to this height. Any hope of a star comes first, and without one,
+// the sooner that the half gets there the better.
+pub fn rank_toward(height: Height, seat: Seat, worths: Grid, play: Play) -> (Int, F64) {
   proved require seat.is_in_bounds() and covers_river(worths, seat) and seat.allows(play)
+  proved require not seat.own.would_tip(play)
+  proved require any plays: List<Play> { means_of(seat).after(play).could_play(plays, height) }
 
-  plan = try plan_toward(height, seat, worths, play)
+  plan = plan_toward(height, seat, worths, play) else panic("the height is out of reach")
   hopeless_turns = if worths[plan.reach][height] > 0.0 { 0 } else { 1 + plan.plays.size }
   (-hopeless_turns, score_of(seat, worths, play, aim: height))
 }
 
 fn best_worth(plans: [Plan], worths: Grid, aim: Height?) -> F64 {
+  proved require every plan in plans {
+    0 <= plan.reach < worths.size and plan.height < worths[plan.reach].size
+  }
+
   var most = 0.0
   for plan in plans {
     if aim is none or aim == plan.height { most = max(most, worth_of(plan, worths)) }
@@ -97,6 +107,8 @@ fn best_worth(plans: [Plan], worths: Grid, aim: Height?) -> F64 {
 }
 
 fn worth_of(plan: Plan, worths: Grid) -> F64 {
+  proved require 0 <= plan.reach < worths.size and plan.height < worths[plan.reach].size
+
   var kept = kept_if_unfinished
   for _ in plan.plays { kept *= kept_per_turn }
 
