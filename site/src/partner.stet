@@ -158,7 +158,7 @@ pub fn take_partners_turn(edit game: Game) -> Play? {
   spec seat = old game.seat(:partner)
   spec had_safe_play = any play: Play { seat.allows(play) and not seat.own.would_tip(play) }
   claim (result is not none) == (old game.to_play() == :partner)
-  claim if result is not none { result == partners_play(old game) }
+  claim if result is not none and partners_play(old game) returns chosen { result == chosen }
   claim if result is some(play) { (old game).after(play) == game }
   claim if result is not none and had_safe_play { not game.half(:partner).is_tipped() }
 
