@@ -2,7 +2,7 @@
 import json
 import test_tabs { BrowserTab, css, wait }
 import ./game { Game, Side }
-import ./helpers { open_saved, picture_label, stand_in, text_of }
+import ./helpers { insist_on, open_saved, picture_label, stand_in, text_of }
 import ./partner { choose }
 import ./words { card_text }
 
@@ -34,7 +34,8 @@ fn expect_figures(tab: BrowserTab, span: Int, towers: [Tower], turns: Int) {
     expect text_of(tab, ".side-{side.name} .load").replace("−", "-")
       == "Load {tower.load}, limit ±{tower.limit}"
     flag = tower.flags.last() else ""
-    expect text_of(tab, ".half.side-{side.name} .flag") == if flag == "lowered" { "" } else { flag }
+    expect text_of(tab, ".half.side-{side.name} .flag")
+      == if flag == "lowered" { "" } else { flag.replace("!", "") }
     expect text_of(tab, ".side-{side.name} .flags b")
       == if tower.flags.is_empty() { "none yet" } else { tower.flags.join(", ") }
     expect tab.is_visible(css(".side-{side.name}.tipped")) == (tower.load.abs() > tower.limit)
@@ -58,7 +59,16 @@ fn expect_figures(tab: BrowserTab, span: Int, towers: [Tower], turns: Int) {
       "flagged height {flag}"
     }
 
-    expect text_of(tab, ".turn").ends_with("and {news}.")
+    your_flag = yours.flags.last() else ""
+    reply = if your_flag == "{flag}!" {
+      " It went along with you."
+    } else if your_flag.ends_with("!") and flag != "lowered" {
+      " It couldn't go along with you."
+    } else {
+      ""
+    }
+
+    expect text_of(tab, ".turn").ends_with("and {news}.{reply}")
   }
 }
 
@@ -66,7 +76,8 @@ fn expect_figures(tab: BrowserTab, span: Int, towers: [Tower], turns: Int) {
 test "at every crossing the page shows each play as it was chosen, with the right figures" {
   set_time_limit(120s)
   crossing = Crossing.all[each(0..Crossing.all.size)]
-  deal_number: DealNumber = each(21, 43)
+  deal_number: DealNumber = each(21, 43, 2)
+  is_insistent = deal_number == 2
   tab = open_saved(Progress { crossing, deal_number })
 
   // With no sound, this can run in the simulated browser.
@@ -79,7 +90,8 @@ test "at every crossing the page shows each play as it was chosen, with the righ
   expect_figures(tab, crossing.span, towers, 0)
   while played.to_play() is some(side) {
     play = if side == :you {
-      stand_in(played)
+      usual = stand_in(played)
+      Play { ..usual, signal: usual.signal.with_insistence(is_insistent) }
     } else {
       choose(played.seat(side)) else panic("a hand ran out")
     }
@@ -89,7 +101,12 @@ test "at every crossing the page shows each play as it was chosen, with the righ
     towers[Int(side)].add(play)
     if side == :you {
       tab.click(card_text(play.card))
-      tab.click(if play.signal is :fly(height) { "Flag {height}" } else { "Follow the card" })
+      match play.signal {
+        :fly(height) => tab.click("Flag {height}")
+        :insist(height) => insist_on(tab, height)
+        else => tab.click("Follow the card")
+      }
+
       tab.click(if play.use == :build { "Build it" } else { "Hang it" })
       if towers[0].load.abs() > towers[0].limit { tab.click("Let it fall") }
     } else {
