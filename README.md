@@ -57,6 +57,7 @@ A height is **within a builder's reach** if their half is at it, or if the cards
 
 - **Deals stay as they're shuffled,** so a few can't be won. Of deals 1 to 200 at each crossing, 6 in the 1,000 can't earn three stars however you play, and Lantern Sound's deal 115 can't earn any.
 - **A save that's been edited by hand is only checked for legal plays.** It can claim any best stars, and give Wren plays and flags that it wouldn't choose. If Wren then tips needlessly, the verdict still says that it had no safe play.
+- **A save of a game in which you insisted can't be read by an earlier build,** which would start afresh, with no best stars.
 
 ## The rules that it keeps
 
@@ -77,6 +78,8 @@ Wren, and the saved game that the page draws (partner.stet, progress.stet):
 - **Wren chooses from its own hand and the visible plays.** Two games with the same crossing, the same plays and flags and the same hand for Wren, in the same order, get the same play and the same flag, whatever is in your hand or the deck.
 - **Wren never tips its tower when it has a safe play.**
 - **Wren never bluffs.** It always flies a height or lowers its flag, and just after its play, any height that it flew is within its reach with only the cards that it kept.
+- **Wren never turns down a height that you insist on,** if some play would leave the game going and that height within its reach. It flags that height, unless its play ends the game.
+- **Insisting only changes Wren's own choice into a play that flags your height,** and only when neither play ends the game. If your last play didn't insist, Wren makes its own choice. That this choice is the one that an ordinary flag would get is only tested.
 - If Wren's play ends the game, its flag is where its half ends if there's a star, and is lowered if there's none.
 - On its turn Wren always makes a legal play. Its planning comes to an end, and doesn't panic.
 - Saving a play, yours or the one that Wren chose, moves the rebuilt game on by just that play and its flag. One that's refused changes nothing. Your best stars change only when a game at that crossing ends with more.
@@ -93,7 +96,7 @@ What you're told (outlook.stet, game.stet, app.stet):
 - The claims are about calls that return. Adding a play is proved not to panic, short of running out of stack or memory, but the views and the debrief aren't.
 - The claims about a save cover the methods of `Progress`. Its fields are public, and nothing proves that the page changes it in no other way, or that a view doesn't make up a save to look ahead.
 - A save that's been edited by hand is replayed as far as its plays are legal, but Wren's plays and flags in it needn't be ones that Wren would choose. Nor did Wren choose the flags in a save from before it could, so those may be out of its reach.
-- No claim says that Wren's flag is its best hope, or when it's lowered in mid-game.
+- No claim says that Wren's flag is its best hope, or when it's lowered in mid-game, or that the play with which it goes along is its best.
 - Wren's cards are hidden from a fair player. The deal's number fixes them all, and once the deck is empty, the chart's four unseen cards are Wren's.
 - The claims in app.stet rely on Stet's model of a page, which is experimental.
 
@@ -105,10 +108,12 @@ What you're told (outlook.stet, game.stet, app.stet):
 - The page asks Wren to play, once, and the browser keeps what's saved. Two tabs can share a game, and the keys and the dialogs work.
 - No button in mid-game loses your game or tips your tower when Enter or Space lands on it more than once. (keys.tests)
 - Your flag's setting: what a reload, a new game and another tab do to it, and that pointer, touch and keys all set it. The marks, the lists of flags, and old saves are read back from the page. (flags.tests)
+- The Insist switch: what turns it off, that it goes with one play, and that pointer, touch and keys all work it. What the page says of Wren's answer is read back. (insisting.tests)
+- When Wren ends the game or can't go along, it answers just as if you'd only flagged the height. That's tried for every height on every turn of 100 games. In 500 more in which you never insist, its plays, flags and plans are those from before you could. (debrief.tests)
 - Wren heeds your flag, and leaves its own alone in a tie. Choosing for both seats on deals 1 to 1,000, it earns three stars on 939, 855, 744, 716 and 656, from Millbrook to Lantern Sound. The test holds it to the 881, 785, 695, 635 and 590 that it earned before flags could be chosen. (partner.tests)
-- Wren only flags a height if a star was possible there, and doesn't lower its flag if it could earn one with your half as it stands. The cards that it names afterward do lead to its flag. (debrief.tests)
-- At 360 by 640, the bridge, your cards, your flag's setting and both buttons are in sight together. The towers' gauges are just below them. (app.tests)
-- A play that would tip your tower is previewed with a warning sign, and on a phone the tower hides no girder's weight. (scene.tests)
+- Wren only flags a height if a star was possible there or you insisted on it, and doesn't lower its flag if it could earn one with your half as it stands. The cards that it names afterward do lead to its flag. (debrief.tests)
+- At 360 by 640, the bridge, your cards, your flag's setting, the Insist switch, both buttons and the row that gives the gap are in sight together. The towers' gauges are just below them. (app.tests)
+- A play that would tip your tower is previewed with a warning sign, and on a phone the tower hides no girder's weight. The flags' dashed lines are painted behind the weights. (scene.tests)
 
 Nobody has listened to the sound, and the animations have only been seen in still pictures.
 
@@ -129,9 +134,9 @@ It's all in site/src.
 | Part | Files |
 |-|-|
 | The rules | cards, half, join, crossings, game, reach, outlook |
-| Wren | partner picks out the safe plays, forecast and plans rank them and find its hope, and debrief recalls its plans |
+| Wren | partner picks out the safe plays and decides whether to go along, forecast and plans rank them and find its hope, and debrief recalls its plans |
 | The state | progress is what's saved, and session changes it |
 | The river | scene, frame, scenery, bridge, shapes, drive, finale |
 | The rest of the page | app, gauges, status, hand, flags, choices, tracker, outcome, chooser, help, keys, sound, words |
 
-It uses Stet's look, dialogs, shortcuts and icons. It leaves out extra/data_table, because the chart of cards is a fixed grid with headings on two sides, and sorting it or folding its rows into cards would spoil it. It also leaves out toasts and tooltips, because Wren's last play and the effect of yours have to stay in sight while you think, on a touch screen too. Your flag's setting is the browser's own radio buttons and not a menu, so that all the marks show at once.
+It uses Stet's look, dialogs, shortcuts and icons. It leaves out extra/data_table, because the chart of cards is a fixed grid with headings on two sides, and sorting it or folding its rows into cards would spoil it. It also leaves out toasts and tooltips, because Wren's last play and the effect of yours have to stay in sight while you think, on a touch screen too. Your flag's setting is the browser's own radio buttons and not a menu, so that all the marks show at once, and Insist is the browser's own switch.
