@@ -55,7 +55,7 @@ A height is **within a builder's reach** if their half is at it, or if the cards
 
 ### Limits
 
-- **Deals stay as they're shuffled,** so a few can't be won. Of deals 1 to 200 at each crossing, 6 in the 1,000 can't earn three stars however you play, and Lantern Sound's deal 115 can't earn any.
+- **Deals stay as they're shuffled,** so a few can't earn three stars however you play. Of deals 1 to 200 at each crossing, that's 4 in the 1,000.
 - **A save that's been edited by hand is only checked for legal plays.** It can claim any best stars, and give Wren plays and flags that it wouldn't choose. If Wren then tips needlessly, the verdict still says that it had no safe play.
 - **A save of a game in which you insisted can't be read by an earlier build,** which would start afresh, with no best stars.
 
