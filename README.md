@@ -71,32 +71,33 @@ The game (half.stet, game.stet, join.stet, reach.stet):
 - A play is accepted exactly when it's that builder's turn, they hold the card, and it's hung or it fits. It flies the flag that goes with it, keeps their earlier flags, and leaves the other builder's half and hand alone. The halves never overlap.
 - If no tower has fallen, a game is graded exactly when the gap closes or both builders have had seven turns. Its gap and step are those of the girders that were built, and its stars are those in the table above. A closer join never gets fewer.
 - **A flag never changes a load, what may be played, or a grade.** Two games that differ only in their flags allow the same plays, end alike, and still differ only in their flags after the same card is played.
-- The heights that are worked out as within a builder's reach are exactly those that are.
+- The game finds every height that's within a builder's reach, and no others.
 
 Wren, and the saved game that the page draws (partner.stet, progress.stet):
 
 - **Wren chooses from its own hand and the visible plays.** Two games with the same crossing, the same plays and flags and the same hand for Wren, in the same order, get the same play and the same flag, whatever is in your hand or the deck.
-- **Wren never tips its tower when it has a safe play.**
+- **Wren never tips its tower when it has a safe play** on that turn.
 - **Wren never bluffs.** It always flies a height or lowers its flag, and just after its play, any height that it flew is within its reach with only the cards that it kept.
-- **Wren never turns down a height that you insist on,** if some play would leave the game going and that height within its reach. It flags that height, unless its play ends the game.
-- **Insisting only changes Wren's own choice into a play that flags your height,** and only when neither play ends the game. If your last play didn't insist, Wren makes its own choice. That this choice is the one that an ordinary flag would get is only tested.
+- **When you insist on a height, Wren flags it or ends the game,** as long as some play would leave the game going and that height within its reach.
+- Wren first picks a play of its own. It only swaps that for one that flags your height, and only if neither play ends the game.
 - If Wren's play ends the game, its flag is where its half ends if there's a star, and is lowered if there's none.
 - On its turn Wren always makes a legal play. Its planning comes to an end, and doesn't panic.
-- Saving a play, yours or the one that Wren chose, moves the rebuilt game on by just that play and its flag. One that's refused changes nothing. Your best stars change only when a game at that crossing ends with more.
+- Saving a play, yours or Wren's, adds just that play and its flag to the saved game. One that's refused changes nothing. Your best stars change only when a game at that crossing ends with more.
 
 What you're told (outlook.stet, game.stet, app.stet):
 
-- On your turn, a choice's outlook is a warning exactly when your tower would fall. Otherwise the height, gap or step that it gives comes true. The flag that's worked out for a play is the one that it flies.
+- On your turn, what's worked out for Build it and Hang it comes true: the flag, and the height, gap or step. It's a warning exactly when your tower would fall.
 - The page saves a play that tips your tower only after you've said yes to a question.
-- Your seat, the numbers of cards, whose turn it is and the ending are the same whatever Wren holds. Wren's last cards and its plans are only given out once the game is over. The compiler refuses a view that asks for Wren's seat.
+- What the game tells the page is the same whatever Wren holds: your hand, both halves, the numbers of cards, whose turn it is and the ending. Wren's last cards and its plans are only given out once the game is over. The compiler refuses a view that asks to see the game from Wren's side.
 
 ### Where the proofs stop
 
 - No claim says what a view draws, so a right figure could still be shown wrongly, or for the other tower.
-- The claims are about calls that return. Adding a play is proved not to panic, short of running out of stack or memory, but the views and the debrief aren't.
+- A proof says nothing about code that panics or never ends. Adding a play is proved not to panic, short of running out of stack or memory, but drawing the page and recalling Wren's plans aren't.
 - The claims about a save cover the methods of `Progress`. Its fields are public, and nothing proves that the page changes it in no other way, or that a view doesn't make up a save to look ahead.
 - A save that's been edited by hand is replayed as far as its plays are legal, but Wren's plays and flags in it needn't be ones that Wren would choose. Nor did Wren choose the flags in a save from before it could, so those may be out of its reach.
-- No claim says that Wren's flag is its best hope, or when it's lowered in mid-game, or that the play with which it goes along is its best.
+- Three rules of insisting are only tested: that Wren never ends the game just because you insisted, that insisting binds only one answer, and that a game in which you never insist goes as it did before.
+- No claim says that Wren plays well, that its flag is its best hope, or when it's lowered in mid-game. A safe play may leave it with none on its next turn (see REVIEWS.md).
 - Wren's cards are hidden from a fair player. The deal's number fixes them all, and once the deck is empty, the chart's four unseen cards are Wren's.
 - The claims in app.stet rely on Stet's model of a page, which is experimental.
 
