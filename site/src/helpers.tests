@@ -31,6 +31,28 @@ pub fn insist_on(tab: BrowserTab, height: Int) {
   tab.click("Insist")
 }
 
+// A card's label, from its figures as in "4/3/-2".
+pub fn card_label(figures: Str) -> Text {
+  [length, weight, rise] = figures.split('/').list() else panic("that's no card")
+  "length {length}, weight {weight}, rise {rise.replace("-", "−")}"
+}
+
+// Makes your plays, as in "hang 2/3/-1 6!, build 2/1/-2 4, build 2/2/0". A number after a card is
+// your flag, and "!" insists on it. Without one, the flag follows the card.
+pub fn play_in_turn(tab: BrowserTab, plays: Str) {
+  for written_play in plays.split(',') {
+    words = written_play.words().list()
+    if words.get(2) is some(flag) {
+      tab.click("Flag {flag.replace("!", "")}")
+      if flag.ends_with("!") { tab.click("Insist") }
+    } else {
+      tab.click("Follow the card")
+    }
+
+    play(tab, card_label(words[1]), if words[0] == "build" { "Build it" } else { "Hang it" })
+  }
+}
+
 pub fn picture_label(tab: BrowserTab) -> Text? { tab.attribute(css(".scene"), "aria-label") }
 
 // This leaves a gap of 1 in deal 1, with you to play at height 7 and load 9, and Wren at height 6.
@@ -95,4 +117,8 @@ pub fn open_saved(progress: Progress) -> BrowserTab {
   tab = open_tab("/")
   tab.store(:local, "progress", json.encode(progress))
   tab
+}
+
+pub fn open_deal(crossing: Crossing, deal_number: DealNumber) -> BrowserTab {
+  open_saved(Progress { crossing, deal_number })
 }

@@ -1,0 +1,39 @@
+// What the page says of Wren's answers, in games where it's short of a plan or of a safe play.
+import test_tabs { css, wait }
+import ./helpers { open_deal, open_saved, play_in_turn, text_of, written }
+
+with test_tabs
+
+test "a flag that's lowered on the first turn only means that Wren has no plan yet" {
+  tab = open_deal(:heron, 9)
+  play_in_turn(tab, "hang 4/4/+2 7")
+  expect text_of(tab, ".turn")
+    == "Your turn. Wren hung length 2, weight 1, rise −2, and lowered its flag. It has no plan yet."
+}
+
+test "Wren doesn't hang its only climbing card when another play keeps a plan" {
+  tab = open_deal(:heron, 99)
+  play_in_turn(tab, "build 3/3/+1")
+  expect not text_of(tab, ".turn").contains("hung length 2, weight 4, rise +1")
+  expect text_of(tab, ".turn").ends_with(", and flagged height 4.")
+}
+
+test "you can still win after a lowered flag, and Wren then says that it had no plan" {
+  plays = "build 3/3/+1, build 2/1/-2, build 1/1/-1, build 1/2/+1, build 1/1/+2, hang 2/3/+2, "
+    + "hang 4/4/-1, hang 3/2/-1, build 1/3/0"
+  tab = open_saved(written(:millbrook, 213, plays))
+  wait(2s)
+  expect text_of(tab, ".turn")
+    == "Your turn. Wren hung length 1, weight 2, rise −2, and lowered its flag. It has no plan yet."
+  play_in_turn(tab, "hang 3/4/-2")
+  expect text_of(tab, ".turn").contains("Wren hung length 4, weight 1, rise +1")
+  play_in_turn(tab, "build 3/1/0")
+  expect tab.count(css(".earned")) == 2
+  expect text_of(tab, ".debrief li:nth-child(5) b") == "I lowered my flag, as I had no plan."
+}
+
+test "the rules say that you may still win after a lowered flag" {
+  tab = open_deal(:heron, 9)
+  tab.click("Rules")
+  expect tab.has_text(css(".rules"), "You may still win after a lowered flag.")
+}
