@@ -14,6 +14,13 @@ fn allowed_plays(seat: Seat) -> List<Play> {
   plays.filter(play => seat.allows(play))
 }
 
+fn plays_on(game: Game, play: Play) -> Bool { game.after(play)?.to_play() == :you }
+
+// Wren's safe plays that leave the game going.
+fn ways_to_play_on(game: Game) -> List<Play> {
+  allowed_plays(game.seat(:partner)).filter(play => plays_on(game, play))
+}
+
 // Everywhere that Wren could safely end, with this play and then the cards that it already holds.
 fn wrens_ends(take seat: Seat, play: Play) -> List<Place> {
   seat.own.add(play)
@@ -100,6 +107,11 @@ test "Wren only flags a height that its plan reaches and that could earn a star 
       expect not memory.went_along
       yours = Place { reach: seat.other.tip.reach, height: seat.other.tip.height }
       expect not wrens.any(end => earns_a_star(crossing.span, end, yours))
+      game = progress.game_before(2 * round + 1)
+      if plays_on(game, progress.plays[2 * round + 1]) {
+        others = ways_to_play_on(game).flat_map(play => wrens_ends(seat, play))
+        expect not others.any(end => earns_a_star(crossing.span, end, yours))
+      }
     }
   }
 }
@@ -112,8 +124,7 @@ fn answered(take progress: Progress, whim: Int, signal: Signal) -> Progress {
 // Whether Wren has a safe play that leaves the game going and this height within its reach.
 fn could_go_along(game: Game, height: Int) -> Bool {
   seat = game.seat(:partner)
-  going_on = allowed_plays(seat).filter(play => game.after(play)?.to_play() == :you)
-  going_on.any(play => wrens_ends(seat, play).any(end => end.height == height))
+  ways_to_play_on(game).any(play => wrens_ends(seat, play).any(end => end.height == height))
 }
 
 // Tries insisting on this height, beside only flagging it, and says which rule applied.

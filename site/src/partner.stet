@@ -213,3 +213,17 @@ pub proof fn the_partner_only_ends_a_game_by_its_own_choice(game: Game) {
     }
   }
 }
+
+// The partner never lowers its flag in mid-game if a safe play that leaves the game going would
+// have given it a plan.
+pub proof fn the_partner_keeps_a_plan_if_it_can(game: Game, possible: Play) {
+  spec seat = game.seat(:partner)
+
+  require game.to_play() == :partner
+  require game.after(possible) is some(next) and next.ending() is none
+  require hope_after(seat, forecast(seat), possible) is not none
+
+  claim partners_play(game) is some(play)
+    and game.after(play) is some(next)
+    and (next.ending() is not none or next.half(:partner).flag() is not none)
+}

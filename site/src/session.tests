@@ -54,7 +54,7 @@ fn expect_figures(tab: BrowserTab, span: Int, towers: [Tower], turns: Int) {
   expect tab.count(css("td.is-played")) == turns
   if turns % 2 == 0 and wrens.flags.last() is some(flag) {
     news = if flag == "lowered" {
-      "lowered its flag. It sees no way to meet"
+      "lowered its flag. It has no plan yet"
     } else {
       "flagged height {flag}"
     }

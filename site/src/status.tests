@@ -1,5 +1,8 @@
 // What the page says of Wren's answers, in games where it's short of a plan or of a safe play.
 import test_tabs { css, wait }
+import ./crossings { Crossing }
+import ./half { Play, Signal }
+import ./partner { take_partners_turn }
 import ./helpers { open_deal, open_saved, play_in_turn, text_of, written }
 
 with test_tabs
@@ -30,6 +33,24 @@ test "you can still win after a lowered flag, and Wren then says that it had no 
   play_in_turn(tab, "build 3/1/0")
   expect tab.count(css(".earned")) == 2
   expect text_of(tab, ".debrief li:nth-child(5) b") == "I lowered my flag, as I had no plan."
+}
+
+// Hanging card after card leaves your half far behind, so Wren is often short of a plan.
+test "whatever you've flagged, Wren says that it has no plan yet just when its flag is lowered" (
+  crossing: Crossing,
+  deal_number: Int,
+  signals: [Signal; 6],
+) {
+  var game = Game(crossing, deal_number)
+  for signal in signals {
+    seat = game.your_seat()
+    hangs = seat.hand.map(card => Play { card, use: :hang, signal })
+    hang = hangs.first_where(play => not seat.own.would_tip(play)) else return
+    expect game.play(:you, hang) and take_partners_turn(edit game) is not none
+    if game.ending() is not none { return }
+    expect news(game).ends_with(", and lowered its flag. It has no plan yet.")
+      == (game.half(:partner).flag() is none)
+  }
 }
 
 test "the rules say that you may still win after a lowered flag" {
