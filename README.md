@@ -34,8 +34,9 @@ A height is **within a builder's reach** if their half is at it, or if the cards
 - **On your turn you can set your flag** to any height from 1 to 9 (F, then the number), or to follow the card (F twice). One that follows the card goes to the height that your half had, plus the card's rise, and stays within 1 to 9. Every new game begins that way. The heights within your reach are marked, and you may flag any other.
 - **A setting goes with your next play,** and stays until you change it. Until you play, Wren doesn't see it, and a reload forgets it. So does a play or a new game in another tab.
 - **Wren picks its flag with its play,** before drawing. It's the height at which Wren then hopes to meet, and in a tie Wren leaves it where it is. Wren gives extra weight to meeting at your flag.
-- **Wren lowers its flag when it sees no way to earn a star,** unless it's going along with you, and may raise it again. If its play ends the game, it flags where its half ends, or lowers the flag if there's no star.
-- **Each tower's gauge lists its flags so far.** After the game, Wren names the cards that it meant to hang and build for each of its flags, or says that it meant to stay put.
+- **Wren lowers its flag when it has no plan,** unless it's going along with you. A plan is any hope of a star, by Wren's own reckoning, and it prefers playing on with one to playing on without. If its play ends the game, it flags where its half ends, or lowers the flag if there's no star.
+- **You may still win after a lowered flag.** Wren can't see your cards or what it will draw, so in mid-game it only says that it has no plan yet, and it may raise the flag again.
+- **Each tower's gauge lists its flags so far.** After the game, Wren names the cards that it meant to hang and build for each of its flags, or says that it meant to stay put, or that it had no plan.
 - **A reload keeps every flag,** and the setting of your last play. A save from before flags could be chosen opens as the same game, with its flags where the cards pointed, and Wren says of those only that they followed its cards.
 
 ### Insisting
@@ -43,7 +44,7 @@ A height is **within a builder's reach** if their half is at it, or if the cards
 - **The Insist switch (I) works on your turn, while your flag is set to a height.** It stays on if you change the height, and turns off if you choose to follow the card, or when a setting would be forgotten. It goes with your next play alone, whose flag is listed as "5!". After that, yours is an ordinary flag.
 - **Wren goes along with you.** It makes its best play toward that height and flags it, even if it likes another better or expects no star there. If it expects none whatever it plays, it takes the shortest way there. It says that it went along, then and after the game.
 - **If Wren would have ended the game had you only flagged that height,** it makes that same play and flag. That only counts as going along if the flag is at your height. It never closes the gap just to go along.
-- **Wren won't bluff or tip its tower to go along.** If no safe play that leaves the gap open would keep that height within its reach, it answers as if you'd only flagged it, and says that it couldn't go along, or that it sees no way to meet.
+- **Wren won't bluff or tip its tower to go along.** If no safe play that leaves the gap open would keep that height within its reach, it answers as if you'd only flagged it, and says that it couldn't go along, or that it has no plan yet.
 
 ### Rules that always hold
 
@@ -51,7 +52,7 @@ A height is **within a builder's reach** if their half is at it, or if the cards
 - Wren's flag, like its play, comes only from its own hand and the plays and flags that it has seen.
 - A flag never changes a load, what may be played, or a grade.
 - Wren never turns down a height that you insist on just because it likes another better.
-- A game in which you never insist goes exactly as it did before you could.
+- Wren never lowers its flag in mid-game if a safe play that leaves the game going would have given it a plan.
 
 ### Limits
 
@@ -96,7 +97,7 @@ What you're told (outlook.stet, game.stet, app.stet):
 - A proof says nothing about code that panics or never ends. Adding a play is proved not to panic, short of running out of stack or memory, but drawing the page and recalling Wren's plans aren't.
 - The claims about a save cover the methods of `Progress`. Its fields are public, and nothing proves that the page changes it in no other way, or that a view doesn't make up a save to look ahead.
 - A save that's been edited by hand is replayed as far as its plays are legal, but Wren's plays and flags in it needn't be ones that Wren would choose. Nor did Wren choose the flags in a save from before it could, so those may be out of its reach.
-- Three rules of insisting are only tested: that Wren never ends the game just because you insisted, that insisting binds only one answer, and that a game in which you never insist goes as it did before.
+- Two rules of insisting are only tested: that Wren never ends the game just because you insisted, and that insisting binds only one answer.
 - No claim says that Wren plays well, that its flag is its best hope, or when it's lowered in mid-game. A safe play may leave it with none on its next turn (see REVIEWS.md).
 - Wren's cards are hidden from a fair player. The deal's number fixes them all, and once the deck is empty, the chart's four unseen cards are Wren's.
 - The claims in app.stet rely on Stet's model of a page, which is experimental.
@@ -110,7 +111,7 @@ What you're told (outlook.stet, game.stet, app.stet):
 - No button in mid-game loses your game or tips your tower when Enter or Space lands on it more than once. (keys.tests)
 - Your flag's setting: what a reload, a new game and another tab do to it, and that pointer, touch and keys all set it. The marks, the lists of flags, and old saves are read back from the page. (flags.tests)
 - The Insist switch: what turns it off, that it goes with one play, and that pointer, touch and keys all work it. What the page says of Wren's answer is read back. (insisting.tests)
-- When Wren ends the game or can't go along, it answers just as if you'd only flagged the height. That's tried for every height on every turn of 100 games. In 500 more in which you never insist, its plays, flags and plans are those from before you could. (debrief.tests)
+- When Wren ends the game or can't go along, it answers just as if you'd only flagged the height. That's tried for every height on every turn of 100 games. In 500 more in which you never insist, its plays, flags and plans are held to a recording. (debrief.tests)
 - Wren heeds your flag, and leaves its own alone in a tie. Choosing for both seats on deals 1 to 1,000, it earns three stars on 939, 855, 744, 716 and 656, from Millbrook to Lantern Sound. The test holds it to the 881, 785, 695, 635 and 590 that it earned before flags could be chosen. (partner.tests)
 - Wren only flags a height if a star was possible there or you insisted on it, and doesn't lower its flag if it could earn one with your half as it stands. The cards that it names afterward do lead to its flag. (debrief.tests)
 - At 360 by 640, the bridge, your cards, your flag's setting, the Insist switch, both buttons and the row that gives the gap are in sight together. The towers' gauges are just below them. (app.tests)

@@ -32,7 +32,7 @@ pub view Rules(on.close) {
         "Each play flies your flag, to show where you hope to meet. Set it to any height, or let it follow the card: your half's height plus the card's rise. A ▲ marks each height within your reach: you're there, or the cards in your hand could safely get you there."
       </Topic>
       <Topic title="Wren never bluffs">
-        "Wren plans around your flag. Its own is where it hopes to meet, and is within its reach. It lowers it when it sees no way to earn a star, unless it's going along with you. Each tower lists its flags so far, and after the game Wren tells you what it meant."
+        "Wren plans around your flag. Its own is where it hopes to meet, and is within its reach. It lowers it when it has no plan for a star, unless it's going along with you. You may still win after a lowered flag. Each tower lists its flags so far, and after the game Wren tells you what it meant."
       </Topic>
       <Topic title="You can insist">
         "Set your flag to a height and turn on Insist, for one play. Wren then plays toward that height and flags it, unless it can't safely get there or was about to end the game. It never closes the gap just to go along."

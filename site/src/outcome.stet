@@ -71,7 +71,7 @@ view Debrief() {
 }
 
 fn hope_text(memory: Recollection) -> Text {
-  flag = memory.piece.flag else return "I lowered my flag, as I saw no way to meet."
+  flag = memory.piece.flag else return "I lowered my flag, as I had no plan."
   if memory.piece.signal == :follow_card { return "My flag of {flag} followed my card." }
 
   flagged = if memory.went_along {

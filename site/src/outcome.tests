@@ -9,7 +9,7 @@ import ./helpers {
 
 with test_tabs
 
-const no_way = "I lowered my flag, as I saw no way to meet."
+const no_plan = "I lowered my flag, as I had no plan."
 
 test "a level join earns three stars, and leads on to the next crossing" {
   tab = open_tab("/")
@@ -99,25 +99,25 @@ test "Wren plays on when it has no safe play, and the verdict gives Wren's own l
     == "Its load came to −30, past its limit of ±22. Wren had no safe play left."
   expect text_of(tab, ".tipped .load") == "Load −30, limit ±22"
   expect tab.count(css(".side-partner .falls-right")) == 1
-  expect text_of(tab, ".debrief li:last-child b") == no_way
+  expect text_of(tab, ".debrief li:last-child b") == no_plan
 }
 
 // You end at height 3. On Wren's last two turns, no card of yours could have earned a star.
-test "Wren lowers its flag when it sees no way to meet, and says so then and afterward" {
+test "Wren lowers its flag when it has no plan, and says so then and afterward" {
   plays = "build 2/3/+2, build 3/2/+2, hang 2/2/0, build 2/1/-2, build 1/3/0, hang 3/4/-2, "
     + "build 1/2/-2, hang 4/2/0, hang 3/1/0, build 1/1/+2, hang 4/4/-1"
   tab = open_saved(written(:millbrook, 37, plays))
   expect text_of(tab, ".half.side-partner .flag") == "7"
   wait(2s)
   tab.reload()
-  expect text_of(tab, ".turn").ends_with(", and lowered its flag. It sees no way to meet.")
+  expect text_of(tab, ".turn").ends_with(", and lowered its flag. It has no plan yet.")
   expect tab.count(css(".half.side-partner .flag")) == 0
 
   play(tab, gentle_climb, "Hang it")
   expect text_of(tab, "#verdict") == "No crossing today"
   expect text_of(tab, ".side-partner .flags b") == "7, 5, 3, 5, 7, lowered, lowered"
   expect text_of(tab, ".debrief li:nth-child(n+5) b")
-    == "My flag of 7 followed my card. | {no_way} | {no_way}"
+    == "My flag of 7 followed my card. | {no_plan} | {no_plan}"
 }
 
 fn finished(take progress: Progress) -> Progress {

@@ -130,8 +130,21 @@ fn own_choice(seat: Seat) -> Play? {
   safe = allowed.filter(play => not seat.own.would_tip(play))
   worths = forecast(seat)
   best = try best_of(seat, worths, if safe.is_empty() { allowed } else { safe })
-  plan = hope_after(seat, worths, best) else return Play { ..best, signal: :lower }
-  Play { ..best, signal: :fly(plan.height) }
+  liked = flagged(seat, worths, best)
+  if liked.signal != :lower or ends_game(seat, best) { return liked }
+
+  // A score counts on lucky draws too, so the best one may give up a plan that another play keeps.
+  going_on = allowed.filter(play => not ends_game(seat, play))
+  hopeful = going_on.filter(play => hope_after(seat, worths, play) is not none)
+  flagged(seat, worths, best_of(seat, worths, hopeful) else best)
+}
+
+// This play, with a flag for the plan that it leaves, or a lowered one if it leaves none.
+fn flagged(seat: Seat, worths: Grid, play: Play) -> Play {
+  proved require seat.is_in_bounds() and covers_river(worths, seat) and seat.allows(play)
+
+  plan = hope_after(seat, worths, play) else return Play { ..play, signal: :lower }
+  Play { ..play, signal: :fly(plan.height) }
 }
 
 fn best_of(seat: Seat, worths: Grid, plays: [Play]) -> Play? {

@@ -39,8 +39,8 @@ pub fn score_of(seat: Seat, worths: Grid, play: Play, aim: Height? = none) -> F6
   worth + luck - strain - risk
 }
 
-// The plan that the builder would most like to follow after this play, or none if they see no way
-// to earn a star.
+// The plan that the builder would most like to follow after this play, or none if they have no
+// hope of a star.
 pub fn hope_after(seat: Seat, worths: Grid, play: Play) -> Plan? {
   proved require seat.is_in_bounds() and covers_river(worths, seat) and seat.allows(play)
   claim if result is some(plan) {

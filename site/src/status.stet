@@ -32,6 +32,6 @@ fn news(game: Game) -> Text {
 
   match piece.flag {
     some(height) => "Wren {piece_text(piece)}, and flagged height {height}.{reply}"
-    none => "Wren {piece_text(piece)}, and lowered its flag. It sees no way to meet."
+    none => "Wren {piece_text(piece)}, and lowered its flag. It has no plan yet."
   }
 }
