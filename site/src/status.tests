@@ -3,7 +3,7 @@ import test_tabs { css, wait }
 import ./crossings { Crossing }
 import ./half { Play, Signal }
 import ./partner { take_partners_turn }
-import ./helpers { open_deal, open_saved, play_in_turn, text_of, written }
+import ./helpers { card_label, open_deal, open_saved, play_in_turn, text_of, written }
 
 with test_tabs
 
@@ -51,6 +51,33 @@ test "whatever you've flagged, Wren says that it has no plan yet just when its f
     expect news(game).ends_with(", and lowered its flag. It has no plan yet.")
       == (game.half(:partner).flag() is none)
   }
+}
+
+test "going along, Wren keeps a safe play for its next turn" {
+  tab = open_deal(:lantern, 405)
+  play_in_turn(tab, "hang 2/3/-1 6!, hang 1/2/-2 6!, build 2/4/+1 4!, hang 3/3/+1 5!")
+  play_in_turn(tab, "build 2/1/-2 4")
+  expect text_of(tab, ".side-partner .load b") == "1"
+  play_in_turn(tab, "hang 2/3/+2 5!")
+  expect ["4/4/+2", "4/3/-2", "3/4/-2"].any(
+    card => text_of(tab, ".turn")
+      .ends_with("Wren hung {card_label(card)}, and flagged height 5. It went along with you.")
+  )
+  play_in_turn(tab, "build 2/2/0")
+  expect text_of(tab, ".standing dd").ends_with("| 0 | 0") and tab.count(css(".tipped")) == 0
+}
+
+test "lowering its flag, Wren keeps a safe play for its next turn" {
+  tab = open_deal(:lantern, 2208)
+  play_in_turn(tab, "build 2/1/-2, hang 2/3/-1, build 1/1/+2, build 3/2/-1")
+  expect text_of(tab, ".side-partner .load b") == "−12"
+  play_in_turn(tab, "hang 4/1/+1")
+  builds = ["4/4/+2", "4/4/-1", "3/4/-2"].map(card => "built {card_label(card)}")
+  expect (builds + ["hung {card_label("3/1/0")}"]).any(
+    answer => text_of(tab, ".turn").contains(answer)
+  )
+  play_in_turn(tab, "hang 3/3/+1")
+  expect text_of(tab, ".turn b") == "Your last turn." and tab.count(css(".tipped")) == 0
 }
 
 test "the rules say that you may still win after a lowered flag" {
