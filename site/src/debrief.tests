@@ -121,10 +121,16 @@ fn answered(take progress: Progress, whim: Int, signal: Signal) -> Progress {
   progress
 }
 
-// Whether Wren has a safe play that leaves the game going and this height within its reach.
-fn could_go_along(game: Game, height: Int) -> Bool {
+// Wren's safe plays that leave the game going and this height within its reach.
+fn ways_to_go_along(game: Game, height: Int) -> List<Play> {
   seat = game.seat(:partner)
-  ways_to_play_on(game).any(play => wrens_ends(seat, play).any(end => end.height == height))
+  ways_to_play_on(game).filter(play => wrens_ends(seat, play).any(end => end.height == height))
+}
+
+// Wren has more than one end just when a card that it kept can be played safely.
+fn is_needless_risk(game: Game, play: Play, ways: [Play]) -> Bool {
+  seat = game.seat(:partner)
+  wrens_ends(seat, play).size == 1 and ways.any(way => wrens_ends(seat, way).size > 1)
 }
 
 // Tries insisting on this height, beside only flagging it, and says which rule applied.
@@ -140,13 +146,16 @@ fn expect_answer(progress: Progress, whim: Int, height: Height) -> Str {
   }
 
   expect insisted.game().ending() is none
-  if not could_go_along(insisted.game_before(turn), height) {
+  game = insisted.game_before(turn)
+  expect usual.signal != :lower or not is_needless_risk(game, usual, ways_to_play_on(game))
+  ways = ways_to_go_along(game, height)
+  if ways.is_empty() {
     expect answer == usual and answer.signal != :fly(height)
     return "out of reach"
   }
 
-  expect answer.signal == :fly(height)
-  if usual.signal != :fly(height) { return "went along" }
+  expect answer.signal == :fly(height) and not is_needless_risk(game, answer, ways)
+  if usual.signal != :fly(height) or is_needless_risk(game, usual, ways) { return "went along" }
   expect answer == usual
   "already agreed"
 }

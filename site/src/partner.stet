@@ -240,3 +240,33 @@ pub proof fn the_partner_keeps_a_plan_if_it_can(game: Game, possible: Play) {
     and game.after(play) is some(next)
     and (next.ending() is not none or next.half(:partner).flag() is not none)
 }
+
+// Whether a card that's kept after this play could be played safely on the next turn, with the gap
+// as it then stands.
+spec fn leaves_a_safe_play(seat: Seat, play: Play) -> Bool {
+  means = means_of(seat).after(play)
+  any next: Play {
+    means.hand.has(next.card)
+      and (next.use == :hang
+        or (next.card.length <= means.gap and 1 <= means.tip.height + next.card.rise <= 9))
+      and -seat.own.limit <= means.tip.after(next).load <= seat.own.limit
+  }
+}
+
+// Lowering its flag in mid-game, or going along, the partner keeps a safe play whenever it can.
+pub proof fn the_partner_keeps_a_safe_play_if_it_can(game: Game, possible: Play) {
+  spec seat = game.seat(:partner)
+
+  require game.to_play() == :partner
+  require game.after(possible) is some(next) and next.ending() is none
+  require leaves_a_safe_play(seat, possible)
+
+  claim if partners_play(game) is some(play) and game.after(play) is some(next) {
+    is_going_along = game.half(:you).insistence() is some(height)
+      and play.signal == :fly(height)
+      and any plays: List<Play> { means_of(seat).after(possible).could_play(plays, height) }
+    if next.ending() is none and (play.signal == :lower or is_going_along) {
+      leaves_a_safe_play(seat, play)
+    }
+  }
+}
