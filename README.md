@@ -42,7 +42,7 @@ A height is **within a builder's reach** if their half is at it, or if the cards
 ### Insisting
 
 - **The Insist switch (I) works on your turn, while your flag is set to a height.** It stays on if you change the height, and turns off if you choose to follow the card, or when a setting would be forgotten. It goes with your next play alone, whose flag is listed as "5!". After that, yours is an ordinary flag.
-- **Wren goes along with you.** It makes its best play toward that height and flags it, even if it likes another better or expects no star there. If it expects none whatever it plays, it takes the shortest way there. It says that it went along, then and after the game.
+- **Wren goes along with you.** It plays toward that height and flags it, even if it likes another better or expects no star there. A way that keeps a safe play for its next turn comes first. Of those it takes the best, or the shortest if it expects no star. It says that it went along, then and after the game.
 - **If Wren would have ended the game had you only flagged that height,** it makes that same play and flag. That only counts as going along if the flag is at your height. It never closes the gap just to go along.
 - **Wren won't bluff or tip its tower to go along.** If no safe play that leaves the gap open would keep that height within its reach, it answers as if you'd only flagged it, and says that it couldn't go along, or that it has no plan yet.
 
@@ -53,9 +53,12 @@ A height is **within a builder's reach** if their half is at it, or if the cards
 - A flag never changes a load, what may be played, or a grade.
 - Wren never turns down a height that you insist on just because it likes another better.
 - Wren never lowers its flag in mid-game if a safe play that leaves the game going would have given it a plan.
+- Going along, or lowering its flag in mid-game, Wren keeps a safe play whenever it can. It picks among the safe plays that leave the game going, and when going along, those that keep your height within its reach.
 
 ### Limits
 
+- **Keeping a safe play counts only the cards that Wren kept, and the gap as it then stands.** Your next girder may leave no room for the one that it counted on.
+- **For a plan of its own, Wren may still risk a fall,** by keeping no safe play.
 - **Deals stay as they're shuffled,** so a few can't earn three stars however you play. Of deals 1 to 200 at each crossing, that's 4 in the 1,000.
 - **A save that's been edited by hand is only checked for legal plays.** It can claim any best stars, and give Wren plays and flags that it wouldn't choose. If Wren then tips needlessly, the verdict still says that it had no safe play.
 - **A save of a game in which you insisted can't be read by an earlier build,** which would start afresh, with no best stars.
@@ -80,6 +83,8 @@ Wren, and the saved game that the page draws (partner.stet, progress.stet):
 - **Wren never tips its tower when it has a safe play** on that turn.
 - **Wren never bluffs.** It always flies a height or lowers its flag, and just after its play, any height that it flew is within its reach with only the cards that it kept.
 - **When you insist on a height, Wren flags it or ends the game,** as long as some play would leave the game going and that height within its reach.
+- **Wren never lowers its flag in mid-game if a safe play that leaves the game going would have given it a plan,** by its own reckoning.
+- **Going along, or lowering its flag in mid-game, Wren keeps a safe play whenever it can,** counting the cards that it kept and the gap as it then stands.
 - Wren first picks a play of its own. It only swaps that for one that flags your height, and only if neither play ends the game.
 - If Wren's play ends the game, its flag is where its half ends if there's a star, and is lowered if there's none.
 - On its turn Wren always makes a legal play. Its planning comes to an end, and doesn't panic.
@@ -98,7 +103,7 @@ What you're told (outlook.stet, game.stet, app.stet):
 - The claims about a save cover the methods of `Progress`. Its fields are public, and nothing proves that the page changes it in no other way, or that a view doesn't make up a save to look ahead.
 - A save that's been edited by hand is replayed as far as its plays are legal, but Wren's plays and flags in it needn't be ones that Wren would choose. Nor did Wren choose the flags in a save from before it could, so those may be out of its reach.
 - Two rules of insisting are only tested: that Wren never ends the game just because you insisted, and that insisting binds only one answer.
-- No claim says that Wren plays well, that its flag is its best hope, or when it's lowered in mid-game. A safe play may leave it with none on its next turn (see REVIEWS.md).
+- No claim says that Wren plays well, or that its flag is its best hope. The claim about keeping a plan takes Wren's reckoning as it is, and whether that finds a star is only tested.
 - Wren's cards are hidden from a fair player. The deal's number fixes them all, and once the deck is empty, the chart's four unseen cards are Wren's.
 - The claims in app.stet rely on Stet's model of a page, which is experimental.
 
@@ -111,9 +116,10 @@ What you're told (outlook.stet, game.stet, app.stet):
 - No button in mid-game loses your game or tips your tower when Enter or Space lands on it more than once. (keys.tests)
 - Your flag's setting: what a reload, a new game and another tab do to it, and that pointer, touch and keys all set it. The marks, the lists of flags, and old saves are read back from the page. (flags.tests)
 - The Insist switch: what turns it off, that it goes with one play, and that pointer, touch and keys all work it. What the page says of Wren's answer is read back. (insisting.tests)
+- What the page says of a lowered flag is read back, and so are games in which Wren has to keep a plan or a safe play. (status.tests)
 - When Wren ends the game or can't go along, it answers just as if you'd only flagged the height. That's tried for every height on every turn of 100 games. In 500 more in which you never insist, its plays, flags and plans are held to a recording. (debrief.tests)
-- Wren heeds your flag, and leaves its own alone in a tie. Choosing for both seats on deals 1 to 1,000, it earns three stars on 939, 855, 744, 716 and 656, from Millbrook to Lantern Sound. The test holds it to the 881, 785, 695, 635 and 590 that it earned before flags could be chosen. (partner.tests)
-- Wren only flags a height if a star was possible there or you insisted on it, and doesn't lower its flag if it could earn one with your half as it stands. The cards that it names afterward do lead to its flag. (debrief.tests)
+- Wren heeds your flag, and leaves its own alone in a tie. Choosing for both seats on deals 1 to 1,000, it earns three stars on 939, 855, 744, 718 and 656, from Millbrook to Lantern Sound. The test holds it to the 881, 785, 695, 635 and 590 that it earned before flags could be chosen. (partner.tests)
+- Wren only flags a height if a star was possible there or you insisted on it, and doesn't lower its flag in mid-game if any play that goes on could lead to one with your half as it stands. The cards that it names afterward do lead to its flag. (debrief.tests)
 - At 360 by 640, the bridge, your cards, your flag's setting, the Insist switch, both buttons and the row that gives the gap are in sight together. The towers' gauges are just below them. (app.tests)
 - A play that would tip your tower is previewed with a warning sign, and on a phone the tower hides no girder's weight. The flags' dashed lines are painted behind the weights. (scene.tests)
 

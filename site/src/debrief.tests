@@ -202,5 +202,5 @@ fn fingerprint(crossing: Crossing) -> Int {
 // Take these again only for a change that's meant to alter how Wren plays.
 test "a game in which you never insist goes as it's been recorded" {
   set_time_limit(120s)
-  expect Crossing.all.map(fingerprint) == [395916848, 582194489, 877963554, 818930132, 72755388]
+  expect Crossing.all.map(fingerprint) == [395916848, 582194489, 877963554, 709282003, 256840698]
 }

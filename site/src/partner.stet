@@ -44,6 +44,18 @@ pub fn choose(seat: Seat) -> Play? {
       and leaves_open(height, seat, chosen)
   }
 
+  claim if result is some(chosen) and chosen.signal == :lower and goes_on(seat, chosen) {
+    is_last_resort(seat, chosen)
+  }
+
+  claim if seat.other.insistence() is some(height)
+      and result is some(chosen)
+      and goes_on(seat, chosen) {
+    leaves_a_safe_play(seat, chosen) or every play: Play {
+      not (leaves_open(height, seat, play) and leaves_a_safe_play(seat, play))
+    }
+  }
+
   claim never panics except ["deep recursion"]
 
   liked = try own_choice(seat)
@@ -57,39 +69,94 @@ fn ends_game(seat: Seat, play: Play) -> Bool {
   means_of(seat).after(play).gap == 0 or seat.turns_left == 1 or seat.own.would_tip(play)
 }
 
-// Whether this play is safe, leaves the game going, and keeps the height within reach.
-spec fn leaves_open(height: Int, seat: Seat, play: Play) -> Bool {
-  means = means_of(seat).after(play)
+// Whether this play is safe, and leaves the game going.
+spec fn goes_on(seat: Seat, play: Play) -> Bool {
   seat.allows(play)
     and not seat.own.would_tip(play)
-    and means.gap > 0
+    and means_of(seat).after(play).gap > 0
     and seat.turns_left != 1
-    and any plays: List<Play> { means.could_play(plays, height) }
+}
+
+// Whether this play goes on, and keeps the height within reach.
+spec fn leaves_open(height: Int, seat: Seat, play: Play) -> Bool {
+  goes_on(seat, play)
+    and any plays: List<Play> { means_of(seat).after(play).could_play(plays, height) }
+}
+
+// Whether a card that's kept after this play could be played safely on the next turn, with the gap
+// as it then stands.
+spec fn leaves_a_safe_play(seat: Seat, play: Play) -> Bool {
+  means = means_of(seat).after(play)
+  any next: Play {
+    means.hand.has(next.card)
+      and (next.use == :hang
+        or (next.card.length <= means.gap and 1 <= means.tip.height + next.card.rise <= 9))
+      and -seat.own.limit <= means.tip.after(next).load <= seat.own.limit
+  }
+}
+
+// Those of these plays that keep a safe one for the next turn, or all of them if none does.
+fn safest_of(seat: Seat, plays: [Play]) -> List<Play> {
+  proved require seat.is_in_bounds() and every play in plays { seat.allows(play) }
+  claim result.is_empty() == plays.is_empty() and every play in result { plays.has(play) }
+  claim if any play in plays { leaves_a_safe_play(seat, play) } {
+    every play in result { leaves_a_safe_play(seat, play) }
+  }
+
+  careful = plays.filter(play => means_of(seat).after(play).has_safe_play())
+  if careful.is_empty() { plays } else { careful }
+}
+
+fn ways_to_go_on(seat: Seat) -> List<Play> {
+  proved require seat.is_in_bounds()
+  claim every play in result { goes_on(seat, play) }
+  claim every play: Play {
+    if goes_on(seat, play) { result.has(Play { ..play, signal: :follow_card }) }
+  }
+
+  allowed = allowed_plays(seat)
+  var ways = List<Play>()
+  for i, play in allowed {
+    invariant every way in ways { goes_on(seat, way) }
+    invariant every earlier in allowed[..i] {
+      if goes_on(seat, earlier) { ways.has(earlier) }
+    }
+
+    if not ends_game(seat, play) { ways.push(play) }
+  }
+
+  prove every play: Play {
+    if goes_on(seat, play) {
+      plain = Play { ..play, signal: :follow_card }
+      allowed.has(plain) and goes_on(seat, plain)
+    }
+  }
+
+  ways
 }
 
 fn ways_toward(height: Height, seat: Seat, worths: Grid) -> List<Play> {
   proved require seat.is_in_bounds() and covers_river(worths, seat)
   claim every play in result { leaves_open(height, seat, play) }
   claim every play: Play {
-    if leaves_open(height, seat, play) { not result.is_empty() }
+    if leaves_open(height, seat, play) { result.has(Play { ..play, signal: :follow_card }) }
   }
 
-  allowed = allowed_plays(seat)
+  going_on = ways_to_go_on(seat)
   var ways = List<Play>()
-  for i, play in allowed {
+  for i, play in going_on {
     invariant every way in ways { leaves_open(height, seat, way) }
-    invariant every earlier in allowed[..i] {
-      if leaves_open(height, seat, earlier) { not ways.is_empty() }
+    invariant every earlier in going_on[..i] {
+      if leaves_open(height, seat, earlier) { ways.has(earlier) }
     }
 
-    if ends_game(seat, play) or plan_toward(height, seat, worths, play) is none { continue }
-    ways.push(play)
+    if plan_toward(height, seat, worths, play) is not none { ways.push(play) }
   }
 
   prove every play: Play {
     if leaves_open(height, seat, play) {
       plain = Play { ..play, signal: :follow_card }
-      allowed.has(plain) and leaves_open(height, seat, plain)
+      going_on.has(plain) and leaves_open(height, seat, plain)
     }
   }
 
@@ -103,14 +170,29 @@ fn play_along(seat: Seat, height: Height) -> Play? {
     chosen.signal == :fly(height) and leaves_open(height, seat, chosen)
   }
 
-  claim if result is none {
-    every play: Play { not leaves_open(height, seat, play) }
+  claim every play: Play {
+    if leaves_open(height, seat, play) {
+      result is some(chosen)
+        and (leaves_a_safe_play(seat, chosen) or not leaves_a_safe_play(seat, play))
+    }
   }
 
   worths = forecast(seat)
-  plays = ways_toward(height, seat, worths)
-  best = try plays.max_by(play => rank_toward(height, seat, worths, play))
+  ways = ways_toward(height, seat, worths)
+  best = try safest_of(seat, ways).max_by(play => rank_toward(height, seat, worths, play))
   Play { ..best, signal: :fly(height) }
+}
+
+// Whether no play that goes on would leave a plan, and this one leaves a safe play if any does.
+spec fn is_last_resort(seat: Seat, chosen: Play) -> Bool {
+  opaque
+
+  every play: Play {
+    if goes_on(seat, play) {
+      hope_after(seat, forecast(seat), play) is none
+        and (leaves_a_safe_play(seat, chosen) or not leaves_a_safe_play(seat, play))
+    }
+  }
 }
 
 // What the partner likes best, taking the other builder's flag as an ordinary one.
@@ -126,6 +208,10 @@ fn own_choice(seat: Seat) -> Play? {
     any plays: List<Play> { means_of(seat).after(chosen).could_play(plays, height) }
   }
 
+  claim if result is some(chosen) and chosen.signal == :lower and goes_on(seat, chosen) {
+    is_last_resort(seat, chosen)
+  }
+
   allowed = allowed_plays(seat)
   safe = allowed.filter(play => not seat.own.would_tip(play))
   worths = forecast(seat)
@@ -133,10 +219,58 @@ fn own_choice(seat: Seat) -> Play? {
   liked = flagged(seat, worths, best)
   if liked.signal != :lower or ends_game(seat, best) { return liked }
 
-  // A score counts on lucky draws too, so the best one may give up a plan that another play keeps.
-  going_on = allowed.filter(play => not ends_game(seat, play))
-  hopeful = going_on.filter(play => hope_after(seat, worths, play) is not none)
-  flagged(seat, worths, best_of(seat, worths, hopeful) else best)
+  // A score counts on lucky draws, so the best one may give up a plan or the last safe play.
+  flagged(seat, worths, try play_on(seat, worths))
+}
+
+// The best play that leaves the game going. One that leaves a plan comes first, and then one that
+// leaves a safe play.
+fn play_on(seat: Seat, worths: Grid) -> Play? {
+  proved require seat.is_in_bounds() and covers_river(worths, seat)
+  claim if result is some(chosen) { goes_on(seat, chosen) }
+  claim every play: Play {
+    if goes_on(seat, play) {
+      result is some(chosen)
+        and (hope_after(seat, worths, chosen) is not none
+          or (hope_after(seat, worths, play) is none
+            and (leaves_a_safe_play(seat, chosen) or not leaves_a_safe_play(seat, play))))
+    }
+  }
+
+  going_on = ways_to_go_on(seat)
+  hopeful = hopeful_of(seat, worths, going_on)
+  prove every play: Play {
+    if goes_on(seat, play) and hope_after(seat, worths, play) is not none { not hopeful.is_empty() }
+  } by {
+    a_plan_needs_no_flag(seat, worths, play)
+  }
+
+  if hopeful.is_empty() {
+    best_of(seat, worths, safest_of(seat, going_on))
+  } else {
+    best_of(seat, worths, hopeful)
+  }
+}
+
+fn hopeful_of(seat: Seat, worths: Grid, plays: [Play]) -> List<Play> {
+  proved require seat.is_in_bounds() and covers_river(worths, seat)
+  proved require every play in plays { seat.allows(play) }
+  claim every play in result {
+    plays.has(play) and hope_after(seat, worths, play) is not none
+  }
+
+  claim if result.is_empty() {
+    every play in plays { hope_after(seat, worths, play) is none }
+  }
+
+  plays.filter(play => hope_after(seat, worths, play) is not none)
+}
+
+proof fn a_plan_needs_no_flag(seat: Seat, worths: Grid, play: Play) {
+  claim if seat.is_in_bounds() and covers_river(worths, seat) and seat.allows(play) {
+    (hope_after(seat, worths, play) is none)
+      == (hope_after(seat, worths, Play { ..play, signal: :follow_card }) is none)
+  }
 }
 
 // This play, with a flag for the plan that it leaves, or a lowered one if it leaves none.
@@ -239,18 +373,9 @@ pub proof fn the_partner_keeps_a_plan_if_it_can(game: Game, possible: Play) {
   claim partners_play(game) is some(play)
     and game.after(play) is some(next)
     and (next.ending() is not none or next.half(:partner).flag() is not none)
-}
 
-// Whether a card that's kept after this play could be played safely on the next turn, with the gap
-// as it then stands.
-spec fn leaves_a_safe_play(seat: Seat, play: Play) -> Bool {
-  means = means_of(seat).after(play)
-  any next: Play {
-    means.hand.has(next.card)
-      and (next.use == :hang
-        or (next.card.length <= means.gap and 1 <= means.tip.height + next.card.rise <= 9))
-      and -seat.own.limit <= means.tip.after(next).load <= seat.own.limit
-  }
+  prove goes_on(seat, possible)
+  prove partners_play(game) is some(play) and (not goes_on(seat, play) or play.signal is :fly(_))
 }
 
 // Lowering its flag in mid-game, or going along, the partner keeps a safe play whenever it can.
@@ -268,5 +393,23 @@ pub proof fn the_partner_keeps_a_safe_play_if_it_can(game: Game, possible: Play)
     if next.ending() is none and (play.signal == :lower or is_going_along) {
       leaves_a_safe_play(seat, play)
     }
+  }
+
+  prove goes_on(seat, possible) and seat.other == game.half(:you)
+  prove if partners_play(game) is some(play)
+      and game.after(play) is some(next)
+      and next.ending() is none {
+    goes_on(seat, play)
+  }
+
+  prove if partners_play(game) is some(play) and goes_on(seat, play) and play.signal == :lower {
+    is_last_resort(seat, play) and leaves_a_safe_play(seat, play)
+  }
+
+  prove if partners_play(game) is some(play)
+      and goes_on(seat, play)
+      and seat.other.insistence() is some(height)
+      and leaves_open(height, seat, possible) {
+    leaves_a_safe_play(seat, play)
   }
 }

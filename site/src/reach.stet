@@ -26,6 +26,15 @@ pub fn Means.after(self, play: Play) -> Means {
   Means { tip, limit: @limit, hand, gap: @gap - (tip.reach - @tip.reach), turns: @turns - 1 }
 }
 
+// Whether any card in the hand could be built or hung now without tipping the tower.
+pub fn Means.has_safe_play(self) -> Bool {
+  @hand.any(
+    card => not exceeds(@tip.after(Play { card, use: :hang }).load, @limit)
+      or (misfit(card, @tip, @gap) is none
+        and not exceeds(@tip.after(Play { card, use: :build }).load, @limit))
+  )
+}
+
 // Whether these plays, in this order, would bring a half from that tip to this height. Each needs a
 // turn and a card of its own, has to fit the gap, and mustn't tip the tower.
 pub spec fn leads_to(
