@@ -1,9 +1,11 @@
 // What the page says of Wren's answers, in games where it's short of a plan or of a safe play.
-import test_tabs { css, wait }
+import test_tabs { BrowserTab, css, open_blank_tab, wait }
 import ./crossings { Crossing }
 import ./half { Play, Signal }
 import ./partner { take_partners_turn }
-import ./helpers { card_label, open_deal, open_saved, play_in_turn, text_of, written }
+import ./helpers {
+  card_label, old_save, to_the_last_turn, open_deal, open_saved, play_in_turn, text_of, written,
+}
 
 with test_tabs
 
@@ -84,4 +86,23 @@ test "the rules say that you may still win after a lowered flag" {
   tab = open_deal(:heron, 9)
   tab.click("Rules")
   expect tab.has_text(css(".rules"), "You may still win after a lowered flag.")
+}
+
+const lost_save = "Your saved game couldn't be read, so this is a new one, with no best stars."
+
+fn open_with(save: Str?) -> BrowserTab {
+  tab = open_blank_tab()
+  tab.store(:local, "progress", save)
+  tab.visit("/")
+  tab
+}
+
+test "a save that's cut off opens as a new game that says so, until your first play" {
+  save = old_save(:frost, 21, to_the_last_turn)
+  tab = open_with(save.first_bytes(save.size / 2))
+  expect text_of(tab, ".masthead p") == "Millbrook · deal 1" and tab.is_visible(lost_save)
+  play_in_turn(tab, "build 4/4/+2")
+  expect not tab.is_visible(lost_save)
+  tab.reload()
+  expect not tab.is_visible(lost_save) and text_of(tab, ".side-you .load b") == "16"
 }
