@@ -156,6 +156,21 @@ test "a save that can't be read gives a fresh game" {
   expect picture_label(tab) == one_girder_each
 }
 
+test "word of a lost save is in sight, and covers nothing that you play with" {
+  (width, height) = each((360, 640), (1280, 720))
+  tab = open_tab("/")
+  tab.store(:local, "progress", "not JSON")
+  tab.resize(width, height)
+  wait(1s)
+  for key in ["1", "2"] {
+    notice = tab.bounding_box(css(".lost-save"))
+    expect 0.0 <= notice.y and notice.y + notice.height <= F64(height)
+    expect not tab.bounding_boxes(css("button, input, .scene")).any(box => box.overlaps(notice))
+    expect_in_sight(tab, F64(width), F64(height))
+    tab.press(key)
+  }
+}
+
 test "clicking at random never breaks the page" {
   set_time_limit(120s)
   open_tab("/").run_random_steps(80)

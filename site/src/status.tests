@@ -1,11 +1,14 @@
-// What the page says of Wren's answers, in games where it's short of a plan or of a safe play.
+// What the page says when Wren is short of a plan or of a safe play, and when a save is lost.
+import json
 import test_tabs { BrowserTab, css, open_blank_tab, wait }
 import ./crossings { Crossing }
 import ./half { Play, Signal }
 import ./partner { take_partners_turn }
 import ./helpers {
-  card_label, old_save, to_the_last_turn, open_deal, open_saved, play_in_turn, text_of, written,
+  card_label, long_climb, play, old_save, to_the_last_turn, open_deal, open_saved, play_in_turn,
+  text_of, written,
 }
+import ./progress { Progress }
 
 with test_tabs
 
@@ -105,4 +108,52 @@ test "a save that's cut off opens as a new game that says so, until your first p
   expect not tab.is_visible(lost_save)
   tab.reload()
   expect not tab.is_visible(lost_save) and text_of(tab, ".side-you .load b") == "16"
+}
+
+// The save has been cut short, or has had a piece cut out of it, which may leave it readable.
+test "the page says that a save is lost just when it can't be read" (start: u16, length: u16) {
+  whole = json.encode(Progress {
+    ..written(:frost, 21, to_the_last_turn),
+    best_stars: Map.of([Crossing.heron], crossing => (crossing, 2)),
+  })
+
+  from = start % whole.size
+  save = "{whole[..from]}{whole[min(whole.size, from + length)..]}"
+  expect open_with(save).is_visible(lost_save) == (json.try_decode<Progress>(save) is none)
+}
+
+test "a first visit and a whole save say nothing of a lost one, and an empty or unsound one does" {
+  for save in [none, some(old_save(:frost, 21, to_the_last_turn))] {
+    expect not open_with(save).is_visible(lost_save)
+  }
+
+  for save in ["", "null", `{"deal_number":0}`, `{"crossing":"styx"}`] {
+    expect open_with(save).is_visible(lost_save)
+  }
+}
+
+test "word of a lost save stays until a play or a new game, even of the same deal or with no room to save" {
+  (tab, other) = (open_with("not JSON"), open_with("not JSON"))
+  tab.reload()
+  for target in ["Mute", "Flag 7", "Insist", long_climb, "Rules", "Got it", "New game", "Cancel"] {
+    tab.click(target)
+  }
+
+  wait(1m)
+  expect tab.is_visible(lost_save)
+  step = each("play", "deal", "deal the same")
+  is_full = each(false, true)
+  tab.set_storage_full(is_full)
+  if step == "play" {
+    play(tab, long_climb, "Build it")
+  } else {
+    tab.click("New game")
+    if step == "deal the same" { tab.type(css("#deal-number"), "1") }
+    tab.click("Deal")
+  }
+
+  expect not tab.is_visible(lost_save)
+  if is_full { return }
+  tab.reload()
+  expect not tab.is_visible(lost_save) and not other.is_visible(lost_save)
 }
