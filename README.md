@@ -27,6 +27,8 @@ The game ends when the gap closes, the turns run out or a tower tips. A tower ti
 
 There are twenty cards, one for each length and rise, and a chart shows which you haven't seen. New game offers five crossings, and takes a deal number so that a friend can play the same cards. The browser keeps your game and your best stars. A deal that you replay earns best stars too, though you've seen Wren's cards by then.
 
+If your save can't be read, you get a new game with no best stars. The page says so in place of its first hint, until your first play or a new game.
+
 ### Flags
 
 A height is **within a builder's reach** if their half is at it, or if the cards now in their hand could bring it there: each built or hung, in any order, in the turns that they have left, fitting the present gap, and never tipping their tower.
@@ -117,6 +119,7 @@ What you're told (outlook.stet, game.stet, app.stet):
 - Your flag's setting: what a reload, a new game and another tab do to it, and that pointer, touch and keys all set it. The marks, the lists of flags, and old saves are read back from the page. (flags.tests)
 - The Insist switch: what turns it off, that it goes with one play, and that pointer, touch and keys all work it. What the page says of Wren's answer is read back. (insisting.tests)
 - What the page says of a lowered flag is read back, and so are games in which Wren has to keep a plan or a safe play. (status.tests)
+- A save that can't be read is reported, and no other. The notice goes with a play or a new game, and covers nothing. (status.tests, app.tests)
 - When Wren ends the game or can't go along, it answers just as if you'd only flagged the height. That's tried for every height on every turn of 100 games. In 500 more in which you never insist, its plays, flags and plans are held to a recording. (debrief.tests)
 - Wren heeds your flag, and leaves its own alone in a tie. Choosing for both seats on deals 1 to 1,000, it earns three stars on 939, 855, 744, 718 and 656, from Millbrook to Lantern Sound. The test holds it to the 881, 785, 695, 635 and 590 that it earned before flags could be chosen. (partner.tests)
 - Wren only flags a height if a star was possible there or you insisted on it, and doesn't lower its flag in mid-game if any play that goes on could lead to one with your half as it stands. The cards that it names afterward do lead to its flag. (debrief.tests)
@@ -127,7 +130,7 @@ Nobody has listened to the sound, and the animations have only been seen in stil
 
 ### Checked at run time
 
-- A save that can't be read, or has a card's figures or the deal's number out of range, gives a fresh game with no best stars. A deal number that you type has to be from 1 to 9999.
+- A save that can't be read, or has a card's figures or the deal's number out of range, gives a fresh game with no best stars, and the page says so. A deal number that you type has to be from 1 to 9999.
 
 ## Where the brief was silent
 

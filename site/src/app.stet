@@ -69,7 +69,7 @@ view Page() {
 
 view Tabletop() {
   <div class="turn-bar">
-    <Status game={session.game}/>
+    <Status game={session.game} has_lost_save={session.has_lost_save}/>
     <PartnersHand/>
   </div>
   <div class="tabletop">

@@ -23,6 +23,9 @@ pub live game = @current.game()
 pub live seat = @game.your_seat()
 pub live is_your_turn = @game.to_play() == :you
 
+// A play or a new game replaces a save that can't be read, or else tries to and fails.
+pub live has_lost_save = @saved.is_unreadable and not @saved.has_failed
+
 // Another tab may have played the card that was picked up here.
 pub live selected = if @game.ending() is none {
   @seat.hand.first_where(card => card == @picked)
@@ -39,6 +42,8 @@ pub live is_insisting = @signal is :insist(_)
 pub live can_insist = @is_your_turn and @setting is :fly(_)
 
 pub fn start(crossing: Crossing, deal_number: DealNumber) {
+  // Only a change replaces a lost save, and this may be the very deal that stands in for it.
+  if @has_lost_save { @saved.change(it => it.start(crossing, deal_count)) }
   @saved.change(it => it.start(crossing, deal_number))
   (@picked, @unplayed_signal) = (none, none)
   Window.focus("hand")

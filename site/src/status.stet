@@ -2,14 +2,21 @@
 import ./game { Game }
 import ./words { piece_text }
 
-pub view Status(game: Game) {
+pub view Status(game: Game, has_lost_save: Bool) {
   <p class="turn" role="status">
     match game.to_play() {
       some(:you) => {
         <b class="side-you">
           if game.your_seat().turns_left <= 2 { "Your last turn. " } else { "Your turn. " }
         </b>
-        {news(game)}
+        // A small phone has no room for both.
+        if has_lost_save {
+          <strong class="lost-save">
+            "Your saved game couldn't be read, so this is a new one, with no best stars."
+          </strong>
+        } else {
+          {news(game)}
+        }
       }
       some(:partner) => <b class="side-partner">"Wren is thinking…"</b>
       none => {}

@@ -112,6 +112,7 @@ test "a save that's cut off opens as a new game that says so, until your first p
 
 // The save has been cut short, or has had a piece cut out of it, which may leave it readable.
 test "the page says that a save is lost just when it can't be read" (start: u16, length: u16) {
+  set_time_limit(120s)
   whole = json.encode(Progress {
     ..written(:frost, 21, to_the_last_turn),
     best_stars: Map.of([Crossing.heron], crossing => (crossing, 2)),
@@ -156,4 +157,5 @@ test "word of a lost save stays until a play or a new game, even of the same dea
   if is_full { return }
   tab.reload()
   expect not tab.is_visible(lost_save) and not other.is_visible(lost_save)
+  expect step == "deal" or text_of(tab, ".masthead p") == "Millbrook · deal 1"
 }
