@@ -1,0 +1,68 @@
+// Whether the weights' numbers, the flags and the warning sign can all be read off the picture.
+import test_tabs { BoundingBox, BrowserTab, css }
+import ./helpers { card_label, open_deal, play_in_turn, text_of }
+
+with test_tabs
+
+fn set_window(tab: BrowserTab) {
+  (width, height) = each((360, 640), (1280, 720))
+  tab.resize(width, height)
+
+  // This puts everything in its place at once.
+  tab.set_reduced_motion(true)
+}
+
+fn boxes(tab: BrowserTab, selector: Str) -> List<BoundingBox> {
+  if tab.count(css(selector)) == 0 { [] } else { tab.bounding_boxes(css(selector)) }
+}
+
+// A line of text has room above and below its digits.
+fn digits_in(line: BoundingBox) -> BoundingBox {
+  BoundingBox { ..line, y: line.y + 0.2 * line.height, height: 0.6 * line.height }
+}
+
+// A test can't read a color off the picture, so this goes by what's painted later in the same
+// place.
+fn expect_uncovered(tab: BrowserTab, numbers: Str, covers: Str) {
+  painted = boxes(tab, "{numbers}, {covers}")
+  for number in boxes(tab, numbers) {
+    at = painted.find_last_where(box => box == number) else panic("the number isn't drawn")
+    expect painted[at + 1..].filter(box => box.overlaps(digits_in(number))) == []
+  }
+}
+
+fn expect_all_readable(tab: BrowserTab) {
+  expect_uncovered(tab, ".half .weight text", ".cloth, .warning-sign, .worker")
+  expect_uncovered(tab, ".flag text", ".scene :is(.mast, .mark, .weight, .worker, .warning-sign)")
+  weights = boxes(tab, ".half .weight")
+  for marker in boxes(tab, ".cloth, .warning-sign") {
+    expect weights.filter(weight => weight.overlaps(marker)) == []
+  }
+}
+
+test "a flag at 9 and three counterweights on the first hook can all be read" {
+  tab = open_deal(:frost, 2)
+  set_window(tab)
+  play_in_turn(tab, "hang 1/1/-1 9, hang 1/1/+2 9, hang 1/3/0 9")
+  expect text_of(tab, ".half.side-you .weight") == "1 | 1 | 3"
+  expect text_of(tab, ".half.side-you .flag") == "9"
+  expect_all_readable(tab)
+}
+
+test "the warning sign keeps clear of the weight of Wren's last girder" {
+  tab = open_deal(:millbrook, 17)
+  set_window(tab)
+  play_in_turn(tab, "build 1/1/+2, build 4/1/+1")
+  tab.click(card_label("4/3/-2"))
+  expect tab.count(css(".warning-sign")) == 1
+  expect text_of(tab, ".half.side-partner .span .weight").ends_with(" | 3")
+  expect_all_readable(tab)
+}
+
+test "your builder doesn't cover the weight of a short, steep girder" {
+  tab = open_deal(:lantern, 7)
+  set_window(tab)
+  play_in_turn(tab, "hang 3/2/-1, build 4/4/+2, hang 3/4/-2, hang 4/2/0, build 1/2/-2")
+  expect text_of(tab, ".half.side-you .span .weight") == "4 | 2"
+  expect_all_readable(tab)
+}
