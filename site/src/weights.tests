@@ -1,6 +1,11 @@
 // Whether the weights' numbers, the flags and the warning sign can all be read off the picture.
+import json
+import random
 import test_tabs { BoundingBox, BrowserTab, css }
+import ./crossings { Crossing }
+import ./half { Play, Signal, Use }
 import ./helpers { card_label, open_deal, play_in_turn, text_of }
+import ./progress { DealNumber, Progress }
 
 with test_tabs
 
@@ -32,7 +37,11 @@ fn expect_uncovered(tab: BrowserTab, numbers: Str, covers: Str) {
 }
 
 fn expect_all_readable(tab: BrowserTab) {
-  expect_uncovered(tab, ".half .weight text", ".cloth, .warning-sign, .worker")
+  expect_uncovered(
+    tab,
+    ".half .weight text",
+    ".scene :is(path, rect, circle, line, polyline, text)",
+  )
   expect_uncovered(tab, ".flag text", ".scene :is(.mast, .mark, .weight, .worker, .warning-sign)")
   weights = boxes(tab, ".half .weight")
   for marker in boxes(tab, ".cloth, .warning-sign") {
@@ -65,4 +74,45 @@ test "your builder doesn't cover the weight of a short, steep girder" {
   play_in_turn(tab, "hang 3/2/-1, build 4/4/+2, hang 3/4/-2, hang 4/2/0, build 1/2/-2")
   expect text_of(tab, ".half.side-you .span .weight") == "4 | 2"
   expect_all_readable(tab)
+}
+
+// A game that's still going, in which both builders fly high flags and like the same few plays.
+// That makes for long stacks on one hook, or rows of short girders, or halves that nearly touch.
+fn crowded_game(crossing: Crossing, deal_number: DealNumber) -> Progress {
+  var progress = Progress { crossing, deal_number }, rng = random.new(deal_number)
+  tastes = List.filled_by(8, _ => rng.below(100))
+  while progress.plays.size < 12 and progress.game().to_play() is some(side) {
+    (game, signal) = (progress.game(), Signal.fly(9 - rng.below(3)))
+    plays = game.seat(side).hand.flat_map(card => Use.all.map(use => Play { card, use, signal }))
+    going_on = plays.filter(play => game.after(play)?.to_play() == side.other())
+    liked = going_on.max_by(play => tastes[4 * Int(play.use) + play.card.length - 1]) else break
+    progress.plays.push(liked)
+  }
+
+  // It has to be your turn, or Wren would play.
+  progress.plays.truncate(progress.plays.size / 2 * 2)
+  progress
+}
+
+test "in crowded games, whichever card you pick, the weights, the flags and the sign can be read" {
+  set_time_limit(240s)
+  crossing = Crossing.all[each(0..Crossing.all.size)]
+  tab = open_deal(crossing, 1)
+  set_window(tab)
+  var signs = 0
+  for deal_number in 1..=8 {
+    tab.store(
+      :local,
+      "progress",
+      json.encode(crowded_game(crossing, 8 * Int(crossing) + deal_number)),
+    )
+    for card in 1..=4 {
+      for key in ["f", "{10 - card}", "{card}"] { tab.press(key) }
+
+      expect_all_readable(tab)
+      signs += tab.count(css(".warning-sign"))
+    }
+  }
+
+  expect signs > 0
 }
