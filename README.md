@@ -38,6 +38,7 @@ A height is **within a builder's reach** if their half is at it, or if the cards
 - **Wren picks its flag with its play,** before drawing. It's the height at which Wren then hopes to meet, and in a tie Wren leaves it where it is. Wren gives extra weight to meeting at your flag.
 - **Wren lowers its flag when it has no plan,** unless it's going along with you. A plan is any hope of a star, by Wren's own reckoning, and it prefers playing on with one to playing on without. If its play ends the game, it flags where its half ends, or lowers the flag if there's no star.
 - **You may still win after a lowered flag.** Wren can't see your cards or what it will draw, so in mid-game it only says that it has no plan yet, and it may raise the flag again.
+- **A flag flies behind its tower,** or is furled on the mast if counterweights are in its way.
 - **Each tower's gauge lists its flags so far.** After the game, Wren names the cards that it meant to hang and build for each of its flags, or says that it meant to stay put, or that it had no plan.
 - **A reload keeps every flag,** and the setting of your last play. A save from before flags could be chosen opens as the same game, with its flags where the cards pointed, and Wren says of those only that they followed its cards.
 
@@ -56,6 +57,7 @@ A height is **within a builder's reach** if their half is at it, or if the cards
 - Wren never turns down a height that you insist on just because it likes another better.
 - Wren never lowers its flag in mid-game if a safe play that leaves the game going would have given it a plan.
 - Going along, or lowering its flag in mid-game, Wren keeps a safe play whenever it can. It picks among the safe plays that leave the game going, and when going along, those that keep your height within its reach.
+- While the game goes on, no flag, sign or builder covers a played weight's number.
 
 ### Limits
 
@@ -125,6 +127,7 @@ What you're told (outlook.stet, game.stet, app.stet):
 - Wren only flags a height if a star was possible there or you insisted on it, and doesn't lower its flag in mid-game if any play that goes on could lead to one with your half as it stands. The cards that it names afterward do lead to its flag. (debrief.tests)
 - At 360 by 640, the bridge, your cards, your flag's setting, the Insist switch, both buttons and the row that gives the gap are in sight together. The towers' gauges are just below them. (app.tests)
 - A play that would tip your tower is previewed with a warning sign, and on a phone the tower hides no girder's weight. The flags' dashed lines are painted behind the weights. (scene.tests)
+- Nothing is painted over a played weight's number, and the flags and the warning sign stay clear of the weights. That's measured in 40 crowded games at 360 by 640 and at 1280 by 720, with each card picked, and the weights and flags are laid out in 5,000. (weights.tests)
 
 Nobody has listened to the sound, and the animations have only been seen in still pictures.
 
@@ -147,7 +150,7 @@ It's all in site/src.
 | The rules | cards, half, join, crossings, game, reach, outlook |
 | Wren | partner picks out the safe plays and decides whether to go along, forecast and plans rank them and find its hope, and debrief recalls its plans |
 | The state | progress is what's saved, and session changes it |
-| The river | scene, frame, scenery, bridge, shapes, drive, finale |
+| The river | scene, frame, scenery, bridge, layout, shapes, drive, finale |
 | The rest of the page | app, gauges, status, hand, flags, choices, tracker, outcome, chooser, help, keys, sound, words |
 
 It uses Stet's look, dialogs, shortcuts and icons. It leaves out extra/data_table, because the chart of cards is a fixed grid with headings on two sides, and sorting it or folding its rows into cards would spoil it. It also leaves out toasts and tooltips, because Wren's last play and the effect of yours have to stay in sight while you think, on a touch screen too. Your flag's setting is the browser's own radio buttons and not a menu, so that all the marks show at once, and Insist is the browser's own switch.

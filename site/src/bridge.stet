@@ -2,44 +2,53 @@
 import ./cards { Card }
 import ./frame { Frame, Point, facing, jib_y, mast_y, y_of }
 import ./game { Seat, Side, misfit }
-import ./half { Half, Piece, Play, Signal, Tip, highest_height, lowest_height }
-import ./shapes { Girder, WeightTag, weight_inset }
+import ./half { Half, Play, Signal, Tip, highest_height, lowest_height }
+import ./layout { areas_of, counterweight_at, flag_area, girder_weight_at, is_furled, sign_at, weight_area, weights_at }
+import ./shapes { Girder, WeightTag }
 
+// This is all of a half but its weights.
 pub view BridgeHalf(frame: Frame, side: Side, half: Half) {
-  live foot = frame.point(side, 0, half.bank)
-  live falls_clockwise = (half.tip.load > 0) == (side == :you)
-
   <g class="half side-{side.name}">
-    <HeightMarks x={@foot.x} from={lowest_height} to={half.bank - 1}/>
-    <g
-      class="structure"
-      class.falls-right={half.is_tipped() and @falls_clockwise}
-      class.falls-left={half.is_tipped() and not @falls_clockwise}
-      class.leans-back={half.tip.load < 0}
-      style.transform-origin="{@foot.x}px {@foot.y}px"
-    >
+    <HeightMarks x={frame.x(side, 0)} from={lowest_height} to={half.bank - 1}/>
+    <Structure frame={frame} side={side} half={half}>
       for i, stage in half.stages() key i {
         if stage.piece.use == :build {
-          <Span
-            frame={frame}
-            side={side}
-            from={stage.from}
-            card={stage.piece.card}
-            earlier={half.pieces[..i]}
-          />
-        } else {
-          <Counterweight
-            frame={frame}
-            side={side}
-            card={stage.piece.card}
-            earlier={half.pieces[..i]}
-          />
+          <g class="span"><Span frame={frame} side={side} from={stage.from} card={stage.piece.card}/></g>
         }
       }
       <Worker frame={frame} side={side} tip={half.tip}/>
-      if half.flag() is some(height) { <Flag frame={frame} side={side} height={height}/> }
       <Tower frame={frame} side={side} bank={half.bank}/>
-    </g>
+      if half.flag() is some(height) { <Flag frame={frame} side={side} half={half} height={height}/> }
+    </Structure>
+  </g>
+}
+
+pub view Weights(frame: Frame, side: Side, half: Half) {
+  <g class="half side-{side.name}">
+    <Structure frame={frame} side={side} half={half}>
+      points = weights_at(frame, side, half)
+      for i, piece in half.pieces key i {
+        <g class={if piece.use == :build { "span" } else { "counterweight" }}>
+          <WeightTag at={points[i]} weight={piece.card.weight}/>
+        </g>
+      }
+    </Structure>
+  </g>
+}
+
+// What's drawn in this falls with the tower.
+view Structure(frame: Frame, side: Side, half: Half, children: view()) {
+  live foot = frame.point(side, 0, half.bank)
+  live falls_clockwise = (half.tip.load > 0) == (side == :you)
+
+  <g
+    class="structure"
+    class.falls-right={half.is_tipped() and @falls_clockwise}
+    class.falls-left={half.is_tipped() and not @falls_clockwise}
+    class.leans-back={half.tip.load < 0}
+    style.transform-origin="{@foot.x}px {@foot.y}px"
+  >
+    children()
   </g>
 }
 
@@ -48,32 +57,38 @@ pub view BridgeHalf(frame: Frame, side: Side, half: Half) {
 pub view Preview(frame: Frame, seat: Seat, card: Card, signal: Signal) {
   live build = Play { card, use: :build, signal }
   live hang = Play { card, use: :hang, signal }
+  live flag = seat.own.tip.flag_of(@hang)
+  live taken = areas_of(frame, :you, seat.own) + areas_of(frame, :partner, seat.other)
+    + if @flag is some(height) { [flag_area(frame, :you, seat.own, height)] } else { [] }
 
   <g class="preview side-you">
     if misfit(card, seat.own.tip, seat.gap) is none {
       end = seat.own.tip.after(@build)
-      <Trial
-        tips={seat.own.would_tip(@build)}
-        sign_at={frame.point(:you, end.reach, end.height + 1)}
-      >
-        <Span frame={frame} side={:you} from={seat.own.tip} card={card} earlier={seat.own.pieces}/>
+      weight = girder_weight_at(frame, :you, seat.own.tip, card, seat.own.pieces)
+      above = frame.point(:you, end.reach, end.height + 1)
+      <Trial tips={seat.own.would_tip(@build)} sign={sign_at(above, @taken + [weight_area(weight)])}>
+        <g class="span">
+          <Span frame={frame} side={:you} from={seat.own.tip} card={card}/>
+          <WeightTag at={weight} weight={card.weight}/>
+        </g>
       </Trial>
     }
-    hook = hook_for(frame, :you, card, seat.own.pieces)
-    <Trial tips={seat.own.would_tip(@hang)} sign_at={Point { ..hook, y: hook.y + 46.0 }}>
-      <Counterweight frame={frame} side={:you} card={card} earlier={seat.own.pieces}/>
+    hook = counterweight_at(frame, :you, card.length, seat.own.pieces)
+    below = Point { ..hook, y: hook.y + 46.0 }
+    <Trial tips={seat.own.would_tip(@hang)} sign={sign_at(below, @taken + [weight_area(hook)])}>
+      <g class="counterweight"><WeightTag at={hook} weight={card.weight}/></g>
     </Trial>
-    if seat.own.tip.flag_of(@hang) is some(height) {
-      <g class="faint"><Flag frame={frame} side={:you} height={height}/></g>
+    if @flag is some(height) {
+      <g class="faint"><Flag frame={frame} side={:you} half={seat.own} height={height}/></g>
     }
   </g>
 }
 
-view Trial(tips: Bool, sign_at: Point, children: view()) {
+view Trial(tips: Bool, sign: Point, children: view()) {
   <g class={if tips { "dangerous" } else { "faint" }}>
     children()
     if tips {
-      <g class="warning-sign" transform="translate({sign_at.x} {sign_at.y})">
+      <g class="warning-sign" transform="translate({sign.x} {sign.y})">
         <path d="M0-18L18 13H-18Z"/>
         <text y="3">"!"</text>
       </g>
@@ -104,36 +119,23 @@ view HeightMarks(x: F64, from: Int, to: Int) {
   }
 }
 
-view Span(frame: Frame, side: Side, from: Tip, card: Card, earlier: [Piece]) {
+view Span(frame: Frame, side: Side, from: Tip, card: Card) {
   live to = from.after(Play { card, use: :build })
   live end = frame.point(side, @to.reach, @to.height)
 
-  // On a phone, a short girder's weight moves out to clear the tower and the weights before it.
-  live clearance = 26.0 + 24.0 * F64(earlier.count(piece => piece.use == :build))
-  live inset = min(weight_inset, (@end.x - frame.x(side, 0)).abs() - @clearance)
-
-  <g class="span">
-    <line class="cable" x1={frame.x(side, 0)} y1={mast_y} x2={@end.x} y2={@end.y}/>
-    <Girder from={frame.point(side, from.reach, from.height)} to={@end} card={card} inset={@inset}/>
-  </g>
+  <line class="cable" x1={frame.x(side, 0)} y1={mast_y} x2={@end.x} y2={@end.y}/>
+  <Girder from={frame.point(side, from.reach, from.height)} to={@end} card={card}/>
 }
 
-// Counterweights of the same length share a hook, one below another.
-fn hook_for(frame: Frame, side: Side, card: Card, earlier: [Piece]) -> Point {
-  above = earlier.count(piece => piece.distance == -card.length)
-  Point { x: frame.x(side, -card.length), y: jib_y + 7.0 + 23.0 * F64(above) }
-}
-
-view Counterweight(frame: Frame, side: Side, card: Card, earlier: [Piece]) {
-  <g class="counterweight">
-    <WeightTag at={hook_for(frame, side, card, earlier)} weight={card.weight}/>
-  </g>
-}
-
-view Flag(frame: Frame, side: Side, height: Int) {
+view Flag(frame: Frame, side: Side, half: Half, height: Int) {
   <g class="flag" style.translate="{frame.x(side, 0)}px {y_of(height)}px">
-    <path class="cloth" transform="scale({facing(side)} 1)" d="M-12-12H-52L-43 0L-52 12H-12Z"/>
-    <text x={-27.0 * facing(side)}>"{height}"</text>
+    if is_furled(frame, side, half, height) {
+      <path class="cloth furled" d="M-11-12H11V15L0 10L-11 15Z"/>
+      <text y="-1">"{height}"</text>
+    } else {
+      <path class="cloth" transform="scale({facing(side)} 1)" d="M-12-12H-52L-43 0L-52 12H-12Z"/>
+      <text x={-27.0 * facing(side)}>"{height}"</text>
+    }
   </g>
 }
 

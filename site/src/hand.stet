@@ -2,7 +2,7 @@
 import ./cards { Card }
 import ./frame { Point }
 import ./session
-import ./shapes { Girder }
+import ./shapes { Girder, WeightTag, girder_hook }
 import ./words { card_text, signed }
 
 pub view Hand() {
@@ -29,6 +29,7 @@ view CardPicture(card: Card) {
 
   <svg viewBox="0 0 100 78" aria-hidden="true">
     <Girder from={@from} to={@to} card={card}/>
+    <WeightTag at={girder_hook(@from, @to)} weight={card.weight}/>
   </svg>
 }
 

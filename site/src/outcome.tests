@@ -32,7 +32,8 @@ test "a tower can tip backward, and the same deal can be tried again" {
   tab.click("Let it fall")
   expect text_of(tab, "#verdict, #reason")
     == "Your tower tipped | Its load came to −25, past its limit of ±20."
-  expect tab.count(css(".side-you .falls-left")) == 1 and tab.count(css(".earned")) == 0
+  expect text_of(tab, ".side-you .falls-left .weight") == "4 | 3"
+  expect tab.count(css(".side-you .falls-left .mast")) == 1 and tab.count(css(".earned")) == 0
   expect not tab.is_visible("On to Heron Reach")
 
   tab.click("Same deal again")
@@ -83,7 +84,7 @@ test "Wren's tower tips by the same rule as yours" {
   tab = open_saved(Progress { plays })
   expect text_of(tab, "#verdict") == "Wren's tower tipped"
   expect text_of(tab, ".side-partner .sum") == "3×4 + 2×6 = 24"
-  expect tab.count(css(".side-partner .falls-left")) == 1
+  expect tab.count(css(".side-partner .falls-left .mast")) == 1
 }
 
 // Wren seldom tips. This game was found by trying every way to play the first few deals.
@@ -98,7 +99,7 @@ test "Wren plays on when it has no safe play, and the verdict gives Wren's own l
   expect text_of(tab, "#reason")
     == "Its load came to −30, past its limit of ±22. Wren had no safe play left."
   expect text_of(tab, ".tipped .load") == "Load −30, limit ±22"
-  expect tab.count(css(".side-partner .falls-right")) == 1
+  expect tab.count(css(".side-partner .falls-right .mast")) == 1
   expect text_of(tab, ".debrief li:last-child b") == no_plan
 }
 

@@ -1,5 +1,5 @@
 // The picture of the river, with the bridge as it stands.
-import ./bridge { BridgeHalf, Preview, Sightline }
+import ./bridge { BridgeHalf, Preview, Sightline, Weights }
 import ./cards { Card }
 import ./drive { plan_drive }
 import ./finale { Finale, Van }
@@ -52,6 +52,11 @@ pub view Scene(game: Game, selected: Card?, signal: Signal) {
       <Preview frame={@frame} seat={game.your_seat()} card={card} signal={signal}/>
     }
     <Van drive={plan_drive(@frame, game)} is_driving={game.ending() is some(:graded(_))}/>
+
+    // The weights go over all that's near them, so that the picture always gives the right sum.
+    for side in Side.all {
+      <Weights frame={@frame} side={side} half={game.half(side)}/>
+    }
     <Finale frame={@frame} game={game}/>
     <Water width={@width}/>
     if game.join().gap > 0 and game.ending() is not some(:tipped(_)) {

@@ -9,16 +9,19 @@ pub const weight_inset = 12.0
 
 // The road runs along the top, from `from` to `to`, and the truss has a bay for each unit of
 // length.
-pub view Girder(from: Point, to: Point, card: Card, inset: F64 = weight_inset) {
-  live hook = to.toward(from, inset / (to.x - from.x).abs())
-
+pub view Girder(from: Point, to: Point, card: Card) {
   <path
     class="web"
     d="M{from.x} {from.y}L{to.x} {to.y}v{girder_depth}L{from.x} {from.y + girder_depth}Z"
   />
   <polyline class="truss" points={zigzag(from, to, card.length)}/>
   <line class="deck" x1={from.x} y1={from.y} x2={to.x} y2={to.y}/>
-  <WeightTag at={Point { x: @hook.x, y: @hook.y + girder_depth }} weight={card.weight}/>
+}
+
+// Where that girder's weight hangs from.
+pub fn girder_hook(from: Point, to: Point, inset: F64 = weight_inset) -> Point {
+  above = to.toward(from, inset / (to.x - from.x).abs())
+  Point { ..above, y: above.y + girder_depth }
 }
 
 fn zigzag(from: Point, to: Point, bays: Int) -> Text {

@@ -3,8 +3,11 @@ import json
 import random
 import test_tabs { BoundingBox, BrowserTab, css }
 import ./crossings { Crossing }
+import ./frame { Frame }
+import ./game { Side }
 import ./half { Play, Signal, Use }
 import ./helpers { card_label, open_deal, play_in_turn, text_of }
+import ./layout { Area, flag_area, weight_area, weights_at }
 import ./progress { DealNumber, Progress }
 
 with test_tabs
@@ -81,7 +84,7 @@ test "your builder doesn't cover the weight of a short, steep girder" {
 fn crowded_game(crossing: Crossing, deal_number: DealNumber) -> Progress {
   var progress = Progress { crossing, deal_number }, rng = random.new(deal_number)
   tastes = List.filled_by(8, _ => rng.below(100))
-  while progress.plays.size < 12 and progress.game().to_play() is some(side) {
+  while progress.game().to_play() is some(side) {
     (game, signal) = (progress.game(), Signal.fly(9 - rng.below(3)))
     plays = game.seat(side).hand.flat_map(card => Use.all.map(use => Play { card, use, signal }))
     going_on = plays.filter(play => game.after(play)?.to_play() == side.other())
@@ -89,8 +92,6 @@ fn crowded_game(crossing: Crossing, deal_number: DealNumber) -> Progress {
     progress.plays.push(liked)
   }
 
-  // It has to be your turn, or Wren would play.
-  progress.plays.truncate(progress.plays.size / 2 * 2)
   progress
 }
 
@@ -101,11 +102,11 @@ test "in crowded games, whichever card you pick, the weights, the flags and the 
   set_window(tab)
   var signs = 0
   for deal_number in 1..=8 {
-    tab.store(
-      :local,
-      "progress",
-      json.encode(crowded_game(crossing, 8 * Int(crossing) + deal_number)),
-    )
+    var progress = crowded_game(crossing, 8 * Int(crossing) + deal_number)
+
+    // It has to be your turn, or Wren would play.
+    progress.plays.truncate(progress.plays.size / 2 * 2)
+    tab.store(:local, "progress", json.encode(progress))
     for card in 1..=4 {
       for key in ["f", "{10 - card}", "{card}"] { tab.press(key) }
 
@@ -115,4 +116,32 @@ test "in crowded games, whichever card you pick, the weights, the flags and the 
   }
 
   expect signs > 0
+}
+
+// Measuring the page is slow, so many more games are only laid out.
+test "in any crowded game, each weight has room to itself, at whatever height a flag flies" {
+  set_time_limit(120s)
+  crossing = Crossing.all[each(0..Crossing.all.size)]
+  frame = Frame { width: each(620.0, 1200.0), span: crossing.span }
+  for deal_number in 1..=1000 {
+    game = crowded_game(crossing, deal_number).game()
+    weights = Side.all.flat_map(side => weights_at(frame, side, game.half(side))).map(weight_area)
+    for weight in weights {
+      number = Area {
+        ..weight,
+        left: weight.left + 6.0,
+        top: weight.top + 7.0,
+        right: weight.right - 6.0,
+      }
+
+      expect weights.count(other => other.overlaps(number)) == 1
+    }
+
+    for side in Side.all {
+      for height in 1..=9 {
+        flag = flag_area(frame, side, game.half(side), height)
+        expect not weights.any(weight => weight.overlaps(flag))
+      }
+    }
+  }
 }
