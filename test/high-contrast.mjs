@@ -69,4 +69,24 @@ await withPage(async (page) => {
     await page.click(".masthead button");
     assert.deepEqual(await solidStars(page, ".crossings"), [0, 0, 0, 1, 0]);
   });
+
+  // The phone is tall enough to show the whole page at once.
+  for (const theme of ["dark", "light"]) {
+    for (const [width, height] of [[1280, 720], [360, 1000]]) {
+      await page.forceColors(theme, width, height);
+      await test(`${theme}, ${width} wide: the chart and the bars can be read on every turn`, async () => {
+        const loads = [[-6, -6], [-2, -3], [4, 0], [1, -1], [-5, -13], [9, -14]];
+        for (const [round, [yours, wrens]] of loads.entries()) {
+          await page.open({ ...save, plays: plays.slice(0, 2 * round + 2) });
+          await expectChart(page);
+          await expectBars(page, yours, wrens);
+        }
+      });
+      await test(`${theme}, ${width} wide: any number of stars can be counted`, async () => {
+        await page.open({ best_stars: [["millbrook", 3], ["heron", 2], ["frost", 1]] });
+        await page.click(".masthead button");
+        assert.deepEqual(await solidStars(page, ".crossings"), [3, 2, 0, 1, 0]);
+      });
+    }
+  }
 });

@@ -1,5 +1,7 @@
 import test_tabs { css, open_tab, wait }
-import ./helpers { gentle_climb, long_climb, open_saved, play, played_out, text_of }
+import ./helpers {
+  gentle_climb, long_climb, open_saved, play, played_out, text_of, to_a_daring_leap, written,
+}
 
 with test_tabs
 
@@ -47,6 +49,17 @@ test "your best stars outlast a worse game and a reload" {
   tab.click("New game")
   expect tab.count(css(".crossing .earned")) == 3
   expect tab.count(css(".crossing:first-child .earned")) == 3
+}
+
+test "wherever there are stars, the earned ones differ from the rest in shape" {
+  tab = open_saved(written(:frost, 21, to_a_daring_leap))
+  expect text_of(tab, ".stars") == "★☆☆"
+  tab.click("Rules")
+  expect text_of(tab, "dialog .stars") == "★★★ | ★★☆ | ★☆☆ | ★☆☆"
+  tab.click("Got it")
+  tab.store(:local, "progress", `{"best_stars":[["millbrook",3],["heron",2],["frost",1]]}`)
+  tab.click("New game")
+  expect text_of(tab, "dialog .stars") == "★★★ | ★★☆ | ☆☆☆ | ★☆☆ | ☆☆☆"
 }
 
 test "pressing Enter twice on New game doesn't end your game" {
