@@ -6,6 +6,7 @@ It's a web page of HTML and SVG, written in Stet. Stet's pages are experimental,
 
     stet run --watch    # serves the page, and prints its address
     stet test           # runs the tests, many of which need Chromium
+    stet test --scripts # also checks high contrast, with node and Chromium
     stet prove          # proves the claims
 
 ## How to play
@@ -26,6 +27,8 @@ The game ends when the gap closes, the turns run out or a tower tips. A tower ti
 | 0 | Anything else, or a tipped tower |
 
 There are twenty cards, one for each length and rise, and a chart shows which you haven't seen. New game offers five crossings, and takes a deal number so that a friend can play the same cards. The browser keeps your game and your best stars. A deal that you replay earns best stars too, though you've seen Wren's cards by then.
+
+An earned star is solid, and the rest are hollow. In high contrast the chart inverts your cards, boxes the unseen ones and strikes out the played ones.
 
 If your save can't be read, you get a new game with no best stars. The page says so in place of its first hint, until your first play or a new game.
 
@@ -128,6 +131,7 @@ What you're told (outlook.stet, game.stet, app.stet):
 - At 360 by 640, the bridge, your cards, your flag's setting, the Insist switch, both buttons and the row that gives the gap are in sight together. The towers' gauges are just below them. (app.tests)
 - A play that would tip your tower is previewed with a warning sign, and on a phone the tower hides no girder's weight. The flags' dashed lines are painted behind the weights. (scene.tests)
 - Nothing is painted over a played weight's number, and the flags and the warning sign stay clear of the weights. That's measured in 40 crowded games at 360 by 640 and at 1280 by 720, with each card picked, and the weights and flags are laid out in 5,000. (weights.tests)
+- In high contrast, dark and light, the stars can be counted, the chart's three kinds of card differ, and each bar shows against its limits. That's read off the screen, with the forced colors emulated. (test/high-contrast.mjs)
 
 Nobody has listened to the sound, and the animations have only been seen in still pictures.
 

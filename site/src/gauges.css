@@ -37,3 +37,15 @@ dd { color: var(--paper); font-size: 1.75rem; font-weight: 700; line-height: 1.1
   .standing div { display: flex; align-items: baseline; gap: 0.375rem; }
   dd { font-size: 1.125rem; }
 }
+
+/* High contrast would drop these backgrounds, so they're kept, in the theme's own colors. */
+@media (forced-colors: active) {
+  .track {
+    forced-color-adjust: none;
+    outline: 1px solid CanvasText;
+    background: linear-gradient(90deg, CanvasText 10%, Canvas 10% 90%, CanvasText 90%);
+  }
+
+  .fill { background: Highlight; }
+  .needle { outline: 1px solid Canvas; background: CanvasText; }
+}

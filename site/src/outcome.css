@@ -8,7 +8,7 @@ h2, p, ol { margin: 0; }
 .verdict h2 { color: var(--paper); }
 .verdict p { font-size: 1rem; }
 
-.stars { color: #42566b; line-height: 1; white-space: nowrap; }
+.stars { color: #8196ab; line-height: 1; white-space: nowrap; }
 .earned { color: var(--gold); }
 
 .debrief { display: grid; grid-template: auto 1fr / 1fr auto; gap: 0.25rem 0.75rem; color: var(--soft); font-size: 0.8125rem; line-height: 1.35; }

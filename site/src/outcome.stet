@@ -51,7 +51,9 @@ view NextGames(crossing: Crossing, has_crossed: Bool) {
 
 pub view Stars(count: Int) {
   <span class="stars" role="img" aria-label="{count} of 3 stars">
-    for i in 0..3 { <span class.earned={i < count}>"★"</span> }
+    for i in 0..3 {
+      if i < count { <span class="earned">"★"</span> } else { <span>"☆"</span> }
+    }
   </span>
 }
 

@@ -12,3 +12,9 @@ td { border-radius: 4px; font-weight: 700; }
 .is-unseen { background: #42607e; color: white; }
 .is-yours { background: var(--steel-light); color: var(--ink); }
 .is-played { box-shadow: inset 0 0 0 1px var(--line); color: #8196ab; font-weight: 400; text-decoration: line-through; }
+
+/* High contrast drops backgrounds and shadows, so yours are inverted and the unseen ones boxed. */
+@media (forced-colors: active) {
+  .is-unseen { outline: 1px solid; outline-offset: -1px; }
+  .is-yours { forced-color-adjust: none; background: CanvasText; color: Canvas; }
+}
