@@ -3,7 +3,10 @@ import ./cards { Card }
 import ./frame { Frame, Point, facing, jib_y, mast_y, y_of }
 import ./game { Seat, Side, misfit }
 import ./half { Half, Play, Signal, Tip, highest_height, lowest_height }
-import ./layout { areas_of, counterweight_at, flag_area, girder_weight_at, is_furled, sign_at, weight_area, weights_at }
+import ./layout {
+  areas_of, counterweight_at, flag_area, girder_weight_at, is_furled, sign_at, weight_area,
+  weights_at,
+}
 import ./shapes { Girder, WeightTag }
 
 // This is all of a half but its weights.
@@ -13,12 +16,16 @@ pub view BridgeHalf(frame: Frame, side: Side, half: Half) {
     <Structure frame={frame} side={side} half={half}>
       for i, stage in half.stages() key i {
         if stage.piece.use == :build {
-          <g class="span"><Span frame={frame} side={side} from={stage.from} card={stage.piece.card}/></g>
+          <g class="span">
+            <Span frame={frame} side={side} from={stage.from} card={stage.piece.card}/>
+          </g>
         }
       }
       <Worker frame={frame} side={side} tip={half.tip}/>
       <Tower frame={frame} side={side} bank={half.bank}/>
-      if half.flag() is some(height) { <Flag frame={frame} side={side} half={half} height={height}/> }
+      if half.flag() is some(height) {
+        <Flag frame={frame} side={side} half={half} height={height}/>
+      }
     </Structure>
   </g>
 }
@@ -58,7 +65,8 @@ pub view Preview(frame: Frame, seat: Seat, card: Card, signal: Signal) {
   live build = Play { card, use: :build, signal }
   live hang = Play { card, use: :hang, signal }
   live flag = seat.own.tip.flag_of(@hang)
-  live taken = areas_of(frame, :you, seat.own) + areas_of(frame, :partner, seat.other)
+  live taken = areas_of(frame, :you, seat.own)
+    + areas_of(frame, :partner, seat.other)
     + if @flag is some(height) { [flag_area(frame, :you, seat.own, height)] } else { [] }
 
   <g class="preview side-you">
@@ -66,7 +74,10 @@ pub view Preview(frame: Frame, seat: Seat, card: Card, signal: Signal) {
       end = seat.own.tip.after(@build)
       weight = girder_weight_at(frame, :you, seat.own.tip, card, seat.own.pieces)
       above = frame.point(:you, end.reach, end.height + 1)
-      <Trial tips={seat.own.would_tip(@build)} sign={sign_at(above, @taken + [weight_area(weight)])}>
+      <Trial
+        tips={seat.own.would_tip(@build)}
+        sign={sign_at(above, @taken + [weight_area(weight)])}
+      >
         <g class="span">
           <Span frame={frame} side={:you} from={seat.own.tip} card={card}/>
           <WeightTag at={weight} weight={card.weight}/>

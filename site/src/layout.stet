@@ -16,7 +16,12 @@ pub fn Area.overlaps(self, other: Area) -> Bool {
 }
 
 fn area_around(at: Point, half_width: F64, above: F64, below: F64) -> Area {
-  Area { left: at.x - half_width, top: at.y - above, right: at.x + half_width, bottom: at.y + below }
+  Area {
+    left: at.x - half_width,
+    top: at.y - above,
+    right: at.x + half_width,
+    bottom: at.y + below,
+  }
 }
 
 pub fn weight_area(at: Point) -> Area { area_around(at, 12.0, 0.0, weight_height) }
@@ -27,7 +32,13 @@ pub fn counterweight_at(frame: Frame, side: Side, length: Int, earlier: [Piece])
   Point { x: frame.x(side, -length), y: jib_y + 7.0 + weight_height * F64(above) }
 }
 
-pub fn girder_weight_at(frame: Frame, side: Side, from: Tip, card: Card, earlier: [Piece]) -> Point {
+pub fn girder_weight_at(
+  frame: Frame,
+  side: Side,
+  from: Tip,
+  card: Card,
+  earlier: [Piece],
+) -> Point {
   to = from.after(Play { card, use: :build })
   end = frame.point(side, to.reach, to.height)
 
@@ -52,7 +63,12 @@ pub fn weights_at(frame: Frame, side: Side, half: Half) -> List<Point> {
 }
 
 fn flying_area(frame: Frame, side: Side, height: Int) -> Area {
-  area_around(Point { x: frame.x(side, 0) - 32.0 * facing(side), y: y_of(height) }, 21.0, 13.0, 13.0)
+  area_around(
+    Point { x: frame.x(side, 0) - 32.0 * facing(side), y: y_of(height) },
+    21.0,
+    13.0,
+    13.0,
+  )
 }
 
 // A flag flies behind its tower, unless the counterweights there, or the next one to be hung, would
