@@ -183,13 +183,20 @@ fn play_along(seat: Seat, height: Height) -> Play? {
   Play { ..best, signal: :fly(height) }
 }
 
+// This is opaque because the proof of the partner's turn can't take in the planner for every play.
+spec fn leaves_a_plan(seat: Seat, worths: Grid, play: Play) -> Bool {
+  opaque
+
+  hope_after(seat, worths, play) is not none
+}
+
 // Whether no play that goes on would leave a plan, and this one leaves a safe play if any does.
 spec fn is_last_resort(seat: Seat, chosen: Play) -> Bool {
   opaque
 
   every play: Play {
     if goes_on(seat, play) {
-      hope_after(seat, forecast(seat), play) is none
+      not leaves_a_plan(seat, forecast(seat), play)
         and (leaves_a_safe_play(seat, chosen) or not leaves_a_safe_play(seat, play))
     }
   }
@@ -215,12 +222,12 @@ fn own_choice(seat: Seat) -> Play? {
   allowed = allowed_plays(seat)
   safe = allowed.filter(play => not seat.own.would_tip(play))
   worths = forecast(seat)
-  best = try best_of(seat, worths, if safe.is_empty() { allowed } else { safe })
-  liked = flagged(seat, worths, best)
-  if liked.signal != :lower or ends_game(seat, best) { return liked }
+  favorite = try best_of(seat, worths, if safe.is_empty() { allowed } else { safe })
 
-  // A score counts on lucky draws, so the best one may give up a plan or the last safe play.
-  flagged(seat, worths, try play_on(seat, worths))
+  // A score counts on lucky draws, so the favorite may give up a plan or the last safe play.
+  best = if ends_game(seat, favorite) { favorite } else { try play_on(seat, worths) }
+  plan = hope_after(seat, worths, best) else return Play { ..best, signal: :lower }
+  Play { ..best, signal: :fly(plan.height) }
 }
 
 // The best play that leaves the game going. One that leaves a plan comes first, and then one that
@@ -231,8 +238,8 @@ fn play_on(seat: Seat, worths: Grid) -> Play? {
   claim every play: Play {
     if goes_on(seat, play) {
       result is some(chosen)
-        and (hope_after(seat, worths, chosen) is not none
-          or (hope_after(seat, worths, play) is none
+        and (leaves_a_plan(seat, worths, chosen)
+          or (not leaves_a_plan(seat, worths, play)
             and (leaves_a_safe_play(seat, chosen) or not leaves_a_safe_play(seat, play))))
     }
   }
@@ -240,7 +247,7 @@ fn play_on(seat: Seat, worths: Grid) -> Play? {
   going_on = ways_to_go_on(seat)
   hopeful = hopeful_of(seat, worths, going_on)
   prove every play: Play {
-    if goes_on(seat, play) and hope_after(seat, worths, play) is not none { not hopeful.is_empty() }
+    if goes_on(seat, play) and leaves_a_plan(seat, worths, play) { not hopeful.is_empty() }
   } by {
     a_plan_needs_no_flag(seat, worths, play)
   }
@@ -255,12 +262,10 @@ fn play_on(seat: Seat, worths: Grid) -> Play? {
 fn hopeful_of(seat: Seat, worths: Grid, plays: [Play]) -> List<Play> {
   proved require seat.is_in_bounds() and covers_river(worths, seat)
   proved require every play in plays { seat.allows(play) }
-  claim every play in result {
-    plays.has(play) and hope_after(seat, worths, play) is not none
-  }
+  claim every play in result { plays.has(play) and leaves_a_plan(seat, worths, play) }
 
   claim if result.is_empty() {
-    every play in plays { hope_after(seat, worths, play) is none }
+    every play in plays { not leaves_a_plan(seat, worths, play) }
   }
 
   plays.filter(play => hope_after(seat, worths, play) is not none)
@@ -268,17 +273,9 @@ fn hopeful_of(seat: Seat, worths: Grid, plays: [Play]) -> List<Play> {
 
 proof fn a_plan_needs_no_flag(seat: Seat, worths: Grid, play: Play) {
   claim if seat.is_in_bounds() and covers_river(worths, seat) and seat.allows(play) {
-    (hope_after(seat, worths, play) is none)
-      == (hope_after(seat, worths, Play { ..play, signal: :follow_card }) is none)
+    leaves_a_plan(seat, worths, play)
+      == leaves_a_plan(seat, worths, Play { ..play, signal: :follow_card })
   }
-}
-
-// This play, with a flag for the plan that it leaves, or a lowered one if it leaves none.
-fn flagged(seat: Seat, worths: Grid, play: Play) -> Play {
-  proved require seat.is_in_bounds() and covers_river(worths, seat) and seat.allows(play)
-
-  plan = hope_after(seat, worths, play) else return Play { ..play, signal: :lower }
-  Play { ..play, signal: :fly(plan.height) }
 }
 
 fn best_of(seat: Seat, worths: Grid, plays: [Play]) -> Play? {
@@ -358,6 +355,14 @@ pub proof fn the_partner_only_ends_a_game_by_its_own_choice(game: Game) {
     every play in [partners_play(game), liked] {
       play is some(made) and game.after(made) is some(next) and next.ending() is none
     }
+  }
+
+  spec seat = game.seat(:partner)
+  prove if partners_play(game) != liked {
+    liked is some(own)
+      and goes_on(seat, own)
+      and partners_play(game) is some(made)
+      and goes_on(seat, made)
   }
 }
 
