@@ -48,6 +48,8 @@ pub fn choose(seat: Seat) -> Play? {
     is_last_resort(seat, chosen)
   }
 
+  claim if result is some(chosen) and not goes_on(seat, chosen) { flags_the_result(seat, chosen) }
+
   claim if seat.other.insistence() is some(height)
       and result is some(chosen)
       and goes_on(seat, chosen) {
@@ -202,6 +204,17 @@ spec fn is_last_resort(seat: Seat, chosen: Play) -> Bool {
   }
 }
 
+// Whether a play that ends the game flags where the half ends, or lowers the flag for no star.
+spec fn flags_the_result(seat: Seat, play: Play) -> Bool {
+  means = means_of(seat).after(play)
+  step = (means.tip.height - seat.other.tip.height).abs()
+  if seat.own.would_tip(play) or means.gap > 1 or means.gap + step > 2 {
+    play.signal == :lower
+  } else {
+    play.signal is :fly(height) and height == means.tip.height
+  }
+}
+
 // What the partner likes best, taking the other builder's flag as an ordinary one.
 fn own_choice(seat: Seat) -> Play? {
   proved require seat.is_in_bounds()
@@ -218,6 +231,8 @@ fn own_choice(seat: Seat) -> Play? {
   claim if result is some(chosen) and chosen.signal == :lower and goes_on(seat, chosen) {
     is_last_resort(seat, chosen)
   }
+
+  claim if result is some(chosen) and not goes_on(seat, chosen) { flags_the_result(seat, chosen) }
 
   allowed = allowed_plays(seat)
   safe = allowed.filter(play => not seat.own.would_tip(play))
@@ -306,25 +321,51 @@ pub fn take_partners_turn(edit game: Game) -> Play? {
   claim if result is some(play) { (old game).after(play) == game }
   claim if result is not none and had_safe_play { not game.half(:partner).is_tipped() }
 
-  // The partner never bluffs: the cards that it kept could bring its half to its flag.
-  claim if result is some(play) and game.half(:partner).flag() is some(flag) {
-    half = game.half(:partner)
+  play = try partners_play(game)
+  if game.play(:partner, play) { play } else { none }
+}
+
+// The partner never bluffs: the cards that it kept could bring its half to its flag.
+pub proof fn the_partner_never_bluffs(game: Game) {
+  spec seat = game.seat(:partner)
+
+  require game.to_play() == :partner
+
+  claim if partners_play(game) is some(play)
+      and game.after(play) is some(next)
+      and next.half(:partner).flag() is some(flag) {
+    half = next.half(:partner)
     kept = seat.hand.filter(card => card != play.card)
     not half.is_tipped() and any plays: List<Play> {
-      leads_to(flag, plays, half.tip, half.limit, kept, game.join().gap, 7 - half.pieces.size)
+      leads_to(flag, plays, half.tip, half.limit, kept, next.join().gap, 7 - half.pieces.size)
     }
   }
 
-  // If it ends the game, it flags where its half ends, or lowers the flag if there's no star.
-  claim if result is not none and game.ending() is some(ending) {
-    match game.half(:partner).flag() {
-      some(flag) => ending.stars() > 0 and flag == game.half(:partner).tip.height
+  prove if partners_play(game) is some(play) and play.signal is :fly(_) {
+    not seat.own.would_tip(play)
+  }
+}
+
+// If it ends the game, it flags where its half ends, or lowers the flag if there's no star.
+pub proof fn the_partners_last_flag_is_the_result(game: Game) {
+  spec seat = game.seat(:partner)
+
+  require game.to_play() == :partner
+
+  claim if partners_play(game) is some(play)
+      and game.after(play) is some(next)
+      and next.ending() is some(ending) {
+    match next.half(:partner).flag() {
+      some(flag) => ending.stars() > 0 and flag == next.half(:partner).tip.height
       none => ending.stars() == 0
     }
   }
 
-  play = try partners_play(game)
-  if game.play(:partner, play) { play } else { none }
+  prove if partners_play(game) is some(play)
+      and game.after(play) is some(next)
+      and next.ending() is not none {
+    not goes_on(seat, play) and flags_the_result(seat, play)
+  }
 }
 
 // Whatever height the partner likes, it only turns yours down if it ends the game, or if every play
