@@ -47,7 +47,7 @@ test "a play that goes one past your limit gets a warning and a question, and fa
   expect text_of(tab, "#verdict, #reason")
     == "Your tower tipped | Its load came to {load}, past its limit of ±10."
   expect text_of(tab, ".tipped .load") == "Load {load}, limit ±10"
-  expect tab.count(css(".side-you .falls-{way}")) == 1
+  expect tab.count(css(".side-you .falls-{way} .mast")) == 1
 }
 
 fn told_of_building(card: Card, height: Height, gap: Int, limit: Size = 20) -> Text {
