@@ -18,10 +18,10 @@ pub view Girder(from: Point, to: Point, card: Card) {
   <line class="deck" x1={from.x} y1={from.y} x2={to.x} y2={to.y}/>
 }
 
-// Where that girder's weight hangs from.
+// Where that girder's weight hangs from. One that's set out past the end hangs level with it.
 pub fn girder_hook(from: Point, to: Point, inset: F64 = weight_inset) -> Point {
-  above = to.toward(from, inset / (to.x - from.x).abs())
-  Point { ..above, y: above.y + girder_depth }
+  share = inset / (to.x - from.x).abs()
+  Point { x: to.toward(from, share).x, y: to.toward(from, max(0.0, share)).y + girder_depth }
 }
 
 fn zigzag(from: Point, to: Point, bays: Int) -> Text {

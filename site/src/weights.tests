@@ -3,7 +3,7 @@ import json
 import random
 import test_tabs { BoundingBox, BrowserTab, css }
 import ./crossings { Crossing }
-import ./frame { Frame }
+import ./frame { Frame, water_y }
 import ./game { Side }
 import ./half { Play, Signal, Use }
 import ./helpers { card_label, open_deal, play_in_turn, text_of }
@@ -134,7 +134,7 @@ test "in any crowded game, each weight has room to itself, at whatever height a 
         right: weight.right - 6.0,
       }
 
-      expect weights.count(other => other.overlaps(number)) == 1
+      expect weights.count(other => other.overlaps(number)) == 1 and weight.bottom <= water_y
     }
 
     for side in Side.all {
