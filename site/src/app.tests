@@ -1,7 +1,7 @@
 import test_tabs { BrowserTab, css, open_tab, wait }
 import ./helpers {
-  gentle_climb, insist_on, light_drop, long_climb, open_saved, picture_label, play, short_drop,
-  text_of, played_out, to_a_gap_of_one, to_the_last_turn, written,
+  card_label, choose_flag, open_saved, pick, picture_label, play, played_out, text_of,
+  to_a_gap_of_one, to_the_last_turn, written,
 }
 
 with test_tabs
@@ -18,38 +18,37 @@ test "the page opens on a river with nothing built, and no card picked" {
 
 test "you build a girder, Wren answers, and both survive a reload" {
   tab = open_tab("/")
-  play(tab, long_climb, "Build it")
+  play(tab, "build 4/4/+2")
   tab.reload()
   expect picture_label(tab) == one_girder_each
   expect text_of(tab, ".turn")
     == "Your turn. Wren built length 3, weight 1, rise 0, and flagged height 5."
-  expect tab.count(css(".playing-card")) == 4 and not tab.is_visible(long_climb)
+  expect tab.count(css(".playing-card")) == 4 and not tab.is_visible(card_label("4/4/+2"))
 }
 
 test "each choice says what it would lead to" {
   tab = open_tab("/")
-  tab.click(long_climb)
+  pick(tab, "4/4/+2")
   expect text_of(tab, "#outlook-build")
     == "End at height 5, with a gap of 8, and flag 5. Load 0 + 4×4 = 16"
-  play(tab, long_climb, "Build it")
-  tab.click(gentle_climb)
+  play(tab, "build 4/4/+2")
+  pick(tab, "3/3/+1")
   expect text_of(tab, "#outlook-build") == "Your tower would tip! You'd flag 6. Load 16 + 3×7 = 37"
   expect text_of(tab, "#outlook-hang") == "Stay at height 5, and flag 6. Load 16 − 3×3 = 7"
 }
 
 test "a girder that would dip into the river can only be hung" {
   tab = open_tab("/")
-  play(tab, light_drop, "Build it")
-  tab.click(short_drop)
+  play(tab, "build 2/1/-2")
+  pick(tab, "1/1/-1")
   expect text_of(tab, "#outlook-build") == "It would dip below height 1."
   expect tab.is_disabled("Build it") and not tab.is_disabled("Hang it")
 }
 
 test "you can't play while Wren thinks, and a reload doesn't lose Wren's turn" {
   tab = open_tab("/")
-  tab.click(long_climb)
-  tab.click("Build it")
-  tab.click(gentle_climb)
+  play(tab, "build 4/4/+2", then_wait: 0s)
+  pick(tab, "3/3/+1")
   expect text_of(tab, ".turn") == "Wren is thinking…" and tab.is_disabled("Hang it")
   tab.reload()
   wait(5s)
@@ -58,8 +57,7 @@ test "you can't play while Wren thinks, and a reload doesn't lose Wren's turn" {
 
 test "a play that would tip your tower can be taken back" {
   tab = open_tab("/")
-  play(tab, long_climb, "Build it")
-  play(tab, gentle_climb, "Build it")
+  play(tab, "build 4/4/+2, build 3/3/+1")
   expect tab.is_visible("Its load would be 37, and it can only take 20 either way.")
   tab.click("Think again")
   expect picture_label(tab) == one_girder_each and not tab.is_disabled("Hang it")
@@ -67,8 +65,8 @@ test "a play that would tip your tower can be taken back" {
 
 test "two tabs share a game, and Wren plays only once" {
   (first, second) = (open_tab("/"), open_tab("/"))
-  second.click(long_climb)
-  play(first, long_climb, "Build it")
+  pick(second, "4/4/+2")
+  play(first, "build 4/4/+2")
   wait(5s)
   expect picture_label(first) == one_girder_each and picture_label(second) == one_girder_each
   expect second.is_disabled("Hang it")
@@ -76,9 +74,9 @@ test "two tabs share a game, and Wren plays only once" {
 
 test "an answer is ignored if another tab has played since the question" {
   (first, second) = (open_tab("/"), open_tab("/"))
-  play(first, long_climb, "Build it")
-  play(first, gentle_climb, "Build it")
-  play(second, short_drop, "Hang it")
+  play(first, "build 4/4/+2")
+  play(first, "build 3/3/+1")
+  play(second, "hang 1/1/-1")
   before = picture_label(second)
   first.click("Let it fall")
   expect picture_label(first) == before
@@ -87,14 +85,14 @@ test "an answer is ignored if another tab has played since the question" {
 test "the game goes on when the browser can't save it" {
   tab = open_tab("/")
   tab.set_storage_full(true)
-  play(tab, long_climb, "Build it")
+  play(tab, "build 4/4/+2")
   expect picture_label(tab) == one_girder_each
 }
 
 test "the page fits a phone" {
   tab = open_tab("/")
   tab.resize(340, 700)
-  play(tab, long_climb, "Build it")
+  play(tab, "build 4/4/+2")
   expect not tab.overflows_horizontally(css("html"))
 }
 
@@ -135,9 +133,9 @@ test "on a small phone all that stays in sight while you insist, and when Wren h
   )
   tab = open_saved(progress)
   tab.resize(360, 640)
-  insist_on(tab, height)
+  choose_flag(tab, :insist(height))
   if each(false, true) {
-    play(tab, short_drop, "Hang it")
+    play(tab, "hang 1/1/-1")
     tab.click("Insist")
     expect text_of(tab, ".turn").contains("along with you")
   }
@@ -152,7 +150,7 @@ test "a save that can't be read gives a fresh game" {
   tab = open_tab("/")
   tab.store(:local, "progress", each("not JSON", `{"deal_number":0}`, `{"crossing":"styx"}`))
   tab.reload()
-  play(tab, long_climb, "Build it")
+  play(tab, "build 4/4/+2")
   expect picture_label(tab) == one_girder_each
 }
 

@@ -1,7 +1,5 @@
 import test_tabs { css, open_tab, wait }
-import ./helpers {
-  gentle_climb, long_climb, open_saved, play, played_out, text_of, to_a_daring_leap, written,
-}
+import ./helpers { open_saved, play, played_out, text_of, to_a_daring_leap, written }
 
 with test_tabs
 
@@ -19,7 +17,7 @@ test "you can choose a crossing and a deal" {
 
 test "neither a deal that doesn't exist nor Cancel ends your game" {
   tab = open_tab("/")
-  play(tab, long_climb, "Build it")
+  play(tab, "build 4/4/+2")
   tab.click("New game")
   tab.type(css("#deal-number"), each("0", "10000", "two"))
   tab.click("Deal")
@@ -30,8 +28,7 @@ test "neither a deal that doesn't exist nor Cancel ends your game" {
 
 test "starting again while Wren thinks leaves the first turn to you" {
   tab = open_tab("/")
-  tab.click(long_climb)
-  tab.click("Build it")
+  play(tab, "build 4/4/+2", then_wait: 0s)
   tab.click("New game")
   tab.click("Deal")
   wait(5s)
@@ -42,8 +39,7 @@ test "your best stars outlast a worse game and a reload" {
   tab = open_saved(played_out(:millbrook, 1))
   wait(1s)
   tab.click("Same deal again")
-  play(tab, long_climb, "Hang it")
-  play(tab, gentle_climb, "Hang it")
+  play(tab, "hang 4/4/+2, hang 3/3/+1")
   tab.click("Let it fall")
   tab.reload()
   tab.click("New game")

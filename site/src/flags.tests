@@ -1,7 +1,7 @@
 import test_tabs { BrowserTab, css, open_blank_tab, open_tab, wait }
 import ./helpers {
-  gentle_climb, light_drop, old_save, open_saved, play, setting, short_drop, text_of,
-  to_a_daring_leap, to_a_gap_of_one, to_the_last_turn, your_figures,
+  card_label, old_save, open_saved, pick, play, setting, text_of, to_a_daring_leap, to_a_gap_of_one,
+  to_the_last_turn, your_figures,
 }
 import ./progress { Progress }
 
@@ -18,7 +18,7 @@ test "the heights within reach are marked, and a flag that's left alone follows 
   expect marked(tab) == "1 | 2 | 3 | 4 | 5" and setting(tab) == "Follow the card"
   expect tab.attribute("Flag 5", "aria-describedby") == "in-reach"
   expect tab.attribute("Flag 6", "aria-describedby") is none
-  play(tab, gentle_climb, "Hang it")
+  play(tab, "hang 3/3/+1")
   expect your_figures(tab) == "−9 | 4" and your_height(tab, 3)
   expect ["3", "4", "5", "6"].has(text_of(tab, ".side-partner .flags b"))
 }
@@ -26,22 +26,22 @@ test "the heights within reach are marked, and a flag that's left alone follows 
 test "a setting goes with each play until it's changed, and outlasts a reload once it's played" {
   tab = open_tab("/")
   tab.click("Flag 7")
-  tab.click(gentle_climb)
+  pick(tab, "3/3/+1")
   expect text_of(tab, "#outlook-build")
     == "End at height 4, with a gap of 9, and flag 7. Load 0 + 3×3 = 9"
   expect text_of(tab, "#outlook-hang") == "Stay at height 3, and flag 7. Load 0 − 3×3 = −9"
   expect text_of(tab, ".preview .flag") == "7" and tab.count(css(".half .flag")) == 0
-  play(tab, gentle_climb, "Hang it")
+  play(tab, "hang 3/3/+1")
   expect your_figures(tab) == "−9 | 7" and your_height(tab, 3)
   expect text_of(tab, ".half.side-you .flag") == "7"
 
   tab.reload()
   expect setting(tab) == "7"
-  play(tab, short_drop, "Build it")
+  play(tab, "build 1/1/-1")
   expect your_figures(tab) == "−8 | 7, 7" and your_height(tab, 2)
 
   tab.click("Follow the card")
-  play(tab, light_drop, "Hang it")
+  play(tab, "hang 2/1/-2")
   expect your_figures(tab) == "−10 | 7, 7, 1"
   tab.reload()
   expect setting(tab) == "Follow the card"
@@ -50,7 +50,7 @@ test "a setting goes with each play until it's changed, and outlasts a reload on
 test "a new game follows the card, however the flag was left, and whichever tab deals it" {
   (tab, other) = (open_tab("/"), open_tab("/"))
   tab.click("Flag 7")
-  if each(false, true) { play(tab, gentle_climb, "Hang it") }
+  if each(false, true) { play(tab, "hang 3/3/+1") }
   dealer = if each(false, true) { tab } else { other }
   dealer.click("New game")
   dealer.click("Deal")
@@ -62,7 +62,7 @@ test "a play that's taken back keeps the setting, which isn't saved, and a reloa
   saved = tab.stored(:local, "progress")
   expect marked(tab) == "4 | 5 | 6 | 7 | 8"
   tab.click("Flag 8")
-  tab.click("length 4, weight 4, rise −1")
+  pick(tab, "4/4/-1")
   expect text_of(tab, "#outlook-build") == "Your tower would tip! You'd flag 8. Load 0 + 4×4 = 16"
   tab.click("Build it")
   tab.click("Think again")
@@ -74,8 +74,7 @@ test "a play that's taken back keeps the setting, which isn't saved, and a reloa
 
 test "a reload goes back to the setting of your last play" {
   tab = open_tab("/")
-  tab.click("Flag 7")
-  play(tab, gentle_climb, "Hang it")
+  play(tab, "hang 3/3/+1 7")
   tab.click(each("Flag 2", "Follow the card"))
   expect setting(tab) != "7" and text_of(tab, ".half.side-you .flag") == "7"
   tab.reload()
@@ -87,14 +86,14 @@ test "two tabs keep their own settings until one of them plays" {
   first.click("Flag 2")
   second.click("Flag 8")
   expect (setting(first), setting(second)) == ("2", "8")
-  play(second, gentle_climb, "Hang it")
+  play(second, "hang 3/3/+1")
   expect setting(first) == "8" and your_figures(first) == "−9 | 8"
 }
 
 test "the keys set the flag without picking a card, and not while Wren thinks" {
   tab = open_tab("/")
   for key in ["4", "f", "2"] { tab.press(key) }
-  expect setting(tab) == "2" and tab.attribute(gentle_climb, "aria-pressed") == "true"
+  expect setting(tab) == "2" and tab.attribute(card_label("3/3/+1"), "aria-pressed") == "true"
   for key in ["h", "f", "9"] { tab.press(key) }
   expect your_figures(tab) == "−9 | 2" and setting(tab) == "2" and tab.is_disabled("Flag 9")
   wait(2s)
@@ -104,7 +103,7 @@ test "the keys set the flag without picking a card, and not while Wren thinks" {
 
 test "Tab and the arrows set the flag too, and the other keys still work from there" {
   tab = open_tab("/")
-  tab.focus(gentle_climb)
+  tab.focus(card_label("3/3/+1"))
   for key in ["enter", "tab", "right", "right", "right", "left", "h"] { tab.press(key) }
   expect your_figures(tab) == "−9 | 2"
 }
@@ -114,7 +113,7 @@ test "a finger sets the flag" {
   tab.add_touch_screen()
   tab.resize(360, 640)
   tab.visit("/")
-  for target in [gentle_climb, "Flag 9", "Hang it"] { tab.tap(target) }
+  for target in [card_label("3/3/+1"), "Flag 9", "Hang it"] { tab.tap(target) }
   expect your_figures(tab) == "−9 | 9"
 }
 
@@ -130,8 +129,7 @@ test "an old save's flags are where its cards pointed, and that's all that Wren 
   expect text_of(tab, ".turn b, .measure") == "gap 1 | Your turn."
   expect text_of(tab, ".flags b") == "5, 6, 3, 7 | 5, 6, 6, 6"
   expect marked(tab) == "5 | 6 | 7" and setting(tab) == "Follow the card"
-  tab.click("Flag 9")
-  play(tab, short_drop, "Build it")
+  play(tab, "build 1/1/-1 9")
   expect text_of(tab, "#reason") == "You met at height 6, with no gap and no step."
   expect tab.count(css(".earned")) == 3 and text_of(tab, ".side-you .flags b") == "5, 6, 3, 7, 9"
   expect tab.texts(css(".debrief li b"))
@@ -141,7 +139,7 @@ test "an old save's flags are where its cards pointed, and that's all that Wren 
 test "with the last play of a game, Wren flags where its half ends" {
   tab = open_old_save(old_save(:frost, 21, to_the_last_turn))
   expect text_of(tab, ".side-you .load b") == "9" and your_height(tab, 4) and marked(tab) == "4"
-  play(tab, "length 2, weight 4, rise +1", "Hang it")
+  play(tab, "hang 2/4/+1")
   endings: List<Text> = [
     "I built length 4, weight 4, rise +2. I flagged 4, and meant to stay put.",
     "I built length 4, weight 1, rise +1. I flagged 3, and meant to stay put.",

@@ -1,13 +1,12 @@
 import test_tabs { open_tab }
 import ./cards { card_of }
 import ./half { Play }
-import ./helpers { gentle_climb, long_climb, play, text_of }
+import ./helpers { play, text_of }
 
 test "the gauges show each tower's sum, and how the game stands" with test_tabs {
   tab = open_tab("/")
   expect text_of(tab, ".standing dd") == "12 | 2 | 12 | 7"
-  play(tab, long_climb, "Build it")
-  play(tab, gentle_climb, "Hang it")
+  play(tab, "build 4/4/+2, hang 3/3/+1")
   expect text_of(tab, ".standing dd") == "4 | 1 | 8 | 5"
   expect text_of(tab, ".sum") == "4×4 − 3×3 = 7 | 1×3 + 2×4 = 11"
   expect text_of(tab, ".load") == "Load 7, limit ±20 | Load 11, limit ±20"
@@ -15,8 +14,7 @@ test "the gauges show each tower's sum, and how the game stands" with test_tabs 
 
 test "a counterweight alone makes the load negative, and uses up a turn" with test_tabs {
   tab = open_tab("/")
-  tab.click(long_climb)
-  tab.click("Hang it")
+  play(tab, "hang 4/4/+2", then_wait: 0s)
   expect text_of(tab, ".side-you .sum") == "− 4×4 = −16"
   expect text_of(tab, ".standing dd") == "12 | 2 | 11 | 6"
 }

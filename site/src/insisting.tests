@@ -1,25 +1,23 @@
 // The Insist switch, and what the page says of Wren's answer.
 import test_tabs { BrowserTab, css, open_blank_tab, open_tab, wait }
 import ./helpers {
-  gentle_climb, insist_on, light_drop, open_saved, play, setting, short_drop, text_of,
-  to_a_gap_of_one, to_the_last_turn, written, your_figures,
+  card_label, choose_flag, open_saved, pick, play, setting, text_of, to_a_gap_of_one,
+  to_the_last_turn, written, your_figures,
 }
 import ./progress { Progress }
 
 with test_tabs
 
-const heavy_drop = "length 4, weight 4, rise −1"
-
 fn open_frost() -> BrowserTab { open_saved(Progress { crossing: :frost, deal_number: 2 }) }
 
 test "insisting goes with one play, and the setting stays, also after a reload" {
   tab = open_frost()
-  insist_on(tab, 5)
-  tab.click(short_drop)
+  choose_flag(tab, :insist(5))
+  pick(tab, "1/1/-1")
   expect text_of(tab, "#outlook-build")
     == "End at height 5, with a gap of 14, and insist on 5. Load 0 + 1×1 = 1"
   expect text_of(tab, "#outlook-hang") == "Stay at height 6, and insist on 5. Load 0 − 1×1 = −1"
-  play(tab, short_drop, "Hang it")
+  play(tab, "hang 1/1/-1")
   if each(false, true) { tab.reload() }
   expect your_figures(tab) == "−1 | 5!" and text_of(tab, ".half.side-you .flag") == "5"
   expect setting(tab) == "5" and not tab.is_checked("Insist")
@@ -36,9 +34,9 @@ test "insisting goes with one play, and the setting stays, also after a reload" 
 
 test "a switch that's turned on and off again leaves an ordinary flag" {
   tab = open_frost()
-  insist_on(tab, 5)
+  choose_flag(tab, :insist(5))
   tab.click("Insist")
-  play(tab, short_drop, "Hang it")
+  play(tab, "hang 1/1/-1")
   expect your_figures(tab) == "−1 | 5"
   expect text_of(tab, ".turn")
     == "Your turn. Wren built length 2, weight 1, rise −2, and flagged height 2."
@@ -51,10 +49,10 @@ test "the switch needs a height, outlasts a new one and a play that's taken back
   expect tab.is_disabled("Insist") and not tab.is_checked("Insist")
   expect setting(tab) == "Follow the card"
 
-  insist_on(tab, 5)
+  choose_flag(tab, :insist(5))
   tab.click("Flag 4")
   expect tab.is_checked("Insist") and setting(tab) == "4"
-  tab.click(heavy_drop)
+  pick(tab, "4/4/-1")
   expect text_of(tab, "#outlook-build")
     == "Your tower would tip! You'd insist on 4. Load 0 + 4×4 = 16"
   tab.click("Build it")
@@ -77,13 +75,12 @@ test "whatever forgets a setting turns the switch off, even if the height was al
 
   // With no sound, this can run in the simulated browser.
   tab.click("Mute")
-  tab.click("Flag 7")
-  play(tab, gentle_climb, "Hang it")
+  play(tab, "hang 3/3/+1 7")
   tab.click("Insist")
   expect tab.is_checked("Insist") and not other.is_checked("Insist")
   match each("reload", "play there", "deal there", "deal here") {
     "reload" => tab.reload()
-    "play there" => play(other, short_drop, "Hang it")
+    "play there" => play(other, "hang 1/1/-1")
     "deal there" => for button in ["New game", "Deal"] { other.click(button) }
     else => for button in ["New game", "Deal"] { tab.click(button) }
   }
@@ -118,22 +115,21 @@ test "a finger works the switch" {
   tab.add_touch_screen()
   tab.resize(360, 640)
   tab.visit("/")
-  for target in [gentle_climb, "Flag 9", "Insist", "Hang it"] { tab.tap(target) }
+  for target in [card_label("3/3/+1"), "Flag 9", "Insist", "Hang it"] { tab.tap(target) }
   expect your_figures(tab) == "−9 | 9!"
 }
 
 test "Wren goes along without closing the gap, and afterward says so and names its plan" {
   tab = open_saved(written(:millbrook, 1, to_a_gap_of_one))
-  insist_on(tab, 8)
-  play(tab, light_drop, "Hang it")
-  cards = ["4, weight 3, rise −2", "2, weight 3, rise +2", "2, weight 3, rise −1"]
+  play(tab, "hang 2/1/-2 8!")
+  cards = ["4/3/-2", "2/3/+2", "2/3/-1"]
   expect cards.any(
     card => text_of(tab, ".turn")
-      == "Your turn. Wren hung length {card}, and flagged height 8. It went along with you."
+      == "Your turn. Wren hung {card_label(card)}, and flagged height 8. It went along with you."
   )
   expect text_of(tab, ".measure") == "gap 1"
 
-  play(tab, short_drop, "Build it")
+  play(tab, "build 1/1/-1")
   if each(false, true) { tab.reload() }
   expect text_of(tab, "#reason") == "You met at height 6, with no gap and no step."
   expect tab.count(css(".earned")) == 3
@@ -147,8 +143,7 @@ test "Wren goes along without closing the gap, and afterward says so and names i
 test "Wren closes the gap if it would have anyway, which is only going along at your height" {
   tab = open_saved(written(:millbrook, 5, "hang 2/3/-1, build 4/3/-2, build 1/1/-1, hang 4/4/+2"))
   (height, reply) = each((4, ""), (3, "I went along with you. "))
-  insist_on(tab, height)
-  play(tab, "length 4, weight 1, rise +1", "Build it")
+  play(tab, "build 4/1/+1 {height}!")
   expect text_of(tab, "#reason") == "You met at height 3, with no gap and no step."
   expect tab.count(css(".earned")) == 3 and text_of(tab, ".side-you .flags b") == "2, 2, {height}!"
   expect text_of(tab, ".debrief li:last-child")
@@ -158,8 +153,7 @@ test "Wren closes the gap if it would have anyway, which is only going along at 
 
 test "on its last turn Wren plays as if you'd only flagged the height" {
   tab = open_saved(written(:frost, 21, to_the_last_turn))
-  if each(false, true) { insist_on(tab, 2) } else { tab.click("Flag 2") }
-  play(tab, "length 2, weight 4, rise +1", "Hang it")
+  play(tab, each("hang 2/4/+1 2", "hang 2/4/+1 2!"))
   expect text_of(tab, ".debrief li:last-child")
     == "I built length 4, weight 4, rise +2. I flagged 4, and meant to stay put."
   expect tab.count(css(".earned")) == 1
@@ -167,8 +161,7 @@ test "on its last turn Wren plays as if you'd only flagged the height" {
 
 test "Wren won't bluff to go along, and says that it couldn't" {
   tab = open_frost()
-  insist_on(tab, 9)
-  play(tab, short_drop, "Hang it")
+  play(tab, "hang 1/1/-1 9!")
   expect text_of(tab, ".turn")
     == "Your turn. Wren built length 2, weight 1, rise −2, and flagged height 2. "
       + "It couldn't go along with you."

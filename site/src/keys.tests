@@ -1,9 +1,7 @@
 import json
 import test_tabs { css, open_tab, wait }
-import ./cards { card_of }
-import ./helpers { open_saved, text_of, written }
+import ./helpers { open_saved, pick, text_of, written }
 import ./progress { Progress }
-import ./words { card_text }
 
 with test_tabs
 
@@ -47,7 +45,7 @@ test "no button loses your game or tips your tower when its key lands more than 
 
   // With no sound, this can run in the simulated browser.
   tab.click("Mute")
-  tab.click(card_text(card_of(3, 0)))
+  pick(tab, "3/1/0")
   expect tab.count(css(".choice.tips")) == 1
 
   key = each("enter", "space")

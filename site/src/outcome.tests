@@ -1,10 +1,8 @@
 import test_tabs { css, open_tab, wait }
-import ./cards { card_of }
-import ./half { Play }
 import ./progress { Progress }
 import ./helpers {
-  gentle_climb, long_climb, open_saved, play, play_to_the_last_girder, short_drop, stand_in,
-  text_of, to_a_daring_leap, written,
+  card_label, open_saved, pick, play, play_to_the_last_girder, stand_in, text_of, to_a_daring_leap,
+  written,
 }
 
 with test_tabs
@@ -15,7 +13,7 @@ test "a level join earns three stars, and leads on to the next crossing" {
   tab = open_tab("/")
   play_to_the_last_girder(tab)
   expect not tab.is_visible("Now Wren can talk")
-  play(tab, short_drop, "Build it")
+  play(tab, "build 1/1/-1")
   expect text_of(tab, "#verdict, #reason")
     == "Seamless! | You met at height 6, with no gap and no step."
   expect tab.count(css(".earned")) == 3 and tab.is_visible("Now Wren can talk")
@@ -27,8 +25,7 @@ test "a level join earns three stars, and leads on to the next crossing" {
 
 test "a tower can tip backward, and the same deal can be tried again" {
   tab = open_tab("/")
-  play(tab, long_climb, "Hang it")
-  play(tab, gentle_climb, "Hang it")
+  play(tab, "hang 4/4/+2, hang 3/3/+1")
   tab.click("Let it fall")
   expect text_of(tab, "#verdict, #reason")
     == "Your tower tipped | Its load came to −25, past its limit of ±20."
@@ -37,14 +34,14 @@ test "a tower can tip backward, and the same deal can be tried again" {
   expect not tab.is_visible("On to Heron Reach")
 
   tab.click("Same deal again")
-  expect tab.is_visible(long_climb) and text_of(tab, ".standing dd") == "12 | 2 | 12 | 7"
+  expect tab.is_visible(card_label("4/4/+2")) and text_of(tab, ".standing dd") == "12 | 2 | 12 | 7"
 }
 
 test "a step of 1 earns two stars, and Wren says what it meant by each flag" {
   tab = open_tab("/")
   play_to_the_last_girder(tab)
-  play(tab, "length 3, weight 2, rise −1", "Hang it")
-  tab.click("length 1, weight 2, rise −2")
+  play(tab, "hang 3/2/-1")
+  pick(tab, "1/2/-2")
   expect text_of(tab, "#outlook-build")
     == "Join the bridge, with a step of 1, and flag 5. Load 3 + 2×8 = 19"
   tab.click("Build it")
@@ -75,13 +72,7 @@ test "when the turns run out, the join is graded as it stands" {
 }
 
 test "Wren's tower tips by the same rule as yours" {
-  plays: List<Play> = [
-    Play { card: card_of(1, -1), use: :hang },
-    Play { card: card_of(4, -2), use: :build },
-    Play { card: card_of(2, -2), use: :hang },
-    Play { card: card_of(2, 0), use: :build },
-  ]
-  tab = open_saved(Progress { plays })
+  tab = open_saved(written(:millbrook, 1, "hang 1/1/-1, build 4/3/-2, hang 2/1/-2, build 2/2/0"))
   expect text_of(tab, "#verdict") == "Wren's tower tipped"
   expect text_of(tab, ".side-partner .sum") == "3×4 + 2×6 = 24"
   expect tab.count(css(".side-partner .falls-left .mast")) == 1
@@ -114,7 +105,7 @@ test "Wren lowers its flag when it has no plan, and says so then and afterward" 
   expect text_of(tab, ".turn").ends_with(", and lowered its flag. It has no plan yet.")
   expect tab.count(css(".half.side-partner .flag")) == 0
 
-  play(tab, gentle_climb, "Hang it")
+  play(tab, "hang 3/3/+1")
   expect text_of(tab, "#verdict") == "No crossing today"
   expect text_of(tab, ".side-partner .flags b") == "7, 5, 3, 5, 7, lowered, lowered"
   expect text_of(tab, ".debrief li:nth-child(n+5) b")
@@ -142,10 +133,7 @@ test "Wren names the cards that it meant to hang and build, in order" {
 // Wren's flag is at 7, and on its fifth turn it rates meeting at 6 and at 7 just the same.
 test "Wren stands by a flag that it liked as well as any other height" {
   plays = "hang 2/3/-1, hang 3/3/+1, build 1/2/+1, build 1/3/0, build 1/2/-2, hang 1/1/-1, "
-    + "hang 3/2/-1, build 4/4/+2, build 2/1/-2"
-  var progress = written(:frost, 277, plays)
-  progress.plays[7].signal = :fly(7)
-  progress.plays[8].signal = :fly(5)
-  tab = open_saved(finished(progress))
+    + "hang 3/2/-1, build 4/4/+2 7, build 2/1/-2 5"
+  tab = open_saved(finished(written(:frost, 277, plays)))
   expect text_of(tab, ".debrief li:nth-child(5) b").starts_with("I flagged 7, and meant to ")
 }

@@ -1,7 +1,6 @@
 import test_tabs { BrowserTab, css, open_tab, wait }
 import ./helpers {
-  gentle_climb, light_drop, long_climb, open_saved, play, play_to_the_last_girder, short_drop,
-  text_of, to_a_daring_leap, written,
+  open_saved, pick, play, play_to_the_last_girder, text_of, to_a_daring_leap, written,
 }
 
 with test_tabs
@@ -14,13 +13,13 @@ fn ends_of(tab: BrowserTab, girder: Str) -> Text {
 
 test "girders, counterweights and flags are drawn where they were played" {
   tab = open_tab("/")
-  play(tab, long_climb, "Build it")
+  play(tab, "build 4/4/+2")
   expect ends_of(tab, ".half.side-you .deck") == "267 280 489 224"
   expect ends_of(tab, ".half.side-partner .deck") == "933 224 767 224"
   expect text_of(tab, ".measure") == "gap 5"
 
   // Wren answers this with length 1, weight 2 and rise +1.
-  play(tab, gentle_climb, "Hang it")
+  play(tab, "hang 3/3/+1")
   expect tab.attribute(css(".counterweight .weight"), "transform") == "translate(100 59)"
   expect text_of(tab, ".half .weight") == "4 | 3 | 1 | 2"
   expect text_of(tab, ".half .flag") == "6 | 6"
@@ -29,7 +28,7 @@ test "girders, counterweights and flags are drawn where they were played" {
 
 test "a card that's picked up is previewed until it's played" {
   tab = open_tab("/")
-  tab.click(gentle_climb)
+  pick(tab, "3/3/+1")
   expect ends_of(tab, ".preview .deck") == "267 280 433 252"
   expect text_of(tab, ".preview .flag") == "4"
   tab.click("Hang it")
@@ -38,8 +37,7 @@ test "a card that's picked up is previewed until it's played" {
 
 test "counterweights of one length hang one below another" {
   tab = open_tab("/")
-  play(tab, gentle_climb, "Hang it")
-  play(tab, "length 3, weight 2, rise +2", "Hang it")
+  play(tab, "hang 3/3/+1, hang 3/2/+2")
   lower = css(".side-you .counterweight + .counterweight .weight")
   expect tab.attribute(lower, "transform") == "translate(100 82)"
 }
@@ -53,9 +51,9 @@ test "each bank is drawn at its own height" {
 test "a girder that's longer than the gap is only previewed as a counterweight" {
   tab = open_tab("/")
   play_to_the_last_girder(tab)
-  tab.click(short_drop)
+  pick(tab, "1/1/-1")
   expect tab.count(css(".preview .span")) == 1
-  tab.click(light_drop)
+  pick(tab, "2/1/-2")
   expect tab.count(css(".preview .span")) == 0 and tab.count(css(".preview .counterweight")) == 1
 }
 
@@ -79,13 +77,13 @@ test "on a phone, a girder's weight at distance 1 is clear of the tower and of t
 // At Frost Narrows your limit is 10. These plays come to loads of 10, 11, −10 and −11.
 test "only a play that would tip your tower is previewed as dangerous, with a warning sign" {
   (deal_number, plays, card, part, tips) = each(
-    (4, "build 4/1/+1, build 1/1/+2", "length 2, weight 1, rise −2", ".span", false),
-    (4, "build 4/1/+1, build 1/1/+2", "length 3, weight 1, rise 0", ".span", true),
-    (10, "hang 1/2/-2, build 3/2/+2", "length 2, weight 4, rise +1", ".counterweight", false),
-    (13, "hang 1/3/0, build 1/2/+1", "length 2, weight 4, rise +1", ".counterweight", true),
+    (4, "build 4/1/+1, build 1/1/+2", "2/1/-2", ".span", false),
+    (4, "build 4/1/+1, build 1/1/+2", "3/1/0", ".span", true),
+    (10, "hang 1/2/-2, build 3/2/+2", "2/4/+1", ".counterweight", false),
+    (13, "hang 1/3/0, build 1/2/+1", "2/4/+1", ".counterweight", true),
   )
   tab = open_saved(written(:frost, deal_number, plays))
-  tab.click(card)
+  pick(tab, card)
   expect tab.count(css(".dangerous {part} + .warning-sign")) == if tips { 1 } else { 0 }
   expect tab.count(css(".faint {part}")) == if tips { 0 } else { 1 }
   expect tab.count(css(".dangerous")) == if tips { 1 } else { 0 }

@@ -2,9 +2,8 @@
 import json
 import test_tabs { BrowserTab, css, wait }
 import ./game { Game, Side }
-import ./helpers { insist_on, open_saved, picture_label, stand_in, text_of }
+import ./helpers { choose_flag, make_play, open_saved, picture_label, stand_in, text_of }
 import ./partner { choose }
-import ./words { card_text }
 
 with test_tabs
 
@@ -100,14 +99,8 @@ test "at every crossing the page shows each play as it was chosen, with the righ
     plays.push(play)
     towers[Int(side)].add(play)
     if side == :you {
-      tab.click(card_text(play.card))
-      match play.signal {
-        :fly(height) => tab.click("Flag {height}")
-        :insist(height) => insist_on(tab, height)
-        else => tab.click("Follow the card")
-      }
-
-      tab.click(if play.use == :build { "Build it" } else { "Hang it" })
+      if play.signal == :follow_card { choose_flag(tab, :follow_card) }
+      make_play(tab, play)
       if towers[0].load.abs() > towers[0].limit { tab.click("Let it fall") }
     } else {
       wait(1500ms)

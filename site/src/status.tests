@@ -5,8 +5,8 @@ import ./crossings { Crossing }
 import ./half { Play, Signal }
 import ./partner { take_partners_turn }
 import ./helpers {
-  card_label, long_climb, play, old_save, to_the_last_turn, open_deal, open_saved, play_in_turn,
-  text_of, written,
+  card_label, choose_flag, old_save, open_deal, open_saved, play, text_of, to_the_last_turn,
+  written,
 }
 import ./progress { Progress }
 
@@ -14,14 +14,14 @@ with test_tabs
 
 test "a flag that's lowered on the first turn only means that Wren has no plan yet" {
   tab = open_deal(:heron, 9)
-  play_in_turn(tab, "hang 4/4/+2 7")
+  play(tab, "hang 4/4/+2 7")
   expect text_of(tab, ".turn")
     == "Your turn. Wren hung length 2, weight 1, rise −2, and lowered its flag. It has no plan yet."
 }
 
 test "Wren doesn't hang its only climbing card when another play keeps a plan" {
   tab = open_deal(:heron, 99)
-  play_in_turn(tab, "build 3/3/+1")
+  play(tab, "build 3/3/+1")
   expect not text_of(tab, ".turn").contains("hung length 2, weight 4, rise +1")
   expect text_of(tab, ".turn").ends_with(", and flagged height 4.")
 }
@@ -33,9 +33,9 @@ test "you can still win after a lowered flag, and Wren then says that it had no 
   wait(2s)
   expect text_of(tab, ".turn")
     == "Your turn. Wren hung length 1, weight 2, rise −2, and lowered its flag. It has no plan yet."
-  play_in_turn(tab, "hang 3/4/-2")
+  play(tab, "hang 3/4/-2")
   expect text_of(tab, ".turn").contains("Wren hung length 4, weight 1, rise +1")
-  play_in_turn(tab, "build 3/1/0")
+  play(tab, "build 3/1/0")
   expect tab.count(css(".earned")) == 2
   expect text_of(tab, ".debrief li:nth-child(5) b") == "I lowered my flag, as I had no plan."
 }
@@ -60,28 +60,28 @@ test "whatever you've flagged, Wren says that it has no plan yet just when its f
 
 test "going along, Wren keeps a safe play for its next turn" {
   tab = open_deal(:lantern, 405)
-  play_in_turn(tab, "hang 2/3/-1 6!, hang 1/2/-2 6!, build 2/4/+1 4!, hang 3/3/+1 5!")
-  play_in_turn(tab, "build 2/1/-2 4")
+  play(tab, "hang 2/3/-1 6!, hang 1/2/-2 6!, build 2/4/+1 4!, hang 3/3/+1 5!, build 2/1/-2 4")
   expect text_of(tab, ".side-partner .load b") == "1"
-  play_in_turn(tab, "hang 2/3/+2 5!")
+  play(tab, "hang 2/3/+2 5!")
   expect ["4/4/+2", "4/3/-2", "3/4/-2"].any(
     card => text_of(tab, ".turn")
       .ends_with("Wren hung {card_label(card)}, and flagged height 5. It went along with you.")
   )
-  play_in_turn(tab, "build 2/2/0")
+  choose_flag(tab, :follow_card)
+  play(tab, "build 2/2/0")
   expect text_of(tab, ".standing dd").ends_with("| 0 | 0") and tab.count(css(".tipped")) == 0
 }
 
 test "lowering its flag, Wren keeps a safe play for its next turn" {
   tab = open_deal(:lantern, 2208)
-  play_in_turn(tab, "build 2/1/-2, hang 2/3/-1, build 1/1/+2, build 3/2/-1")
+  play(tab, "build 2/1/-2, hang 2/3/-1, build 1/1/+2, build 3/2/-1")
   expect text_of(tab, ".side-partner .load b") == "−12"
-  play_in_turn(tab, "hang 4/1/+1")
+  play(tab, "hang 4/1/+1")
   builds = ["4/4/+2", "4/4/-1", "3/4/-2"].map(card => "built {card_label(card)}")
   expect (builds + ["hung {card_label("3/1/0")}"]).any(
     answer => text_of(tab, ".turn").contains(answer)
   )
-  play_in_turn(tab, "hang 3/3/+1")
+  play(tab, "hang 3/3/+1")
   expect text_of(tab, ".turn b") == "Your last turn." and tab.count(css(".tipped")) == 0
 }
 
@@ -104,7 +104,7 @@ test "a save that's cut off opens as a new game that says so, until your first p
   save = old_save(:frost, 21, to_the_last_turn)
   tab = open_with(save.first_bytes(save.size / 2))
   expect text_of(tab, ".masthead p") == "Millbrook · deal 1" and tab.is_visible(lost_save)
-  play_in_turn(tab, "build 4/4/+2")
+  play(tab, "build 4/4/+2")
   expect not tab.is_visible(lost_save)
   tab.reload()
   expect not tab.is_visible(lost_save) and text_of(tab, ".side-you .load b") == "16"
@@ -136,7 +136,9 @@ test "a first visit and a whole save say nothing of a lost one, and an empty or 
 test "word of a lost save stays until a play or a new game, even of the same deal or with no room to save" {
   (tab, other) = (open_with("not JSON"), open_with("not JSON"))
   tab.reload()
-  for target in ["Mute", "Flag 7", "Insist", long_climb, "Rules", "Got it", "New game", "Cancel"] {
+  for target in [
+    "Mute", "Flag 7", "Insist", card_label("4/4/+2"), "Rules", "Got it", "New game", "Cancel",
+  ] {
     tab.click(target)
   }
 
@@ -146,7 +148,7 @@ test "word of a lost save stays until a play or a new game, even of the same dea
   is_full = each(false, true)
   tab.set_storage_full(is_full)
   if step == "play" {
-    play(tab, long_climb, "Build it")
+    play(tab, "build 4/4/+2")
   } else {
     tab.click("New game")
     if step == "deal the same" { tab.type(css("#deal-number"), "1") }

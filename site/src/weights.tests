@@ -6,7 +6,7 @@ import ./crossings { Crossing }
 import ./frame { Frame, water_y }
 import ./game { Side }
 import ./half { Play, Signal, Use }
-import ./helpers { card_label, open_deal, play_in_turn, text_of }
+import ./helpers { open_deal, pick, play, text_of }
 import ./layout { Area, flag_area, weight_area, weights_at }
 import ./progress { DealNumber, Progress }
 
@@ -55,7 +55,7 @@ fn expect_all_readable(tab: BrowserTab) {
 test "a flag at 9 and three counterweights on the first hook can all be read" {
   tab = open_deal(:frost, 2)
   set_window(tab)
-  play_in_turn(tab, "hang 1/1/-1 9, hang 1/1/+2 9, hang 1/3/0 9")
+  play(tab, "hang 1/1/-1 9, hang 1/1/+2 9, hang 1/3/0 9")
   expect text_of(tab, ".half.side-you .weight") == "1 | 1 | 3"
   expect text_of(tab, ".half.side-you .flag") == "9"
   expect_all_readable(tab)
@@ -64,8 +64,8 @@ test "a flag at 9 and three counterweights on the first hook can all be read" {
 test "the warning sign keeps clear of the weight of Wren's last girder" {
   tab = open_deal(:millbrook, 17)
   set_window(tab)
-  play_in_turn(tab, "build 1/1/+2, build 4/1/+1")
-  tab.click(card_label("4/3/-2"))
+  play(tab, "build 1/1/+2, build 4/1/+1")
+  pick(tab, "4/3/-2")
   expect tab.count(css(".warning-sign")) == 1
   expect text_of(tab, ".half.side-partner .span .weight").ends_with(" | 3")
   expect_all_readable(tab)
@@ -74,7 +74,7 @@ test "the warning sign keeps clear of the weight of Wren's last girder" {
 test "your builder doesn't cover the weight of a short, steep girder" {
   tab = open_deal(:lantern, 7)
   set_window(tab)
-  play_in_turn(tab, "hang 3/2/-1, build 4/4/+2, hang 3/4/-2, hang 4/2/0, build 1/2/-2")
+  play(tab, "hang 3/2/-1, build 4/4/+2, hang 3/4/-2, hang 4/2/0, build 1/2/-2")
   expect text_of(tab, ".half.side-you .span .weight") == "4 | 2"
   expect_all_readable(tab)
 }
