@@ -1,6 +1,7 @@
+import json
 import test_tabs { BrowserTab, css, open_tab, wait }
 import ./helpers {
-  card_label, choose_flag, open_saved, pick, picture_label, play, played_out, text_of,
+  card_label, choose_flag, open_deal, open_save, pick, picture_label, play, played_out, text_of,
   to_a_gap_of_one, to_the_last_turn, written,
 }
 
@@ -113,9 +114,9 @@ fn expect_in_sight(tab: BrowserTab, width: F64, height: F64) {
 test "the bridge, your cards, your flag's setting and both buttons are in sight together" {
   set_time_limit(120s)
   (width, height) = each((360, 640), (1280, 720))
-  tab = open_saved(
+  progress =
     each(Progress {}, written(:millbrook, 1, to_a_gap_of_one), played_out(:lantern, 115, rounds: 6))
-  )
+  tab = open_save(json.encode(progress))
   tab.resize(width, height)
   wait(1s)
   expect_in_sight(tab, F64(width), F64(height))
@@ -131,7 +132,7 @@ test "on a small phone all that stays in sight while you insist, and when Wren h
     (Progress { crossing: :frost, deal_number: 2 }, 9),
     (written(:millbrook, 1, to_a_gap_of_one), 8),
   )
-  tab = open_saved(progress)
+  tab = open_save(json.encode(progress))
   tab.resize(360, 640)
   choose_flag(tab, :insist(height))
   if each(false, true) {
@@ -147,17 +148,14 @@ test "on a small phone all that stays in sight while you insist, and when Wren h
 }
 
 test "a save that can't be read gives a fresh game" {
-  tab = open_tab("/")
-  tab.store(:local, "progress", each("not JSON", `{"deal_number":0}`, `{"crossing":"styx"}`))
-  tab.reload()
+  tab = open_save(each("not JSON", `{"deal_number":0}`, `{"crossing":"styx"}`))
   play(tab, "build 4/4/+2")
   expect picture_label(tab) == one_girder_each
 }
 
 test "word of a lost save is in sight, and covers nothing that you play with" {
   (width, height) = each((360, 640), (1280, 720))
-  tab = open_tab("/")
-  tab.store(:local, "progress", "not JSON")
+  tab = open_save("not JSON")
   tab.resize(width, height)
   wait(1s)
   for key in ["1", "2"] {
@@ -175,11 +173,9 @@ test "clicking at random never breaks the page" {
 }
 
 test "you're told when it's your last turn" {
-  expect text_of(
-    open_saved(written(:frost, 21, to_the_last_turn.replace(", build 4/2/0, hang 1/1/-1", ""))),
-    ".turn b",
-  ) == "Your turn."
-  expect text_of(open_saved(written(:frost, 21, to_the_last_turn)), ".turn b") == "Your last turn."
+  a_round_earlier = to_the_last_turn.replace(", build 4/2/0, hang 1/1/-1", "")
+  expect text_of(open_deal(:frost, 21, a_round_earlier), ".turn b") == "Your turn."
+  expect text_of(open_deal(:frost, 21, to_the_last_turn), ".turn b") == "Your last turn."
 }
 
 const style_sheet: [u8] = embed "../style.css"
@@ -203,9 +199,7 @@ test "a save from an earlier visit opens as the same game, with its stars" {
     `{"card":{"length":1,"weight":3,"rise":0},"use":"build"}],`,
     `"best_stars":[["millbrook",3],["heron",1]]}`,
   ]
-  tab = open_tab("/")
-  tab.store(:local, "progress", lines.join(""))
-  tab.reload()
+  tab = open_save(lines.join(""))
   expect text_of(tab, ".sum") == "− 3×2 + 2×2 = −2 | − 3×2 + 3×1 = −3"
   expect text_of(tab, ".playing-card b") == "3 | 2 | +2 | 2 | 4 | +1 | 1 | 2 | −2 | 3 | 1 | 0"
   tab.click("New game")

@@ -1,7 +1,7 @@
 import test_tabs { css }
 import ./cards { Card, card_of }
 import ./half { Half, Height }
-import ./helpers { open_saved, pick, text_of, written }
+import ./helpers { open_deal, pick, text_of }
 
 table first_round(deal_number: Int) -> Str {
   4    => "build 4/1/+1, build 1/1/+2"
@@ -15,7 +15,7 @@ test "a play that takes your tower just to its limit gets no warning, and stands
     (4, "2/1/-2", "Build it", "End at height 5, with a gap of 8, and flag 5. Load 4 + 1×6", "10"),
     (10, "2/4/+1", "Hang it", "Stay at height 6, and flag 7. Load −2 − 4×2", "−10"),
   )
-  tab = open_saved(written(:frost, deal_number, first_round(deal_number)))
+  tab = open_deal(:frost, deal_number, first_round(deal_number))
   pick(tab, card)
   expect text_of(tab, "[aria-label='{choice}']:not(.tips) span") == "{told} = {load}"
   tab.click(choice)
@@ -30,7 +30,7 @@ test "a play that goes one past your limit gets a warning and a question, and fa
     (4, "3/1/0", "Build it", "4 + 1×7", "11", "right", 7),
     (13, "2/4/+1", "Hang it", "−3 − 4×2", "−11", "left", 7),
   )
-  tab = open_saved(written(:frost, deal_number, first_round(deal_number)))
+  tab = open_deal(:frost, deal_number, first_round(deal_number))
   pick(tab, card)
   expect text_of(tab, ".tips > *")
     == "{choice} | Your tower would tip! You'd flag {flag}. Load {sum} = {load}"

@@ -1,9 +1,8 @@
 import test_tabs { BrowserTab, css, open_blank_tab, open_tab, wait }
 import ./helpers {
-  card_label, old_save, open_saved, pick, play, setting, text_of, to_a_daring_leap, to_a_gap_of_one,
-  to_the_last_turn, your_figures,
+  card_label, old_save, open_deal, open_save, pick, play, setting, text_of, to_a_daring_leap,
+  to_a_gap_of_one, to_the_last_turn, your_figures,
 }
-import ./progress { Progress }
 
 with test_tabs
 
@@ -58,7 +57,7 @@ test "a new game follows the card, however the flag was left, and whichever tab 
 }
 
 test "a play that's taken back keeps the setting, which isn't saved, and a reload forgets it" {
-  tab = open_saved(Progress { crossing: :frost, deal_number: 2 })
+  tab = open_deal(:frost, 2)
   saved = tab.stored(:local, "progress")
   expect marked(tab) == "4 | 5 | 6 | 7 | 8"
   tab.click("Flag 8")
@@ -117,15 +116,8 @@ test "a finger sets the flag" {
   expect your_figures(tab) == "−9 | 9"
 }
 
-fn open_old_save(text: Str) -> BrowserTab {
-  tab = open_blank_tab()
-  tab.store(:local, "progress", text)
-  tab.visit("/")
-  tab
-}
-
 test "an old save's flags are where its cards pointed, and that's all that Wren says of them" {
-  tab = open_old_save(old_save(:millbrook, 1, to_a_gap_of_one))
+  tab = open_save(old_save(:millbrook, 1, to_a_gap_of_one))
   expect text_of(tab, ".turn b, .measure") == "gap 1 | Your turn."
   expect text_of(tab, ".flags b") == "5, 6, 3, 7 | 5, 6, 6, 6"
   expect marked(tab) == "5 | 6 | 7" and setting(tab) == "Follow the card"
@@ -137,7 +129,7 @@ test "an old save's flags are where its cards pointed, and that's all that Wren 
 }
 
 test "with the last play of a game, Wren flags where its half ends" {
-  tab = open_old_save(old_save(:frost, 21, to_the_last_turn))
+  tab = open_save(old_save(:frost, 21, to_the_last_turn))
   expect text_of(tab, ".side-you .load b") == "9" and your_height(tab, 4) and marked(tab) == "4"
   play(tab, "hang 2/4/+1")
   endings: List<Text> = [
@@ -148,6 +140,6 @@ test "with the last play of a game, Wren flags where its half ends" {
 }
 
 test "an old save of a finished game opens with its star and its last flags" {
-  tab = open_old_save(old_save(:frost, 21, to_a_daring_leap))
+  tab = open_save(old_save(:frost, 21, to_a_daring_leap))
   expect tab.count(css(".earned")) == 1 and text_of(tab, ".half .flag") == "5 | 4"
 }

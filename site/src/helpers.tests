@@ -1,6 +1,6 @@
 // What the tests share: a way to write plays, games to start from, and steps on the page.
 import json
-import test_tabs { BrowserTab, css, open_tab, wait }
+import test_tabs { BrowserTab, css, open_blank_tab, wait }
 import ./cards { Card }
 import ./crossings { Crossing }
 import ./game { Game }
@@ -76,14 +76,17 @@ pub fn played_out(crossing: Crossing, deal_number: DealNumber, rounds: Int = 7) 
   progress
 }
 
-pub fn open_saved(progress: Progress) -> BrowserTab {
-  tab = open_tab("/")
-  tab.store(:local, "progress", json.encode(progress))
+// Opens the page in a browser that has this text saved, or nothing.
+pub fn open_save(save: Str?) -> BrowserTab {
+  tab = open_blank_tab()
+  tab.store(:local, "progress", save)
+  tab.visit("/")
   tab
 }
 
-pub fn open_deal(crossing: Crossing, deal_number: DealNumber) -> BrowserTab {
-  open_saved(Progress { crossing, deal_number })
+// Opens a deal, as it stands after these plays by both builders.
+pub fn open_deal(crossing: Crossing, deal_number: DealNumber, plays: Str = "") -> BrowserTab {
+  open_save(json.encode(written(crossing, deal_number, plays)))
 }
 
 // This is spelled out apart from words.stet, so that each click checks a label.

@@ -1,17 +1,15 @@
 // The Insist switch, and what the page says of Wren's answer.
 import test_tabs { BrowserTab, css, open_blank_tab, open_tab, wait }
 import ./helpers {
-  card_label, choose_flag, open_saved, pick, play, setting, text_of, to_a_gap_of_one,
-  to_the_last_turn, written, your_figures,
+  card_label, choose_flag, open_deal, pick, play, setting, text_of, to_a_gap_of_one,
+  to_the_last_turn, your_figures,
 }
 import ./progress { Progress }
 
 with test_tabs
 
-fn open_frost() -> BrowserTab { open_saved(Progress { crossing: :frost, deal_number: 2 }) }
-
 test "insisting goes with one play, and the setting stays, also after a reload" {
-  tab = open_frost()
+  tab = open_deal(:frost, 2)
   choose_flag(tab, :insist(5))
   pick(tab, "1/1/-1")
   expect text_of(tab, "#outlook-build")
@@ -33,7 +31,7 @@ test "insisting goes with one play, and the setting stays, also after a reload" 
 }
 
 test "a switch that's turned on and off again leaves an ordinary flag" {
-  tab = open_frost()
+  tab = open_deal(:frost, 2)
   choose_flag(tab, :insist(5))
   tab.click("Insist")
   play(tab, "hang 1/1/-1")
@@ -43,7 +41,7 @@ test "a switch that's turned on and off again leaves an ordinary flag" {
 }
 
 test "the switch needs a height, outlasts a new one and a play that's taken back, and isn't saved" {
-  tab = open_frost()
+  tab = open_deal(:frost, 2)
   saved = tab.stored(:local, "progress")
   tab.press("i")
   expect tab.is_disabled("Insist") and not tab.is_checked("Insist")
@@ -120,7 +118,7 @@ test "a finger works the switch" {
 }
 
 test "Wren goes along without closing the gap, and afterward says so and names its plan" {
-  tab = open_saved(written(:millbrook, 1, to_a_gap_of_one))
+  tab = open_deal(:millbrook, 1, to_a_gap_of_one)
   play(tab, "hang 2/1/-2 8!")
   cards = ["4/3/-2", "2/3/+2", "2/3/-1"]
   expect cards.any(
@@ -141,7 +139,7 @@ test "Wren goes along without closing the gap, and afterward says so and names i
 }
 
 test "Wren closes the gap if it would have anyway, which is only going along at your height" {
-  tab = open_saved(written(:millbrook, 5, "hang 2/3/-1, build 4/3/-2, build 1/1/-1, hang 4/4/+2"))
+  tab = open_deal(:millbrook, 5, "hang 2/3/-1, build 4/3/-2, build 1/1/-1, hang 4/4/+2")
   (height, reply) = each((4, ""), (3, "I went along with you. "))
   play(tab, "build 4/1/+1 {height}!")
   expect text_of(tab, "#reason") == "You met at height 3, with no gap and no step."
@@ -152,7 +150,7 @@ test "Wren closes the gap if it would have anyway, which is only going along at 
 }
 
 test "on its last turn Wren plays as if you'd only flagged the height" {
-  tab = open_saved(written(:frost, 21, to_the_last_turn))
+  tab = open_deal(:frost, 21, to_the_last_turn)
   play(tab, each("hang 2/4/+1 2", "hang 2/4/+1 2!"))
   expect text_of(tab, ".debrief li:last-child")
     == "I built length 4, weight 4, rise +2. I flagged 4, and meant to stay put."
@@ -160,7 +158,7 @@ test "on its last turn Wren plays as if you'd only flagged the height" {
 }
 
 test "Wren won't bluff to go along, and says that it couldn't" {
-  tab = open_frost()
+  tab = open_deal(:frost, 2)
   play(tab, "hang 1/1/-1 9!")
   expect text_of(tab, ".turn")
     == "Your turn. Wren built length 2, weight 1, rise −2, and flagged height 2. "

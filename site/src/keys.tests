@@ -1,6 +1,6 @@
 import json
 import test_tabs { css, open_tab, wait }
-import ./helpers { open_saved, pick, text_of, written }
+import ./helpers { open_save, pick, text_of, written }
 import ./progress { Progress }
 
 with test_tabs
@@ -41,7 +41,7 @@ test "the keys do nothing while the rules are open" {
 test "no button loses your game or tips your tower when its key lands more than once" {
   set_time_limit(120s)
   before = written(:frost, 4, "build 4/1/+1, build 1/1/+2")
-  tab = open_saved(before)
+  tab = open_save(json.encode(before))
 
   // With no sound, this can run in the simulated browser.
   tab.click("Mute")

@@ -1,8 +1,9 @@
+import json
 import test_tabs { css, open_tab, wait }
 import ./progress { Progress }
 import ./helpers {
-  card_label, open_saved, pick, play, play_to_the_last_girder, stand_in, text_of, to_a_daring_leap,
-  written,
+  card_label, open_deal, open_save, pick, play, play_to_the_last_girder, stand_in, text_of,
+  to_a_daring_leap, written,
 }
 
 with test_tabs
@@ -59,20 +60,20 @@ test "a step of 1 earns two stars, and Wren says what it meant by each flag" {
 test "the verdict names Wren when its girder closes the gap with a step" {
   plays = "build 4/4/+2, build 2/3/+2, hang 3/2/+2, build 3/2/-1, build 1/2/+1, hang 3/4/-2, "
     + "hang 1/3/0, hang 4/4/-1, hang 2/2/0, build 2/4/+1"
-  tab = open_saved(written(:millbrook, 1341, plays))
+  tab = open_deal(:millbrook, 1341, plays)
   expect text_of(tab, "#verdict, #reason")
     == "A small bump | Wren closed the gap, with a step of 1."
 }
 
 test "when the turns run out, the join is graded as it stands" {
-  tab = open_saved(written(:frost, 21, to_a_daring_leap))
+  tab = open_deal(:frost, 21, to_a_daring_leap)
   expect text_of(tab, "#verdict, #reason")
     == "A daring leap | The turns ran out with a gap of 1 and a step of 0."
   expect text_of(tab, ".standing dd") == "1 | 0 | 0 | 0"
 }
 
 test "Wren's tower tips by the same rule as yours" {
-  tab = open_saved(written(:millbrook, 1, "hang 1/1/-1, build 4/3/-2, hang 2/1/-2, build 2/2/0"))
+  tab = open_deal(:millbrook, 1, "hang 1/1/-1, build 4/3/-2, hang 2/1/-2, build 2/2/0")
   expect text_of(tab, "#verdict") == "Wren's tower tipped"
   expect text_of(tab, ".side-partner .sum") == "3×4 + 2×6 = 24"
   expect tab.count(css(".side-partner .falls-left .mast")) == 1
@@ -82,7 +83,7 @@ test "Wren's tower tips by the same rule as yours" {
 test "Wren plays on when it has no safe play, and the verdict gives Wren's own limit" {
   plays = "build 1/3/0, build 1/1/+2, build 4/1/+1, build 3/3/+1, hang 4/4/+2, hang 4/4/-1, "
     + "build 2/1/-2, build 1/1/-1, hang 3/1/0, hang 4/2/0, hang 2/3/-1, hang 4/3/-2, build 2/2/0"
-  tab = open_saved(written(:frost, 4, plays))
+  tab = open_deal(:frost, 4, plays)
   expect text_of(tab, ".side-partner .load") == "Load −18, limit ±22"
   expect tab.count(css(".tipped")) == 0
   wait(2s)
@@ -98,7 +99,7 @@ test "Wren plays on when it has no safe play, and the verdict gives Wren's own l
 test "Wren lowers its flag when it has no plan, and says so then and afterward" {
   plays = "build 2/3/+2, build 3/2/+2, hang 2/2/0, build 2/1/-2, build 1/3/0, hang 3/4/-2, "
     + "build 1/2/-2, hang 4/2/0, hang 3/1/0, build 1/1/+2, hang 4/4/-1"
-  tab = open_saved(written(:millbrook, 37, plays))
+  tab = open_deal(:millbrook, 37, plays)
   expect text_of(tab, ".half.side-partner .flag") == "7"
   wait(2s)
   tab.reload()
@@ -124,7 +125,7 @@ fn finished(take progress: Progress) -> Progress {
 // This girder leaves Wren at height 7 and load 8, so the next needs a counterweight first.
 test "Wren names the cards that it meant to hang and build, in order" {
   plays = "build 2/2/0, hang 3/2/+2, build 2/3/+2, build 1/2/+1, hang 3/4/-2"
-  tab = open_saved(finished(written(:millbrook, 24, plays)))
+  tab = open_save(json.encode(finished(written(:millbrook, 24, plays))))
   expect text_of(tab, ".debrief li:nth-child(3)")
     == "I built length 3, weight 3, rise +1. I flagged 5, and meant to "
       + "hang length 4, weight 4, rise +2, then build length 4, weight 3, rise −2."
@@ -134,6 +135,6 @@ test "Wren names the cards that it meant to hang and build, in order" {
 test "Wren stands by a flag that it liked as well as any other height" {
   plays = "hang 2/3/-1, hang 3/3/+1, build 1/2/+1, build 1/3/0, build 1/2/-2, hang 1/1/-1, "
     + "hang 3/2/-1, build 4/4/+2 7, build 2/1/-2 5"
-  tab = open_saved(finished(written(:frost, 277, plays)))
+  tab = open_save(json.encode(finished(written(:frost, 277, plays))))
   expect text_of(tab, ".debrief li:nth-child(5) b").starts_with("I flagged 7, and meant to ")
 }

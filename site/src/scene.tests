@@ -1,7 +1,5 @@
 import test_tabs { BrowserTab, css, open_tab, wait }
-import ./helpers {
-  open_saved, pick, play, play_to_the_last_girder, text_of, to_a_daring_leap, written,
-}
+import ./helpers { open_deal, pick, play, play_to_the_last_girder, text_of, to_a_daring_leap }
 
 with test_tabs
 
@@ -60,7 +58,7 @@ test "a girder that's longer than the gap is only previewed as a counterweight" 
 // Each builder begins with girders of length 1, and Frost Narrows is among the widest rivers.
 test "on a phone, a girder's weight at distance 1 is clear of the tower and of the next weight" {
   plays = "build 1/3/0, build 1/1/+2, hang 4/1/+1, build 1/1/-1"
-  tab = open_saved(written(:frost, 4, plays))
+  tab = open_deal(:frost, 4, plays)
   tab.resize(360, 640)
   wait(1s)
   left_to_right = [
@@ -82,7 +80,7 @@ test "only a play that would tip your tower is previewed as dangerous, with a wa
     (10, "hang 1/2/-2, build 3/2/+2", "2/4/+1", ".counterweight", false),
     (13, "hang 1/3/0, build 1/2/+1", "2/4/+1", ".counterweight", true),
   )
-  tab = open_saved(written(:frost, deal_number, plays))
+  tab = open_deal(:frost, deal_number, plays)
   pick(tab, card)
   expect tab.count(css(".dangerous {part} + .warning-sign")) == if tips { 1 } else { 0 }
   expect tab.count(css(".faint {part}")) == if tips { 0 } else { 1 }
@@ -93,12 +91,12 @@ test "only a play that would tip your tower is previewed as dangerous, with a wa
 test "a flag's line passes behind the weights of both halves, until the game is over" {
   plays = "hang 3/2/-1, hang 2/3/+2, build 4/4/+2, build 1/3/0, hang 3/4/-2, hang 2/1/-2, "
     + "build 4/2/0, build 4/4/-1"
-  tab = open_saved(written(:lantern, 7, plays))
+  tab = open_deal(:lantern, 7, plays)
   wait(1s)
   number = tab.bounding_box(css(".side-partner .span .weight text", text: "3"))
   line = tab.bounding_box(css(".sightline.side-partner"))
   expect number.y < line.y < number.y + number.height and line.x < number.x < line.x + line.width
   expect tab.count(css(".sightline")) == 2 and tab.count(css(".scene .weight")) == 8
   expect tab.count(css(".sightline.side-you ~ .sightline.side-partner ~ .half .weight")) == 8
-  expect open_saved(written(:frost, 21, to_a_daring_leap)).count(css(".sightline")) == 0
+  expect open_deal(:frost, 21, to_a_daring_leap).count(css(".sightline")) == 0
 }

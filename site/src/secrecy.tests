@@ -7,6 +7,7 @@ import ./cards { Card, shuffled_cards }
 import ./crossings { Crossing }
 import ./game { Game }
 import ./half { Play, Signal, Use }
+import ./helpers { open_save }
 import ./progress { DealNumber, Progress, deal_count }
 
 with test_tabs
@@ -65,18 +66,10 @@ fn find_twins(turns: Int, count: Int) -> List<(Progress, Progress)> {
   found
 }
 
-// The order of a style's properties depends on what was drawn before, so nothing is.
-fn open_afresh(progress: Progress) -> BrowserTab {
-  tab = open_blank_tab()
-  tab.store(:local, "progress", json.encode(progress))
-  tab.visit("/")
-  tab
-}
-
 // What the page says as it opens, with each card picked up, and with each dialog open. The deal's
 // number is the one difference that's meant to show.
 fn screens(progress: Progress) -> List<Text> {
-  tab = open_afresh(progress)
+  tab = open_save(json.encode(progress))
   var seen: List<Text> = [tab.title(), tab.screen(), "{tab.count(css("*"))} elements"]
   for key in ["1", "2", "3", "4"] {
     tab.press(key)
@@ -127,8 +120,9 @@ fn add_attributes(edit lines: List<Text>, tab: BrowserTab, path: Str, names: [Te
   }
 }
 
+// The order of a style's properties depends on what was drawn before, so each game has a new tab.
 fn attributes(progress: Progress) -> List<Text> {
-  tab = open_afresh(progress)
+  tab = open_save(json.encode(progress))
   tab.press("1")
   var lines = List<Text>()
   add_attributes(edit lines, tab, "main", attribute_names)

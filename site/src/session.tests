@@ -2,7 +2,7 @@
 import json
 import test_tabs { BrowserTab, css, wait }
 import ./game { Game, Side }
-import ./helpers { choose_flag, make_play, open_saved, picture_label, stand_in, text_of }
+import ./helpers { choose_flag, make_play, open_deal, picture_label, stand_in, text_of }
 import ./partner { choose }
 
 with test_tabs
@@ -77,7 +77,7 @@ test "at every crossing the page shows each play as it was chosen, with the righ
   crossing = Crossing.all[each(0..Crossing.all.size)]
   deal_number: DealNumber = each(21, 43, 2)
   is_insistent = deal_number == 2
-  tab = open_saved(Progress { crossing, deal_number })
+  tab = open_deal(crossing, deal_number)
 
   // With no sound, this can run in the simulated browser.
   tab.click("Mute")

@@ -5,8 +5,7 @@ import ./crossings { Crossing }
 import ./half { Play, Signal }
 import ./partner { take_partners_turn }
 import ./helpers {
-  card_label, choose_flag, old_save, open_deal, open_saved, play, text_of, to_the_last_turn,
-  written,
+  card_label, choose_flag, old_save, open_deal, open_save, play, text_of, to_the_last_turn, written,
 }
 import ./progress { Progress }
 
@@ -29,7 +28,7 @@ test "Wren doesn't hang its only climbing card when another play keeps a plan" {
 test "you can still win after a lowered flag, and Wren then says that it had no plan" {
   plays = "build 3/3/+1, build 2/1/-2, build 1/1/-1, build 1/2/+1, build 1/1/+2, hang 2/3/+2, "
     + "hang 4/4/-1, hang 3/2/-1, build 1/3/0"
-  tab = open_saved(written(:millbrook, 213, plays))
+  tab = open_deal(:millbrook, 213, plays)
   wait(2s)
   expect text_of(tab, ".turn")
     == "Your turn. Wren hung length 1, weight 2, rise −2, and lowered its flag. It has no plan yet."
@@ -93,16 +92,9 @@ test "the rules say that you may still win after a lowered flag" {
 
 const lost_save = "Your saved game couldn't be read, so this is a new one, with no best stars."
 
-fn open_with(save: Str?) -> BrowserTab {
-  tab = open_blank_tab()
-  tab.store(:local, "progress", save)
-  tab.visit("/")
-  tab
-}
-
 test "a save that's cut off opens as a new game that says so, until your first play" {
   save = old_save(:frost, 21, to_the_last_turn)
-  tab = open_with(save.first_bytes(save.size / 2))
+  tab = open_save(save.first_bytes(save.size / 2))
   expect text_of(tab, ".masthead p") == "Millbrook · deal 1" and tab.is_visible(lost_save)
   play(tab, "build 4/4/+2")
   expect not tab.is_visible(lost_save)
@@ -120,21 +112,21 @@ test "the page says that a save is lost just when it can't be read" (start: u16,
 
   from = start % whole.size
   save = "{whole[..from]}{whole[min(whole.size, from + length)..]}"
-  expect open_with(save).is_visible(lost_save) == (json.try_decode<Progress>(save) is none)
+  expect open_save(save).is_visible(lost_save) == (json.try_decode<Progress>(save) is none)
 }
 
 test "a first visit and a whole save say nothing of a lost one, and an empty or unsound one does" {
   for save in [none, some(old_save(:frost, 21, to_the_last_turn))] {
-    expect not open_with(save).is_visible(lost_save)
+    expect not open_save(save).is_visible(lost_save)
   }
 
   for save in ["", "null", `{"deal_number":0}`, `{"crossing":"styx"}`] {
-    expect open_with(save).is_visible(lost_save)
+    expect open_save(save).is_visible(lost_save)
   }
 }
 
 test "word of a lost save stays until a play or a new game, even of the same deal or with no room to save" {
-  (tab, other) = (open_with("not JSON"), open_with("not JSON"))
+  (tab, other) = (open_save("not JSON"), open_save("not JSON"))
   tab.reload()
   for target in [
     "Mute", "Flag 7", "Insist", card_label("4/4/+2"), "Rules", "Got it", "New game", "Cancel",
