@@ -114,8 +114,11 @@ fn expect_in_sight(tab: BrowserTab, width: F64, height: F64) {
 test "the bridge, your cards, your flag's setting and both buttons are in sight together" {
   set_time_limit(120s)
   (width, height) = each((360, 640), (1280, 720))
-  progress =
-    each(Progress {}, written(:millbrook, 1, to_a_gap_of_one), played_out(:lantern, 115, rounds: 6))
+  progress = each(
+    Progress {},
+    written(:millbrook, 1, to_a_gap_of_one),
+    played_out(written(:lantern, 115), rounds: 6),
+  )
   tab = open_save(json.encode(progress))
   tab.resize(width, height)
   wait(1s)

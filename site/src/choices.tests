@@ -1,7 +1,7 @@
 import test_tabs { css }
 import ./cards { Card, card_of }
 import ./half { Half, Height }
-import ./helpers { open_deal, pick, text_of }
+import ./helpers { build, open_deal, pick, text_of }
 
 table first_round(deal_number: Int) -> Str {
   4    => "build 4/1/+1, build 1/1/+2"
@@ -45,7 +45,7 @@ test "a play that goes one past your limit gets a warning and a question, and fa
 
 fn told_of_building(card: Card, height: Height, gap: Int, limit: Size = 20) -> Text {
   seat = Seat { hand: [card], own: Half(height, limit), other: Half(5, 20), gap, turns_left: 2 }
-  outlook_text(seat, Play { card, use: :build })
+  outlook_text(seat, build(card))
 }
 
 test "you're told why a girder can't be built, and not that it would tip" {

@@ -1,6 +1,6 @@
 import json
 import test_tabs { css, open_tab, wait }
-import ./helpers { open_deal, open_save, play, played_out, text_of, to_a_daring_leap }
+import ./helpers { open_deal, open_save, play, played_out, text_of, to_a_daring_leap, written }
 
 with test_tabs
 
@@ -37,7 +37,7 @@ test "starting again while Wren thinks leaves the first turn to you" {
 }
 
 test "your best stars outlast a worse game and a reload" {
-  tab = open_save(json.encode(played_out(:millbrook, 1)))
+  tab = open_save(json.encode(played_out(written(:millbrook, 1))))
   wait(1s)
   tab.click("Same deal again")
   play(tab, "hang 4/4/+2, hang 3/3/+1")
@@ -60,7 +60,7 @@ test "wherever there are stars, the earned ones differ from the rest in shape" {
 }
 
 test "pressing Enter twice on New game doesn't end your game" {
-  tab = open_save(json.encode(played_out(:millbrook, 1, rounds: 3)))
+  tab = open_save(json.encode(played_out(written(:millbrook, 1), rounds: 3)))
   tab.press_in("New game", "enter")
   tab.press("enter")
   expect text_of(tab, ".masthead p") == "Millbrook · deal 1"
@@ -69,7 +69,7 @@ test "pressing Enter twice on New game doesn't end your game" {
 
 test "the warning that your game will end is in sight as the dialog opens, in a short window too" {
   (width, height) = each((1024, 500), (740, 360), (340, 640))
-  tab = open_save(json.encode(played_out(:millbrook, 1, rounds: 3)))
+  tab = open_save(json.encode(played_out(written(:millbrook, 1), rounds: 3)))
   tab.resize(width, height)
   tab.click("New game")
   wait(1s)
@@ -78,7 +78,7 @@ test "the warning that your game will end is in sight as the dialog opens, in a 
 }
 
 test "a crossing can be chosen and dealt from the keyboard" {
-  tab = open_save(json.encode(played_out(:ember, 1, rounds: 1)))
+  tab = open_save(json.encode(played_out(written(:ember, 1), rounds: 1)))
   tab.press_in("New game", "enter")
   for key in ["tab", "down", "enter"] { tab.press(key) }
   expect text_of(tab, ".masthead p").starts_with("Frost Narrows")

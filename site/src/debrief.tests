@@ -4,22 +4,11 @@ import random
 import ./crossings { Crossing }
 import ./game { Game, Seat }
 import ./half { Height, Play, Signal, Use }
+import ./helpers { after_a_round, legal_plays, on_a_whim, plays_on, ways_to_play_on }
 import ./join { Join }
 import ./progress { DealNumber }
 
 data Place { reach: Int, height: Int }
-
-fn allowed_plays(seat: Seat) -> List<Play> {
-  plays = seat.hand.flat_map(card => Use.all.map(use => Play { card, use }))
-  plays.filter(play => seat.allows(play))
-}
-
-fn plays_on(game: Game, play: Play) -> Bool { game.after(play)?.to_play() == :you }
-
-// Wren's safe plays that leave the game going.
-fn ways_to_play_on(game: Game) -> List<Play> {
-  allowed_plays(game.seat(:partner)).filter(play => plays_on(game, play))
-}
 
 // Everywhere that Wren could safely end, with this play and then the cards that it already holds.
 fn wrens_ends(take seat: Seat, play: Play) -> List<Place> {
@@ -31,7 +20,7 @@ fn wrens_ends(take seat: Seat, play: Play) -> List<Place> {
 
   var ends: List<Place> = [Place { reach: seat.own.tip.reach, height: seat.own.tip.height }]
   if seat.gap == 0 or seat.turns_left < 1 { return ends }
-  for next in allowed_plays(seat) { ends.append(wrens_ends(seat, next)) }
+  for next in legal_plays(seat) { ends.append(wrens_ends(seat, next)) }
 
   ends
 }
@@ -70,15 +59,6 @@ fn earns_a_star(span: Int, one: Place, other: Place) -> Bool {
   join.gap >= 0 and join.grade().stars > 0
 }
 
-// The whim picks one of your plays, which is a safe one if you have any.
-fn play_a_round(edit progress: Progress, whim: Int, signal: Signal) {
-  seat = progress.game().your_seat()
-  safe = allowed_plays(seat).filter(play => not seat.own.would_tip(play))
-  plays = if safe.is_empty() { allowed_plays(seat) } else { safe }
-  progress.add_your_play(Play { ..plays[whim % plays.size], signal })
-  progress.add_partners_play()
-}
-
 test "Wren only flags a height that its plan reaches and that could earn a star or was insisted on, and flags one if it can" (
   crossing: Crossing,
   deal_number: DealNumber,
@@ -86,7 +66,9 @@ test "Wren only flags a height that its plan reaches and that could earn a star 
 ) {
   set_time_limit(120s)
   var progress = Progress { crossing, deal_number }
-  for (whim, signal) in whims { play_a_round(edit progress, whim, signal) }
+  for (whim, signal) in whims {
+    progress = after_a_round(progress, on_a_whim(progress.game(), whim, signal))
+  }
 
   memories = recollections(progress)
   expect memories.size == progress.plays.size / 2
@@ -116,11 +98,6 @@ test "Wren only flags a height that its plan reaches and that could earn a star 
   }
 }
 
-fn answered(take progress: Progress, whim: Int, signal: Signal) -> Progress {
-  play_a_round(edit progress, whim, signal)
-  progress
-}
-
 // Wren's safe plays that leave the game going and this height within its reach.
 fn ways_to_go_along(game: Game, height: Int) -> List<Play> {
   seat = game.seat(:partner)
@@ -136,8 +113,8 @@ fn is_needless_risk(game: Game, play: Play, ways: [Play]) -> Bool {
 // Tries insisting on this height, beside only flagging it, and says which rule applied.
 fn expect_answer(progress: Progress, whim: Int, height: Height) -> Str {
   turn = progress.plays.size + 1
-  flagged = answered(progress, whim, :fly(height))
-  insisted = answered(progress, whim, :insist(height))
+  flagged = after_a_round(progress, on_a_whim(progress.game(), whim, :fly(height)))
+  insisted = after_a_round(progress, on_a_whim(progress.game(), whim, :insist(height)))
   usual = flagged.plays.get(turn) else return "you ended it"
   answer = insisted.plays[turn]
   if flagged.game().ending() is not none {
@@ -170,7 +147,8 @@ test "Wren goes along whenever it can, and otherwise answers as if you'd only fl
       whim = rng.below(8)
       for height in 1..=9 { rules.add(expect_answer(progress, whim, height)) }
 
-      play_a_round(edit progress, whim, Signal.fly(1 + rng.below(9)).with_insistence(whim < 4))
+      signal = Signal.fly(1 + rng.below(9)).with_insistence(whim < 4)
+      progress = after_a_round(progress, on_a_whim(progress.game(), whim, signal))
     }
   }
 
@@ -189,7 +167,7 @@ fn fingerprint(crossing: Crossing) -> Int {
         :follow_card
       }
 
-      play_a_round(edit progress, rng.below(8), signal)
+      progress = after_a_round(progress, on_a_whim(progress.game(), rng.below(8), signal))
     }
 
     plans = recollections(progress).flat_map(memory => memory.plan?.plays else [])

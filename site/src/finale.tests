@@ -1,6 +1,6 @@
 import json
 import test_tabs { BrowserTab, css, wait }
-import ./helpers { open_deal, open_save, played_out, to_a_daring_leap }
+import ./helpers { open_deal, open_save, played_out, to_a_daring_leap, written }
 
 with test_tabs
 
@@ -15,7 +15,7 @@ const at_home = "translate(88.0 196.0) rotate(0)"
 const across = "translate(1161.0 252.0) rotate(0)"
 
 test "the van crosses a seamless bridge under fireworks, and goes back for the next game" {
-  tab = open_save(json.encode(played_out(:frost, 1)))
+  tab = open_save(json.encode(played_out(written(:frost, 1))))
   expect where_the_van_stops(tab) == across and tab.count(css(".burst")) == 5
   tab.click("New deal")
   expect where_the_van_stops(tab) == at_home and tab.count(css(".burst")) == 0

@@ -1,4 +1,5 @@
 import ./cards { all_cards, card_of }
+import ./helpers { build, legal_plays }
 
 // Millbrook is 12 wide, with banks at heights 3 and 5, and limits of 20.
 fn game_with(yours: List<Card>, theirs: List<Card>) -> Game {
@@ -7,9 +8,6 @@ fn game_with(yours: List<Card>, theirs: List<Card>) -> Game {
   game.partner.hand = theirs
   game
 }
-
-fn build(card: Card) -> Play { Play { card, use: :build } }
-fn hang(card: Card) -> Play { Play { card, use: :hang } }
 
 test "builders take turns with their own cards, and draw after each play" {
   var game = game_with([card_of(3, 0)], [card_of(4, 1)])
@@ -53,7 +51,7 @@ test "a game keeps all twenty cards, and ends in time" (crossing: Crossing, deal
   var game = Game(crossing, deal_number)
   while game.to_play() is some(side) {
     seat = game.seat(side)
-    plays = (seat.hand.map(build) + seat.hand.map(hang)).filter(play => seat.allows(play))
+    plays = legal_plays(seat)
     steadiest = plays.min_by(play => seat.own.tip.after(play).load.abs()) else panic("no play")
     expect game.play(side, steadiest)
     expect cards_in(game) == all_cards()

@@ -1,7 +1,7 @@
 import test_tabs { open_tab }
 import ./cards { card_of }
 import ./half { Play }
-import ./helpers { play, text_of }
+import ./helpers { build, play, text_of }
 
 test "the gauges show each tower's sum, and how the game stands" with test_tabs {
   tab = open_tab("/")
@@ -21,6 +21,6 @@ test "a counterweight alone makes the load negative, and uses up a turn" with te
 
 test "a needle moves toward the river, and touches the red at the limit" {
   var half = Half(5, 9)
-  half.add(Play { card: card_of(3, 1), use: :build })
+  half.add(build(card_of(3, 1)))
   expect (needle_percent(:you, half), needle_percent(:partner, half)) == (90, 10)
 }

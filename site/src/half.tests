@@ -1,4 +1,5 @@
 import ./cards { card_of }
+import ./helpers { build, hang }
 
 fn half_after(plays: [Play], limit: Size = 20) -> Half {
   var half = Half(5, limit)
@@ -8,9 +9,9 @@ fn half_after(plays: [Play], limit: Size = 20) -> Half {
 }
 
 // These cards weigh 3, 4 and 2.
-const climb = Play { card: card_of(3, 1), use: :build }
-const heavy_climb = Play { card: card_of(2, 1), use: :build }
-const counterweight = Play { card: card_of(3, -1), use: :hang }
+const climb = build(card_of(3, 1))
+const heavy_climb = build(card_of(2, 1))
+const counterweight = hang(card_of(3, -1))
 
 test "a girder weighs on its far end, and a counterweight hangs its own length behind" {
   half = half_after([climb, counterweight, heavy_climb])
@@ -36,8 +37,8 @@ test "a flag that follows the card is at the tip's height plus its rise, even if
 }
 
 test "a flag stops at the top and the bottom of the tower" {
-  expect Half(8, 20).tip.flag_of(Play { card: card_of(1, 2), use: :hang }) == 9
-  expect Half(2, 20).tip.flag_of(Play { card: card_of(1, -2), use: :hang }) == 1
+  expect Half(8, 20).tip.flag_of(hang(card_of(1, 2))) == 9
+  expect Half(2, 20).tip.flag_of(hang(card_of(1, -2))) == 1
 }
 
 test "a play can fly any flag or lower it, and leaves the same tip" {

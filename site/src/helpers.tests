@@ -3,10 +3,16 @@ import json
 import test_tabs { BrowserTab, css, open_blank_tab, wait }
 import ./cards { Card }
 import ./crossings { Crossing }
-import ./game { Game }
+import ./game { Game, Seat }
 import ./half { Play, Signal, Use }
 import ./partner { choose }
 import ./progress { DealNumber, Progress }
+
+pub fn build(card: Card, signal: Signal = :follow_card) -> Play {
+  Play { card, use: :build, signal }
+}
+
+pub fn hang(card: Card, signal: Signal = :follow_card) -> Play { Play { card, use: :hang, signal } }
 
 // A card is written as length/weight/rise, as in "4/3/-2".
 fn parse_card(figures: Str) -> Card {
@@ -32,7 +38,7 @@ fn parse_play(text: Str) -> Play {
 
 // A game with these plays, yours first. Unlike `played_out`, it stays the same when Wren is
 // retuned.
-pub fn written(crossing: Crossing, deal_number: DealNumber, plays: Str) -> Progress {
+pub fn written(crossing: Crossing, deal_number: DealNumber, plays: Str = "") -> Progress {
   progress = Progress { crossing, deal_number, plays: parse_plays(plays) }
   expect progress.game().turns_taken() == progress.plays.size
   progress
@@ -59,18 +65,49 @@ pub const to_the_last_turn = "hang 2/3/+2, hang 2/3/-1, build 2/2/0, build 1/3/0
 
 pub const to_a_daring_leap = to_the_last_turn + ", hang 2/4/+1, build 4/4/+2"
 
+// The recording of Wren's games picks from this list by position, so its order has to stay.
+pub fn legal_plays(seat: Seat, signal: Signal = :follow_card) -> List<Play> {
+  plays = seat.hand.flat_map(card => Use.all.map(use => Play { card, use, signal }))
+  plays.filter(play => seat.allows(play))
+}
+
+pub fn plays_on(game: Game, play: Play) -> Bool {
+  game.after(play) is some(next) and next.ending() is none
+}
+
+// The plays that leave the game going, for whoever's turn it is.
+pub fn ways_to_play_on(game: Game, signal: Signal = :follow_card) -> List<Play> {
+  side = game.to_play() else return []
+  legal_plays(game.seat(side), signal).filter(play => plays_on(game, play))
+}
+
+// The whim picks one of your plays, which is a safe one if you have any.
+pub fn on_a_whim(game: Game, whim: Int, signal: Signal) -> Play {
+  seat = game.your_seat()
+  legal = legal_plays(seat, signal)
+  safe = legal.filter(play => not seat.own.would_tip(play))
+  plays = if safe.is_empty() { legal } else { safe }
+  plays[whim % plays.size]
+}
+
 // What Wren would play in your place. You can't lower your flag, so it follows the card instead.
 pub fn stand_in(game: Game) -> Play {
   play = choose(game.seat(:you)) else panic("your hand is empty")
   if play.signal == :lower { Play { ..play, signal: :follow_card } } else { play }
 }
 
-// A game in which you make the plays that Wren would make in your place.
-pub fn played_out(crossing: Crossing, deal_number: DealNumber, rounds: Int = 7) -> Progress {
-  var progress = Progress { crossing, deal_number }
+// The game once you've made this play, and Wren has answered.
+pub fn after_a_round(take progress: Progress, play: Play) -> Progress {
+  progress.add_your_play(play)
+  progress.add_partners_play()
+  progress
+}
+
+// Plays on, to the end or for so many rounds, with the plays that Wren would make in your place.
+pub fn played_out(take progress: Progress, rounds: Int = 7) -> Progress {
+  progress.add_partners_play()
   for _ in 0..rounds {
-    progress.add_your_play(stand_in(progress.game()))
-    progress.add_partners_play()
+    progress = after_a_round(progress, stand_in(progress.game()))
   }
 
   progress

@@ -1,8 +1,7 @@
 import json
 import test_tabs { css, open_tab, wait }
-import ./progress { Progress }
 import ./helpers {
-  card_label, open_deal, open_save, pick, play, play_to_the_last_girder, stand_in, text_of,
+  card_label, open_deal, open_save, pick, play, play_to_the_last_girder, played_out, text_of,
   to_a_daring_leap, written,
 }
 
@@ -113,19 +112,10 @@ test "Wren lowers its flag when it has no plan, and says so then and afterward" 
     == "My flag of 7 followed my card. | {no_plan} | {no_plan}"
 }
 
-fn finished(take progress: Progress) -> Progress {
-  while progress.game().ending() is none {
-    progress.add_partners_play()
-    progress.add_your_play(stand_in(progress.game()))
-  }
-
-  progress
-}
-
 // This girder leaves Wren at height 7 and load 8, so the next needs a counterweight first.
 test "Wren names the cards that it meant to hang and build, in order" {
   plays = "build 2/2/0, hang 3/2/+2, build 2/3/+2, build 1/2/+1, hang 3/4/-2"
-  tab = open_save(json.encode(finished(written(:millbrook, 24, plays))))
+  tab = open_save(json.encode(played_out(written(:millbrook, 24, plays))))
   expect text_of(tab, ".debrief li:nth-child(3)")
     == "I built length 3, weight 3, rise +1. I flagged 5, and meant to "
       + "hang length 4, weight 4, rise +2, then build length 4, weight 3, rise −2."
@@ -135,6 +125,6 @@ test "Wren names the cards that it meant to hang and build, in order" {
 test "Wren stands by a flag that it liked as well as any other height" {
   plays = "hang 2/3/-1, hang 3/3/+1, build 1/2/+1, build 1/3/0, build 1/2/-2, hang 1/1/-1, "
     + "hang 3/2/-1, build 4/4/+2 7, build 2/1/-2 5"
-  tab = open_save(json.encode(finished(written(:frost, 277, plays))))
+  tab = open_save(json.encode(played_out(written(:frost, 277, plays))))
   expect text_of(tab, ".debrief li:nth-child(5) b").starts_with("I flagged 7, and meant to ")
 }

@@ -1,9 +1,7 @@
 import ./cards { Card, card_of }
 import ./crossings { Crossing }
 import ./half { Half, Height, Signal }
-
-fn build(card: Card, signal: Signal = :follow_card) -> Play { Play { card, use: :build, signal } }
-fn hang(card: Card, signal: Signal = :follow_card) -> Play { Play { card, use: :hang, signal } }
+import ./helpers { build, hang, legal_plays, on_a_whim }
 
 fn seat_with(hand: List<Card>, gap: Int, limit: Size = 20) -> Seat {
   Seat { hand, own: Half(5, limit), other: Half(5, 20), gap, turns_left: 5 }
@@ -123,12 +121,9 @@ test "however you play, the partner answers, and tips only if it must" (
 ) {
   var game = Game(crossing, deal_number)
   for (whim, signal) in whims {
-    seat = game.seat(:you)
-    safe = allowed_plays(seat).filter(play => not seat.own.would_tip(play))
-    if safe.is_empty() or not game.play(:you, Play { ..safe[whim % safe.size], signal }) { return }
-    if game.ending() is not none { return }
+    if not game.play(:you, on_a_whim(game, whim, signal)) or game.ending() is not none { return }
 
-    could_stand = allowed_plays(game.seat(:partner)).any(play => stands_after(game, play))
+    could_stand = legal_plays(game.seat(:partner)).any(play => stands_after(game, play))
     expect take_partners_turn(edit game) is not none
     expect game.half(:partner).is_tipped() == not could_stand
     expect_last_flag(game)

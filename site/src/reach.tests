@@ -2,7 +2,7 @@ import ./cards { card_of }
 import ./crossings { Crossing }
 import ./game { Game }
 import ./half { Half }
-import ./helpers { to_a_gap_of_one, to_the_last_turn, written }
+import ./helpers { to_a_gap_of_one, to_the_last_turn, ways_to_play_on, written }
 
 fn sorted_heights(seat: Seat) -> List<Int> {
   reach = heights_within_reach(seat)
@@ -69,14 +69,13 @@ test "on every turn, both builders' reach is what a plain model finds" (
 ) {
   var game = Game(crossing, deal_number)
   for turn, whim in whims {
-    side = game.to_play() else break
+    if game.ending() is not none { break }
     (yours, wrens) = (game.seat(:you), game.seat(:partner))
     expect sorted_heights(yours) == modeled_heights(yours, (14 - turn) / 2)
     expect sorted_heights(wrens) == modeled_heights(wrens, (15 - turn) / 2)
 
-    plays = game.seat(side).hand.flat_map(card => Use.all.map(use => Play { card, use }))
-    safe = plays.filter_map(play => game.after(play)).filter(next => next.ending() is none)
-    if safe.is_empty() { break }
-    game = copy safe[whim % safe.size]
+    ways = ways_to_play_on(game)
+    if ways.is_empty() { break }
+    game = game.after(ways[whim % ways.size]) else panic("the play was refused")
   }
 }

@@ -7,7 +7,7 @@ import ./cards { Card, shuffled_cards }
 import ./crossings { Crossing }
 import ./game { Game }
 import ./half { Play, Signal, Use }
-import ./helpers { open_save }
+import ./helpers { open_save, ways_to_play_on }
 import ./progress { DealNumber, Progress, deal_count }
 
 with test_tabs
@@ -30,10 +30,9 @@ fn try_twins(
   var one = Game(crossing, deals.0), another = Game(crossing, deals.1), plays = List<Play>()
   for _ in 0..turns {
     side = try one.to_play()
-    shared = one.seat(side).hand.filter(card => another.seat(side).hand.has(card))
     signal = try rng.choice([Signal.follow_card, :fly(2), :fly(7), :insist(7), :lower])
-    choices = shared.flat_map(card => Use.all.map(use => Play { card, use, signal }))
-    play = try rng.choice(choices.filter(choice => one.after(choice)?.to_play() is not none))
+    shared = ways_to_play_on(one, signal).filter(way => another.seat(side).hand.has(way.card))
+    play = try rng.choice(shared)
     (one, another) = (try one.after(play), try another.after(play))
     plays.push(play)
   }

@@ -1,10 +1,9 @@
 import test_tabs { open_tab }
 import ./cards { card_of }
-import ./half { Play }
-import ./helpers { played_out }
+import ./helpers { hang, played_out, written }
 
 test "two flags that agree sound the same" {
-  game = played_out(:millbrook, 1, rounds: 1).game()
+  game = played_out(written(:millbrook, 1), rounds: 1).game()
   expect tune(game, :you) == [440.0] and tune(game, :partner) == [440.0]
 }
 
@@ -18,6 +17,6 @@ test "muting outlasts a reload" with test_tabs {
 
 test "a lowered flag sounds below every height" {
   var game = Game(:millbrook, 1)
-  expect game.play(:you, Play { card: card_of(3, 1), use: :hang, signal: :lower })
+  expect game.play(:you, hang(card_of(3, 1), :lower))
   expect tune(game, :you) == [196.0]
 }

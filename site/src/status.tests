@@ -5,7 +5,8 @@ import ./crossings { Crossing }
 import ./half { Play, Signal }
 import ./partner { take_partners_turn }
 import ./helpers {
-  card_label, choose_flag, old_save, open_deal, open_save, play, text_of, to_the_last_turn, written,
+  card_label, choose_flag, hang, old_save, open_deal, open_save, play, text_of, to_the_last_turn,
+  written,
 }
 import ./progress { Progress }
 
@@ -48,9 +49,8 @@ test "whatever you've flagged, Wren says that it has no plan yet just when its f
   var game = Game(crossing, deal_number)
   for signal in signals {
     seat = game.your_seat()
-    hangs = seat.hand.map(card => Play { card, use: :hang, signal })
-    hang = hangs.first_where(play => not seat.own.would_tip(play)) else return
-    expect game.play(:you, hang) and take_partners_turn(edit game) is not none
+    card = seat.hand.first_where(card => not seat.own.would_tip(hang(card))) else return
+    expect game.play(:you, hang(card, signal)) and take_partners_turn(edit game) is not none
     if game.ending() is not none { return }
     expect news(game).ends_with(", and lowered its flag. It has no plan yet.")
       == (game.half(:partner).flag() is none)

@@ -6,7 +6,7 @@ import ./crossings { Crossing }
 import ./frame { Frame, water_y }
 import ./game { Side }
 import ./half { Play, Signal, Use }
-import ./helpers { open_deal, pick, play, text_of }
+import ./helpers { open_deal, pick, play, text_of, ways_to_play_on }
 import ./layout { Area, flag_area, weight_area, weights_at }
 import ./progress { DealNumber, Progress }
 
@@ -84,11 +84,9 @@ test "your builder doesn't cover the weight of a short, steep girder" {
 fn crowded_game(crossing: Crossing, deal_number: DealNumber) -> Progress {
   var progress = Progress { crossing, deal_number }, rng = random.new(deal_number)
   tastes = List.filled_by(8, _ => rng.below(100))
-  while progress.game().to_play() is some(side) {
-    (game, signal) = (progress.game(), Signal.fly(9 - rng.below(3)))
-    plays = game.seat(side).hand.flat_map(card => Use.all.map(use => Play { card, use, signal }))
-    going_on = plays.filter(play => game.after(play)?.to_play() == side.other())
-    liked = going_on.max_by(play => tastes[4 * Int(play.use) + play.card.length - 1]) else break
+  loop {
+    ways = ways_to_play_on(progress.game(), :fly(9 - rng.below(3)))
+    liked = ways.max_by(play => tastes[4 * Int(play.use) + play.card.length - 1]) else break
     progress.plays.push(liked)
   }
 
