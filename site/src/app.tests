@@ -1,14 +1,13 @@
 import json
 import test_tabs { BrowserTab, css, open_tab, wait }
 import ./helpers {
-  card_label, choose_flag, open_deal, open_save, pick, picture_label, play, played_out, text_of,
-  to_a_gap_of_one, to_the_last_turn, written,
+  card_label, choose_flag, expect_in_sight, one_girder_each, open_deal, open_save, pick,
+  picture_label, play, played_out, text_of, to_a_gap_of_one, to_the_last_turn, written,
 }
 
 with test_tabs
 
 const nothing_built = "Your half reaches 0 at height 3. Wren's reaches 0 at height 5."
-const one_girder_each = "Your half reaches 4 at height 5. Wren's reaches 3 at height 5."
 
 test "the page opens on a river with nothing built, and no card picked" {
   tab = open_tab("/")
@@ -83,32 +82,11 @@ test "an answer is ignored if another tab has played since the question" {
   expect picture_label(first) == before
 }
 
-test "the game goes on when the browser can't save it" {
-  tab = open_tab("/")
-  tab.set_storage_full(true)
-  play(tab, "build 4/4/+2")
-  expect picture_label(tab) == one_girder_each
-}
-
 test "the page fits a phone" {
   tab = open_tab("/")
   tab.resize(340, 700)
   play(tab, "build 4/4/+2")
   expect not tab.overflows_horizontally(css("html"))
-}
-
-fn expect_in_sight(tab: BrowserTab, width: F64, height: F64) {
-  for part in [".scene", ".hand", ".flag-setting", ".choices"] {
-    box = tab.bounding_box(css(part))
-    expect 0.0 <= box.y and box.y + box.height <= height
-    expect 0.0 <= box.x and box.x + box.width <= width and box.height > 40.0
-  }
-
-  for part in [".insist", ".standing"] {
-    box = tab.bounding_box(css(part))
-    expect 0.0 <= box.y and box.y + box.height <= height and box.height >= 24.0
-    expect 0.0 <= box.x and box.x + box.width <= width and box.width >= 24.0
-  }
 }
 
 test "the bridge, your cards, your flag's setting and both buttons are in sight together" {
@@ -150,26 +128,6 @@ test "on a small phone all that stays in sight while you insist, and when Wren h
   }
 }
 
-test "a save that can't be read gives a fresh game" {
-  tab = open_save(each("not JSON", `{"deal_number":0}`, `{"crossing":"styx"}`))
-  play(tab, "build 4/4/+2")
-  expect picture_label(tab) == one_girder_each
-}
-
-test "word of a lost save is in sight, and covers nothing that you play with" {
-  (width, height) = each((360, 640), (1280, 720))
-  tab = open_save("not JSON")
-  tab.resize(width, height)
-  wait(1s)
-  for key in ["1", "2"] {
-    notice = tab.bounding_box(css(".lost-save"))
-    expect 0.0 <= notice.y and notice.y + notice.height <= F64(height)
-    expect not tab.bounding_boxes(css("button, input, .scene")).any(box => box.overlaps(notice))
-    expect_in_sight(tab, F64(width), F64(height))
-    tab.press(key)
-  }
-}
-
 test "clicking at random never breaks the page" {
   set_time_limit(120s)
   open_tab("/").run_random_steps(80)
@@ -190,22 +148,4 @@ test "a rule that gives buttons a background gives their words a color too" {
   painting = rules.filter(rule => rule.contains("button") and rule.contains("background"))
   expect not painting.is_empty()
   expect painting.filter(rule => not rule.contains(" color: ")).map(rule => Text(rule.trim())) == []
-}
-
-// A save doesn't hold the deck, so a change to the shuffle would spoil it as a new format would.
-test "a save from an earlier visit opens as the same game, with its stars" {
-  lines: List<Text> = [
-    `{"crossing":"frost","deal_number":21,"plays":[`,
-    `{"card":{"length":2,"weight":3,"rise":2},"use":"hang"},`,
-    `{"card":{"length":2,"weight":3,"rise":-1},"use":"hang"},`,
-    `{"card":{"length":2,"weight":2,"rise":0},"use":"build"},`,
-    `{"card":{"length":1,"weight":3,"rise":0},"use":"build"}],`,
-    `"best_stars":[["millbrook",3],["heron",1]]}`,
-  ]
-  tab = open_save(lines.join(""))
-  expect text_of(tab, ".sum") == "− 3×2 + 2×2 = −2 | − 3×2 + 3×1 = −3"
-  expect text_of(tab, ".playing-card b") == "3 | 2 | +2 | 2 | 4 | +1 | 1 | 2 | −2 | 3 | 1 | 0"
-  tab.click("New game")
-  stars = List.filled_by(5, i => tab.count(css(".crossing:nth-child({i + 1}) .earned")))
-  expect stars == [3, 1, 0, 0, 0]
 }

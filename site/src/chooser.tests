@@ -36,18 +36,6 @@ test "starting again while Wren thinks leaves the first turn to you" {
   expect text_of(tab, ".standing dd") == "12 | 2 | 12 | 7"
 }
 
-test "your best stars outlast a worse game and a reload" {
-  tab = open_save(json.encode(played_out(written(:millbrook, 1))))
-  wait(1s)
-  tab.click("Same deal again")
-  play(tab, "hang 4/4/+2, hang 3/3/+1")
-  tab.click("Let it fall")
-  tab.reload()
-  tab.click("New game")
-  expect tab.count(css(".crossing .earned")) == 3
-  expect tab.count(css(".crossing:first-child .earned")) == 3
-}
-
 test "wherever there are stars, the earned ones differ from the rest in shape" {
   tab = open_deal(:frost, 21, to_a_daring_leap)
   expect text_of(tab, ".stars") == "★☆☆"

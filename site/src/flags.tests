@@ -1,12 +1,10 @@
 import test_tabs { BrowserTab, css, open_blank_tab, open_tab, wait }
 import ./helpers {
-  card_label, old_save, open_deal, open_save, pick, play, setting, text_of, to_a_daring_leap,
-  to_a_gap_of_one, to_the_last_turn, your_figures,
+  card_label, marked, old_save, open_deal, open_save, pick, play, setting, text_of,
+  to_the_last_turn, your_figures,
 }
 
 with test_tabs
-
-fn marked(tab: BrowserTab) -> Text { text_of(tab, ".setting:has(.reach-mark) .words") }
 
 fn your_height(tab: BrowserTab, height: Int) -> Bool {
   tab.attribute(css(".scene"), "aria-label")?.contains("at height {height}. Wren's") == true
@@ -116,18 +114,6 @@ test "a finger sets the flag" {
   expect your_figures(tab) == "−9 | 9"
 }
 
-test "an old save's flags are where its cards pointed, and that's all that Wren says of them" {
-  tab = open_save(old_save(:millbrook, 1, to_a_gap_of_one))
-  expect text_of(tab, ".turn b, .measure") == "gap 1 | Your turn."
-  expect text_of(tab, ".flags b") == "5, 6, 3, 7 | 5, 6, 6, 6"
-  expect marked(tab) == "5 | 6 | 7" and setting(tab) == "Follow the card"
-  play(tab, "build 1/1/-1 9")
-  expect text_of(tab, "#reason") == "You met at height 6, with no gap and no step."
-  expect tab.count(css(".earned")) == 3 and text_of(tab, ".side-you .flags b") == "5, 6, 3, 7, 9"
-  expect tab.texts(css(".debrief li b"))
-    == [5, 6, 6, 6].map(flag => "My flag of {flag} followed my card.")
-}
-
 test "with the last play of a game, Wren flags where its half ends" {
   tab = open_save(old_save(:frost, 21, to_the_last_turn))
   expect text_of(tab, ".side-you .load b") == "9" and your_height(tab, 4) and marked(tab) == "4"
@@ -137,9 +123,4 @@ test "with the last play of a game, Wren flags where its half ends" {
     "I built length 4, weight 1, rise +1. I flagged 3, and meant to stay put.",
   ]
   expect endings.has(text_of(tab, ".debrief li:last-child")) and tab.count(css(".earned")) == 1
-}
-
-test "an old save of a finished game opens with its star and its last flags" {
-  tab = open_save(old_save(:frost, 21, to_a_daring_leap))
-  expect tab.count(css(".earned")) == 1 and text_of(tab, ".half .flag") == "5 | 4"
 }

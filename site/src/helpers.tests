@@ -171,7 +171,28 @@ pub fn text_of(tab: BrowserTab, selector: Str) -> Text { tab.texts(css(selector)
 
 pub fn setting(tab: BrowserTab) -> Text { text_of(tab, ".setting:has(:checked) .words") }
 
+// The heights that are marked as within your reach.
+pub fn marked(tab: BrowserTab) -> Text { text_of(tab, ".setting:has(.reach-mark) .words") }
+
 // Your load, and then your list of flags.
 pub fn your_figures(tab: BrowserTab) -> Text { text_of(tab, ".side-you :is(.load, .flags) b") }
 
 pub fn picture_label(tab: BrowserTab) -> Text? { tab.attribute(css(".scene"), "aria-label") }
+
+// This is the label in deal 1 once you've built 4/4/+2, and Wren has answered.
+pub const one_girder_each = "Your half reaches 4 at height 5. Wren's reaches 3 at height 5."
+
+// The bridge, and all that you play with, can be seen without scrolling.
+pub fn expect_in_sight(tab: BrowserTab, width: F64, height: F64) {
+  for part in [".scene", ".hand", ".flag-setting", ".choices"] {
+    box = tab.bounding_box(css(part))
+    expect 0.0 <= box.y and box.y + box.height <= height
+    expect 0.0 <= box.x and box.x + box.width <= width and box.height > 40.0
+  }
+
+  for part in [".insist", ".standing"] {
+    box = tab.bounding_box(css(part))
+    expect 0.0 <= box.y and box.y + box.height <= height and box.height >= 24.0
+    expect 0.0 <= box.x and box.x + box.width <= width and box.width >= 24.0
+  }
+}

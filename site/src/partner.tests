@@ -1,7 +1,8 @@
 import ./cards { Card, card_of }
 import ./crossings { Crossing }
 import ./half { Half, Height, Signal }
-import ./helpers { build, hang, legal_plays, on_a_whim }
+import ./progress { Progress }
+import ./helpers { after_a_round, build, hang, legal_plays, on_a_whim, stand_in }
 
 fn seat_with(hand: List<Card>, gap: Int, limit: Size = 20) -> Seat {
   Seat { hand, own: Half(5, limit), other: Half(5, 20), gap, turns_left: 5 }
@@ -176,4 +177,13 @@ test "choosing for both seats, the partner earns three stars as often as it did,
   )
   counts = tally(crossing, 1000)
   expect counts[3] >= seamless and counts[0] + counts[4] <= starless
+}
+
+test "the partner plays once, and only after you" {
+  var progress = Progress {}
+  progress.add_partners_play()
+  expect progress.plays.is_empty()
+  progress = after_a_round(progress, stand_in(progress.game()))
+  progress.add_partners_play()
+  expect progress.plays.size == 2
 }

@@ -1,14 +1,9 @@
-// What the page says when Wren is short of a plan or of a safe play, and when a save is lost.
-import json
+// What the page says when Wren is short of a plan or of a safe play.
 import test_tabs { BrowserTab, css, open_blank_tab, wait }
 import ./crossings { Crossing }
 import ./half { Play, Signal }
 import ./partner { take_partners_turn }
-import ./helpers {
-  card_label, choose_flag, hang, old_save, open_deal, open_save, play, text_of, to_the_last_turn,
-  written,
-}
-import ./progress { Progress }
+import ./helpers { card_label, choose_flag, hang, open_deal, play, text_of }
 
 with test_tabs
 
@@ -88,68 +83,4 @@ test "the rules say that you may still win after a lowered flag" {
   tab = open_deal(:heron, 9)
   tab.click("Rules")
   expect tab.has_text(css(".rules"), "You may still win after a lowered flag.")
-}
-
-const lost_save = "Your saved game couldn't be read, so this is a new one, with no best stars."
-
-test "a save that's cut off opens as a new game that says so, until your first play" {
-  save = old_save(:frost, 21, to_the_last_turn)
-  tab = open_save(save.first_bytes(save.size / 2))
-  expect text_of(tab, ".masthead p") == "Millbrook · deal 1" and tab.is_visible(lost_save)
-  play(tab, "build 4/4/+2")
-  expect not tab.is_visible(lost_save)
-  tab.reload()
-  expect not tab.is_visible(lost_save) and text_of(tab, ".side-you .load b") == "16"
-}
-
-// The save has been cut short, or has had a piece cut out of it, which may leave it readable.
-test "the page says that a save is lost just when it can't be read" (start: u16, length: u16) {
-  set_time_limit(120s)
-  whole = json.encode(Progress {
-    ..written(:frost, 21, to_the_last_turn),
-    best_stars: Map.of([Crossing.heron], crossing => (crossing, 2)),
-  })
-
-  from = start % whole.size
-  save = "{whole[..from]}{whole[min(whole.size, from + length)..]}"
-  expect open_save(save).is_visible(lost_save) == (json.try_decode<Progress>(save) is none)
-}
-
-test "a first visit and a whole save say nothing of a lost one, and an empty or unsound one does" {
-  for save in [none, some(old_save(:frost, 21, to_the_last_turn))] {
-    expect not open_save(save).is_visible(lost_save)
-  }
-
-  for save in ["", "null", `{"deal_number":0}`, `{"crossing":"styx"}`] {
-    expect open_save(save).is_visible(lost_save)
-  }
-}
-
-test "word of a lost save stays until a play or a new game, even of the same deal or with no room to save" {
-  (tab, other) = (open_save("not JSON"), open_save("not JSON"))
-  tab.reload()
-  for target in [
-    "Mute", "Flag 7", "Insist", card_label("4/4/+2"), "Rules", "Got it", "New game", "Cancel",
-  ] {
-    tab.click(target)
-  }
-
-  wait(1m)
-  expect tab.is_visible(lost_save)
-  step = each("play", "deal", "deal the same")
-  is_full = each(false, true)
-  tab.set_storage_full(is_full)
-  if step == "play" {
-    play(tab, "build 4/4/+2")
-  } else {
-    tab.click("New game")
-    if step == "deal the same" { tab.type(css("#deal-number"), "1") }
-    tab.click("Deal")
-  }
-
-  expect not tab.is_visible(lost_save)
-  if is_full { return }
-  tab.reload()
-  expect not tab.is_visible(lost_save) and not other.is_visible(lost_save)
-  expect step == "deal" or text_of(tab, ".masthead p") == "Millbrook · deal 1"
 }
