@@ -1,5 +1,5 @@
 import json
-import test_tabs { BrowserTab, css, open_tab, wait }
+import test_tabs { css, open_tab, wait }
 import ./helpers {
   card_label, choose_flag, expect_in_sight, one_girder_each, open_deal, open_save, pick,
   picture_label, play, played_out, text_of, to_a_gap_of_one, to_the_last_turn, written,

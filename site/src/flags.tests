@@ -1,14 +1,9 @@
-import test_tabs { BrowserTab, css, open_blank_tab, open_tab, wait }
+import test_tabs { css, open_blank_tab, open_tab, wait }
 import ./helpers {
-  card_label, marked, old_save, open_deal, open_save, pick, play, setting, text_of,
-  to_the_last_turn, your_figures,
+  card_label, marked, open_deal, pick, play, setting, text_of, your_figures, your_height,
 }
 
 with test_tabs
-
-fn your_height(tab: BrowserTab, height: Int) -> Bool {
-  tab.attribute(css(".scene"), "aria-label")?.contains("at height {height}. Wren's") == true
-}
 
 test "the heights within reach are marked, and a flag that's left alone follows the card" {
   tab = open_tab("/")
@@ -112,15 +107,4 @@ test "a finger sets the flag" {
   tab.visit("/")
   for target in [card_label("3/3/+1"), "Flag 9", "Hang it"] { tab.tap(target) }
   expect your_figures(tab) == "−9 | 9"
-}
-
-test "with the last play of a game, Wren flags where its half ends" {
-  tab = open_save(old_save(:frost, 21, to_the_last_turn))
-  expect text_of(tab, ".side-you .load b") == "9" and your_height(tab, 4) and marked(tab) == "4"
-  play(tab, "hang 2/4/+1")
-  endings: List<Text> = [
-    "I built length 4, weight 4, rise +2. I flagged 4, and meant to stay put.",
-    "I built length 4, weight 1, rise +1. I flagged 3, and meant to stay put.",
-  ]
-  expect endings.has(text_of(tab, ".debrief li:last-child")) and tab.count(css(".earned")) == 1
 }

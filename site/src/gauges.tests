@@ -1,6 +1,5 @@
 import test_tabs { open_tab }
 import ./cards { card_of }
-import ./half { Play }
 import ./helpers { build, play, text_of }
 
 test "the gauges show each tower's sum, and how the game stands" with test_tabs {

@@ -4,7 +4,7 @@ import test_tabs { BrowserTab, css, open_blank_tab, wait }
 import ./cards { Card }
 import ./crossings { Crossing }
 import ./game { Game, Seat }
-import ./half { Play, Signal, Use }
+import ./half { Half, Play, Signal, Use }
 import ./partner { choose }
 import ./progress { DealNumber, Progress }
 
@@ -64,6 +64,11 @@ pub const to_the_last_turn = "hang 2/3/+2, hang 2/3/-1, build 2/2/0, build 1/3/0
   + "build 2/1/-2, hang 3/1/0, hang 1/1/+2, hang 3/2/+2, hang 3/4/-2, build 4/2/0, hang 1/1/-1"
 
 pub const to_a_daring_leap = to_the_last_turn + ", hang 2/4/+1, build 4/4/+2"
+
+// A seat from which both halves are at height 5, with three turns to go.
+pub fn seat_with(hand: List<Card>, gap: Int, limit: Size = 20) -> Seat {
+  Seat { hand, own: Half(5, limit), other: Half(5, 20), gap, turns_left: 5 }
+}
 
 // The recording of Wren's games picks from this list by position, so its order has to stay.
 pub fn legal_plays(seat: Seat, signal: Signal = :follow_card) -> List<Play> {
@@ -176,6 +181,10 @@ pub fn marked(tab: BrowserTab) -> Text { text_of(tab, ".setting:has(.reach-mark)
 
 // Your load, and then your list of flags.
 pub fn your_figures(tab: BrowserTab) -> Text { text_of(tab, ".side-you :is(.load, .flags) b") }
+
+pub fn your_height(tab: BrowserTab, height: Int) -> Bool {
+  tab.attribute(css(".scene"), "aria-label")?.contains("at height {height}. Wren's") == true
+}
 
 pub fn picture_label(tab: BrowserTab) -> Text? { tab.attribute(css(".scene"), "aria-label") }
 

@@ -1,10 +1,6 @@
-// The Insist switch, and what the page says of Wren's answer.
-import test_tabs { BrowserTab, css, open_blank_tab, open_tab, wait }
-import ./helpers {
-  card_label, choose_flag, open_deal, pick, play, setting, text_of, to_a_gap_of_one,
-  to_the_last_turn, your_figures,
-}
-import ./progress { Progress }
+// The Insist switch. Wren's answers are in going_along.tests.
+import test_tabs { open_blank_tab, open_tab, wait }
+import ./helpers { card_label, choose_flag, open_deal, pick, play, setting, text_of, your_figures }
 
 with test_tabs
 
@@ -115,52 +111,4 @@ test "a finger works the switch" {
   tab.visit("/")
   for target in [card_label("3/3/+1"), "Flag 9", "Insist", "Hang it"] { tab.tap(target) }
   expect your_figures(tab) == "−9 | 9!"
-}
-
-test "Wren goes along without closing the gap, and afterward says so and names its plan" {
-  tab = open_deal(:millbrook, 1, to_a_gap_of_one)
-  play(tab, "hang 2/1/-2 8!")
-  cards = ["4/3/-2", "2/3/+2", "2/3/-1"]
-  expect cards.any(
-    card => text_of(tab, ".turn")
-      == "Your turn. Wren hung {card_label(card)}, and flagged height 8. It went along with you."
-  )
-  expect text_of(tab, ".measure") == "gap 1"
-
-  play(tab, "build 1/1/-1")
-  if each(false, true) { tab.reload() }
-  expect text_of(tab, "#reason") == "You met at height 6, with no gap and no step."
-  expect tab.count(css(".earned")) == 3
-  expect text_of(tab, ".side-you .flags b") == "5, 6, 3, 7, 8!, 8"
-  hopes = tab.texts(css(".debrief li b"))
-  expect hopes.map(hope => hope.contains("along")) == [false, false, false, false, true]
-  expect hopes[4].starts_with("I went along with you. I flagged 8, and meant to ")
-  expect hopes[4].ends_with("build length 1, weight 1, rise +2.")
-}
-
-test "Wren closes the gap if it would have anyway, which is only going along at your height" {
-  tab = open_deal(:millbrook, 5, "hang 2/3/-1, build 4/3/-2, build 1/1/-1, hang 4/4/+2")
-  (height, reply) = each((4, ""), (3, "I went along with you. "))
-  play(tab, "build 4/1/+1 {height}!")
-  expect text_of(tab, "#reason") == "You met at height 3, with no gap and no step."
-  expect tab.count(css(".earned")) == 3 and text_of(tab, ".side-you .flags b") == "2, 2, {height}!"
-  expect text_of(tab, ".debrief li:last-child")
-    == "I built length 3, weight 1, rise 0. {reply}I flagged 3, and meant to stay put."
-  expect tab.screen().contains("along") == (height == 3)
-}
-
-test "on its last turn Wren plays as if you'd only flagged the height" {
-  tab = open_deal(:frost, 21, to_the_last_turn)
-  play(tab, each("hang 2/4/+1 2", "hang 2/4/+1 2!"))
-  expect text_of(tab, ".debrief li:last-child")
-    == "I built length 4, weight 4, rise +2. I flagged 4, and meant to stay put."
-  expect tab.count(css(".earned")) == 1
-}
-
-test "Wren won't bluff to go along, and says that it couldn't" {
-  tab = open_deal(:frost, 2)
-  play(tab, "hang 1/1/-1 9!")
-  expect text_of(tab, ".turn")
-    == "Your turn. Wren built length 2, weight 1, rise −2, and flagged height 2. "
-      + "It couldn't go along with you."
 }

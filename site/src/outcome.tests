@@ -1,13 +1,9 @@
-import json
 import test_tabs { css, open_tab, wait }
 import ./helpers {
-  card_label, open_deal, open_save, pick, play, play_to_the_last_girder, played_out, text_of,
-  to_a_daring_leap, written,
+  card_label, open_deal, pick, play, play_to_the_last_girder, text_of, to_a_daring_leap,
 }
 
 with test_tabs
-
-const no_plan = "I lowered my flag, as I had no plan."
 
 test "a level join earns three stars, and leads on to the next crossing" {
   tab = open_tab("/")
@@ -91,40 +87,5 @@ test "Wren plays on when it has no safe play, and the verdict gives Wren's own l
     == "Its load came to −30, past its limit of ±22. Wren had no safe play left."
   expect text_of(tab, ".tipped .load") == "Load −30, limit ±22"
   expect tab.count(css(".side-partner .falls-right .mast")) == 1
-  expect text_of(tab, ".debrief li:last-child b") == no_plan
-}
-
-// You end at height 3. On Wren's last two turns, no card of yours could have earned a star.
-test "Wren lowers its flag when it has no plan, and says so then and afterward" {
-  plays = "build 2/3/+2, build 3/2/+2, hang 2/2/0, build 2/1/-2, build 1/3/0, hang 3/4/-2, "
-    + "build 1/2/-2, hang 4/2/0, hang 3/1/0, build 1/1/+2, hang 4/4/-1"
-  tab = open_deal(:millbrook, 37, plays)
-  expect text_of(tab, ".half.side-partner .flag") == "7"
-  wait(2s)
-  tab.reload()
-  expect text_of(tab, ".turn").ends_with(", and lowered its flag. It has no plan yet.")
-  expect tab.count(css(".half.side-partner .flag")) == 0
-
-  play(tab, "hang 3/3/+1")
-  expect text_of(tab, "#verdict") == "No crossing today"
-  expect text_of(tab, ".side-partner .flags b") == "7, 5, 3, 5, 7, lowered, lowered"
-  expect text_of(tab, ".debrief li:nth-child(n+5) b")
-    == "My flag of 7 followed my card. | {no_plan} | {no_plan}"
-}
-
-// This girder leaves Wren at height 7 and load 8, so the next needs a counterweight first.
-test "Wren names the cards that it meant to hang and build, in order" {
-  plays = "build 2/2/0, hang 3/2/+2, build 2/3/+2, build 1/2/+1, hang 3/4/-2"
-  tab = open_save(json.encode(played_out(written(:millbrook, 24, plays))))
-  expect text_of(tab, ".debrief li:nth-child(3)")
-    == "I built length 3, weight 3, rise +1. I flagged 5, and meant to "
-      + "hang length 4, weight 4, rise +2, then build length 4, weight 3, rise −2."
-}
-
-// Wren's flag is at 7, and on its fifth turn it rates meeting at 6 and at 7 just the same.
-test "Wren stands by a flag that it liked as well as any other height" {
-  plays = "hang 2/3/-1, hang 3/3/+1, build 1/2/+1, build 1/3/0, build 1/2/-2, hang 1/1/-1, "
-    + "hang 3/2/-1, build 4/4/+2 7, build 2/1/-2 5"
-  tab = open_save(json.encode(played_out(written(:frost, 277, plays))))
-  expect text_of(tab, ".debrief li:nth-child(5) b").starts_with("I flagged 7, and meant to ")
+  expect text_of(tab, ".debrief li:last-child b") == "I lowered my flag, as I had no plan."
 }

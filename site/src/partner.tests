@@ -1,11 +1,26 @@
+// How Wren plays and flags. Its answers when you insist are in going_along.tests.
+import json
+import random
+import test_tabs { css }
 import ./cards { Card, card_of }
 import ./crossings { Crossing }
+import ./debrief { recollections }
 import ./half { Half, Height, Signal }
-import ./progress { Progress }
-import ./helpers { after_a_round, build, hang, legal_plays, on_a_whim, stand_in }
+import ./helpers {
+  after_a_round, build, card_label, hang, legal_plays, marked, old_save, on_a_whim, open_deal,
+  open_save, play, played_out, plays_on, seat_with, stand_in, text_of, to_the_last_turn,
+  ways_to_play_on, written, your_height,
+}
+import ./model { Place, earns_a_star, height_after, wrens_ends, your_ends }
+import ./progress { DealNumber, Progress }
 
-fn seat_with(hand: List<Card>, gap: Int, limit: Size = 20) -> Seat {
-  Seat { hand, own: Half(5, limit), other: Half(5, 20), gap, turns_left: 5 }
+test "the partner plays once, and only after you" {
+  var progress = Progress {}
+  progress.add_partners_play()
+  expect progress.plays.is_empty()
+  progress = after_a_round(progress, stand_in(progress.game()))
+  progress.add_partners_play()
+  expect progress.plays.size == 2
 }
 
 test "the partner makes a seamless join when it can" {
@@ -67,6 +82,14 @@ test "in a tie, the partner leaves its flag where it is" {
   expect choose(seat) == hang(card_of(4, 1), :fly(flag))
 }
 
+// Wren's flag is at 7, and on its fifth turn it rates meeting at 6 and at 7 just the same.
+test "Wren stands by a flag that it liked as well as any other height" with test_tabs {
+  plays = "hang 2/3/-1, hang 3/3/+1, build 1/2/+1, build 1/3/0, build 1/2/-2, hang 1/1/-1, "
+    + "hang 3/2/-1, build 4/4/+2 7, build 2/1/-2 5"
+  tab = open_save(json.encode(played_out(written(:frost, 277, plays))))
+  expect text_of(tab, ".debrief li:nth-child(5) b").starts_with("I flagged 7, and meant to ")
+}
+
 test "the partner lowers its flag while it sees no star, and raises it again with a better card" {
   var seat = Seat {
     ..seat_with([card_of(1, 2), card_of(2, 2)], 1),
@@ -81,38 +104,74 @@ test "the partner lowers its flag while it sees no star, and raises it again wit
   expect choose(seat) == build(card_of(1, -2), :fly(3))
 }
 
-test "the partner goes along by its best play toward your height, though it likes another better" {
-  var seat = Seat { ..seat_with([card_of(3, 1), card_of(3, -1)], 7), other: Half(3, 20) }
-  var flagged = copy seat
-  flagged.other.add(hang(card_of(1, 2), :fly(6)))
-  expect choose(flagged) == build(card_of(3, -1), :fly(4))
-
-  // Hanging the other card would keep 6 within reach too.
-  seat.other.add(hang(card_of(1, 2), :insist(6)))
-  expect choose(seat) == build(card_of(3, 1), :fly(6))
+test "Wren doesn't hang its only climbing card when another play keeps a plan" with test_tabs {
+  tab = open_deal(:heron, 99)
+  play(tab, "build 3/3/+1")
+  expect not text_of(tab, ".turn").contains("hung length 2, weight 4, rise +1")
+  expect text_of(tab, ".turn").ends_with(", and flagged height 4.")
 }
 
-test "the partner takes the shortest way to your height if it expects no star there" {
-  // Your half is at 1, and your tower can't take a girder.
-  var seat = Seat {
-    ..seat_with([card_of(1, 1), card_of(2, 1), card_of(2, 2), card_of(3, 0)], 9),
-    other: Half(1, 0),
+test "lowering its flag, Wren keeps a safe play for its next turn" with test_tabs {
+  tab = open_deal(:lantern, 2208)
+  play(tab, "build 2/1/-2, hang 2/3/-1, build 1/1/+2, build 3/2/-1")
+  expect text_of(tab, ".side-partner .load b") == "−12"
+  play(tab, "hang 4/1/+1")
+  builds = ["4/4/+2", "4/4/-1", "3/4/-2"].map(card => "built {card_label(card)}")
+  expect (builds + ["hung {card_label("3/1/0")}"]).any(
+    answer => text_of(tab, ".turn").contains(answer)
+  )
+  play(tab, "hang 3/3/+1")
+  expect text_of(tab, ".turn b") == "Your last turn." and tab.count(css(".tipped")) == 0
+}
+
+test "with the last play of a game, Wren flags where its half ends" with test_tabs {
+  tab = open_save(old_save(:frost, 21, to_the_last_turn))
+  expect text_of(tab, ".side-you .load b") == "9" and your_height(tab, 4) and marked(tab) == "4"
+  play(tab, "hang 2/4/+1")
+  endings: List<Text> = [
+    "I built length 4, weight 4, rise +2. I flagged 4, and meant to stay put.",
+    "I built length 4, weight 1, rise +1. I flagged 3, and meant to stay put.",
+  ]
+  expect endings.has(text_of(tab, ".debrief li:last-child")) and tab.count(css(".earned")) == 1
+}
+
+test "Wren only flags a height that its plan reaches and that could earn a star or was insisted on, and flags one if it can" (
+  crossing: Crossing,
+  deal_number: DealNumber,
+  whims: [(u8, Signal); 7],
+) {
+  set_time_limit(120s)
+  var progress = Progress { crossing, deal_number }
+  for (whim, signal) in whims {
+    progress = after_a_round(progress, on_a_whim(progress.game(), whim, signal))
   }
 
-  var flagged = copy seat
-  flagged.other.add(hang(card_of(1, -1), :fly(7)))
-  expect choose(flagged)?.signal == :lower
-  seat.other.add(hang(card_of(1, -1), :insist(7)))
-  expect choose(seat) == build(card_of(2, 2), :fly(7))
-}
-
-test "insisting binds one answer, and after that yours is an ordinary flag" {
-  var game = Game(:frost, 2)
-  expect game.play(:you, hang(card_of(1, -1), :insist(5)))
-  var seat = game.seat(:partner)
-  expect choose(seat)?.signal == :fly(5)
-  seat.other.add(hang(card_of(1, 2), :fly(5)))
-  expect choose(seat)?.signal == :fly(2)
+  memories = recollections(progress)
+  expect memories.size == progress.plays.size / 2
+  for round, memory in memories {
+    seat = progress.game_before(2 * round + 1).seat(:partner)
+    wrens = wrens_ends(seat, Play { card: memory.piece.card, use: memory.piece.use })
+    expect memory.piece.signal != :follow_card
+    expect memory.plan?.height == memory.piece.flag
+    if memory.plan is some(plan) {
+      height = plan.height
+      expect height_after(seat, [progress.plays[2 * round + 1]] + plan.plays) == height
+      yours = your_ends(seat)
+      hoped_for = wrens.filter(end => end.height == height)
+      expect memory.went_along == (progress.plays[2 * round].signal == :insist(height))
+      expect memory.went_along
+        or hoped_for.any(end => yours.any(other => earns_a_star(crossing.span, end, other)))
+    } else {
+      expect not memory.went_along
+      yours = Place { reach: seat.other.tip.reach, height: seat.other.tip.height }
+      expect not wrens.any(end => earns_a_star(crossing.span, end, yours))
+      game = progress.game_before(2 * round + 1)
+      if plays_on(game, progress.plays[2 * round + 1]) {
+        others = ways_to_play_on(game).flat_map(play => wrens_ends(seat, play))
+        expect not others.any(end => earns_a_star(crossing.span, end, yours))
+      }
+    }
+  }
 }
 
 test "however you play, the partner answers, and tips only if it must" (
@@ -179,11 +238,30 @@ test "choosing for both seats, the partner earns three stars as often as it did,
   expect counts[3] >= seamless and counts[0] + counts[4] <= starless
 }
 
-test "the partner plays once, and only after you" {
-  var progress = Progress {}
-  progress.add_partners_play()
-  expect progress.plays.is_empty()
-  progress = after_a_round(progress, stand_in(progress.game()))
-  progress.add_partners_play()
-  expect progress.plays.size == 2
+// Sums up every play, flag and plan of Wren's in 100 games, in which you play and flag at random.
+fn fingerprint(crossing: Crossing) -> Int {
+  var sum = 0, rng = random.new(Int(crossing))
+  for deal_number in 1..=100 {
+    var progress = Progress { crossing, deal_number }
+    while progress.game().ending() is none {
+      signal = if Height.of(rng.below(12)) is some(height) {
+        Signal.fly(height)
+      } else {
+        :follow_card
+      }
+
+      progress = after_a_round(progress, on_a_whim(progress.game(), rng.below(8), signal))
+    }
+
+    plans = recollections(progress).flat_map(memory => memory.plan?.plays else [])
+    for byte in json.encode(progress.plays + plans).bytes { sum = (sum * 257 + byte) % 999_999_937 }
+  }
+
+  sum
+}
+
+// Take these again only for a change that's meant to alter how Wren plays.
+test "a game in which you never insist goes as it's been recorded" {
+  set_time_limit(120s)
+  expect Crossing.all.map(fingerprint) == [395916848, 582194489, 877963554, 709282003, 256840698]
 }

@@ -1,7 +1,7 @@
 // Where a builder could bring their half with just the cards that they hold.
 import ./cards { Card }
 import ./game { Seat, misfit, turns_in_a_game }
-import ./half { Height, Play, Tip, Use, exceeds, highest_height, lowest_height }
+import ./half { Height, Play, Tip, Use, exceeds }
 
 // What a builder has to work with. `turns` counts only their own.
 pub data Means { tip: Tip, limit: Size, hand: List<Card>, gap: Int, turns: Int }

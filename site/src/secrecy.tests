@@ -2,11 +2,11 @@
 // different cards. Any difference between the two pages would give something away.
 import json
 import random
-import test_tabs { BrowserTab, css, open_blank_tab }
+import test_tabs { BrowserTab, css }
 import ./cards { Card, shuffled_cards }
 import ./crossings { Crossing }
 import ./game { Game }
-import ./half { Play, Signal, Use }
+import ./half { Play, Signal }
 import ./helpers { open_save, ways_to_play_on }
 import ./progress { DealNumber, Progress, deal_count }
 

@@ -1,9 +1,9 @@
-// What the page says when Wren is short of a plan or of a safe play.
-import test_tabs { BrowserTab, css, open_blank_tab, wait }
+// What the page says when Wren is short of a plan.
+import test_tabs { css, wait }
 import ./crossings { Crossing }
-import ./half { Play, Signal }
+import ./half { Signal }
 import ./partner { take_partners_turn }
-import ./helpers { card_label, choose_flag, hang, open_deal, play, text_of }
+import ./helpers { hang, open_deal, play, text_of }
 
 with test_tabs
 
@@ -14,11 +14,23 @@ test "a flag that's lowered on the first turn only means that Wren has no plan y
     == "Your turn. Wren hung length 2, weight 1, rise −2, and lowered its flag. It has no plan yet."
 }
 
-test "Wren doesn't hang its only climbing card when another play keeps a plan" {
-  tab = open_deal(:heron, 99)
-  play(tab, "build 3/3/+1")
-  expect not text_of(tab, ".turn").contains("hung length 2, weight 4, rise +1")
-  expect text_of(tab, ".turn").ends_with(", and flagged height 4.")
+// You end at height 3. On Wren's last two turns, no card of yours could have earned a star.
+test "Wren lowers its flag when it has no plan, and says so then and afterward" {
+  plays = "build 2/3/+2, build 3/2/+2, hang 2/2/0, build 2/1/-2, build 1/3/0, hang 3/4/-2, "
+    + "build 1/2/-2, hang 4/2/0, hang 3/1/0, build 1/1/+2, hang 4/4/-1"
+  tab = open_deal(:millbrook, 37, plays)
+  expect text_of(tab, ".half.side-partner .flag") == "7"
+  wait(2s)
+  tab.reload()
+  expect text_of(tab, ".turn").ends_with(", and lowered its flag. It has no plan yet.")
+  expect tab.count(css(".half.side-partner .flag")) == 0
+
+  play(tab, "hang 3/3/+1")
+  expect text_of(tab, "#verdict") == "No crossing today"
+  expect text_of(tab, ".side-partner .flags b") == "7, 5, 3, 5, 7, lowered, lowered"
+  no_plan = "I lowered my flag, as I had no plan."
+  expect text_of(tab, ".debrief li:nth-child(n+5) b")
+    == "My flag of 7 followed my card. | {no_plan} | {no_plan}"
 }
 
 test "you can still win after a lowered flag, and Wren then says that it had no plan" {
@@ -50,33 +62,6 @@ test "whatever you've flagged, Wren says that it has no plan yet just when its f
     expect news(game).ends_with(", and lowered its flag. It has no plan yet.")
       == (game.half(:partner).flag() is none)
   }
-}
-
-test "going along, Wren keeps a safe play for its next turn" {
-  tab = open_deal(:lantern, 405)
-  play(tab, "hang 2/3/-1 6!, hang 1/2/-2 6!, build 2/4/+1 4!, hang 3/3/+1 5!, build 2/1/-2 4")
-  expect text_of(tab, ".side-partner .load b") == "1"
-  play(tab, "hang 2/3/+2 5!")
-  expect ["4/4/+2", "4/3/-2", "3/4/-2"].any(
-    card => text_of(tab, ".turn")
-      .ends_with("Wren hung {card_label(card)}, and flagged height 5. It went along with you.")
-  )
-  choose_flag(tab, :follow_card)
-  play(tab, "build 2/2/0")
-  expect text_of(tab, ".standing dd").ends_with("| 0 | 0") and tab.count(css(".tipped")) == 0
-}
-
-test "lowering its flag, Wren keeps a safe play for its next turn" {
-  tab = open_deal(:lantern, 2208)
-  play(tab, "build 2/1/-2, hang 2/3/-1, build 1/1/+2, build 3/2/-1")
-  expect text_of(tab, ".side-partner .load b") == "−12"
-  play(tab, "hang 4/1/+1")
-  builds = ["4/4/+2", "4/4/-1", "3/4/-2"].map(card => "built {card_label(card)}")
-  expect (builds + ["hung {card_label("3/1/0")}"]).any(
-    answer => text_of(tab, ".turn").contains(answer)
-  )
-  play(tab, "hang 3/3/+1")
-  expect text_of(tab, ".turn b") == "Your last turn." and tab.count(css(".tipped")) == 0
 }
 
 test "the rules say that you may still win after a lowered flag" {

@@ -5,7 +5,6 @@ import test_tabs { BoundingBox, BrowserTab, css }
 import ./crossings { Crossing }
 import ./frame { Frame, water_y }
 import ./game { Side }
-import ./half { Play, Signal, Use }
 import ./helpers { open_deal, pick, play, text_of, ways_to_play_on }
 import ./layout { Area, flag_area, weight_area, weights_at }
 import ./progress { DealNumber, Progress }
