@@ -102,6 +102,13 @@ test "Wren won't bluff to go along, and says that it couldn't" with test_tabs {
       + "It couldn't go along with you."
 }
 
+test "if Wren can't go along and has no plan, it only says that it has none" with test_tabs {
+  tab = open_deal(:heron, 9)
+  play(tab, "hang 4/4/+2 7!")
+  expect text_of(tab, ".turn")
+    == "Your turn. Wren hung length 2, weight 1, rise −2, and lowered its flag. It has no plan yet."
+}
+
 test "insisting binds one answer, and after that yours is an ordinary flag" {
   var game = Game(:frost, 2)
   expect game.play(:you, hang(card_of(1, -1), :insist(5)))

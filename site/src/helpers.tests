@@ -23,7 +23,7 @@ fn parse_card(figures: Str) -> Card {
 
 // Plays are written as in "hang 2/3/-1 6!, build 2/1/-2 4, build 2/2/0". A number after a card is
 // its flag, and "!" insists on it.
-fn parse_plays(plays: Str) -> List<Play> {
+pub fn parse_plays(plays: Str) -> List<Play> {
   if plays.is_empty() { [] } else { plays.split(',').list().map(parse_play) }
 }
 

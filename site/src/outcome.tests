@@ -1,6 +1,7 @@
 import test_tabs { css, open_tab, wait }
 import ./helpers {
   card_label, open_deal, pick, play, play_to_the_last_girder, text_of, to_a_daring_leap,
+  to_a_gap_of_one,
 }
 
 with test_tabs
@@ -17,6 +18,27 @@ test "a level join earns three stars, and leads on to the next crossing" {
 
   tab.click("On to Heron Reach")
   expect text_of(tab, ".standing dd") == "14 | 3 | 12 | 7"
+}
+
+test "Wren closes the last crossing just at its limit, and there's none to go on to" {
+  tab = open_deal(:lantern, 53)
+  play(tab, "build 3/2/+2, hang 3/3/+1, build 4/2/0, hang 3/2/-1")
+  expect text_of(tab, ".side-partner :is(.load, .flags)")
+    == "Load 15, limit ±15 | Flags: 5, 5, 5, 5"
+  expect text_of(tab, "#reason") == "You met at height 5, with no gap and no step."
+  expect text_of(tab, ".verdict button") == "New deal | Same deal again"
+  expect text_of(tab, ".debrief li:first-child b")
+    == "I flagged 5, and meant to hang length 4, weight 4, rise −1, "
+      + "then build length 2, weight 2, rise 0, then build length 4, weight 1, rise +1."
+}
+
+test "the verdict's buttons wait half a second, so that a double click starts no new game" {
+  tab = open_deal(:millbrook, 1, to_a_gap_of_one)
+  play(tab, "build 1/1/-1", then_wait: 400ms)
+  expect tab.count(css(".verdict button")) == 3 and tab.count(css(".verdict [inert] button")) == 3
+  wait(200ms)
+  tab.click("Same deal again")
+  expect text_of(tab, ".standing dd") == "12 | 2 | 12 | 7"
 }
 
 test "a tower can tip backward, and the same deal can be tried again" {
@@ -52,6 +74,14 @@ test "a step of 1 earns two stars, and Wren says what it meant by each flag" {
     == "I hung length 1, weight 1, rise +2. I flagged 6, and meant to stay put."
 }
 
+test "a step of 2 earns one star" {
+  tab = open_deal(:millbrook, 177)
+  play(tab, "build 1/1/+2, build 4/1/+1, build 3/1/0")
+  expect text_of(tab, "#verdict, #reason")
+    == "A daring leap | You closed the gap, with a step of 2."
+  expect tab.count(css(".earned")) == 1
+}
+
 test "the verdict names Wren when its girder closes the gap with a step" {
   plays = "build 4/4/+2, build 2/3/+2, hang 3/2/+2, build 3/2/-1, build 1/2/+1, hang 3/4/-2, "
     + "hang 1/3/0, hang 4/4/-1, hang 2/2/0, build 2/4/+1"
@@ -65,6 +95,16 @@ test "when the turns run out, the join is graded as it stands" {
   expect text_of(tab, "#verdict, #reason")
     == "A daring leap | The turns ran out with a gap of 1 and a step of 0."
   expect text_of(tab, ".standing dd") == "1 | 0 | 0 | 0"
+}
+
+test "a gap of 1 with a step of 2 earns no star" {
+  tab = open_deal(:lantern, 14)
+  play(tab, "build 3/3/+1, build 1/1/-1, hang 4/4/+2, build 3/2/+2")
+  play(tab, "hang 1/1/+2, hang 1/3/0, hang 4/4/-1")
+  expect text_of(tab, ".side-partner .flags b") == "5, 6, 5, 7, lowered, lowered, lowered"
+  expect text_of(tab, "#verdict, #reason")
+    == "No crossing today | The turns ran out with a gap of 1 and a step of 2."
+  expect tab.count(css(".earned")) == 0
 }
 
 test "Wren's tower tips by the same rule as yours" {

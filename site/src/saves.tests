@@ -6,11 +6,13 @@ import ./crossings { Crossing }
 import ./game { Game }
 import ./helpers {
   after_a_round, build, card_label, expect_in_sight, hang, marked, old_save, one_girder_each,
-  open_save, picture_label, play, played_out, setting, stand_in, text_of, to_a_daring_leap,
-  to_a_gap_of_one, to_the_last_turn, written,
+  open_deal, open_save, parse_plays, picture_label, play, played_out, setting, stand_in, text_of,
+  to_a_daring_leap, to_a_gap_of_one, to_the_last_turn, written,
 }
 import ./partner { choose }
 import ./progress { DealNumber, Progress }
+
+const lost_save = "Your saved game couldn't be read, so this is a new one, with no best stars."
 
 test "a game that's saved and read back after each play is the game that was played" {
   crossing = Crossing.all[each(0..Crossing.all.size)]
@@ -103,14 +105,32 @@ test "a saved play that breaks the rules is dropped, and the game goes on" {
   expect progress.game().turns_taken() == 2 and not progress.plays.has(forged)
 }
 
+test "a save with an illegal play opens from before it, with its stars and no notice"
+    with test_tabs {
+  // You don't hold the third card.
+  plays = parse_plays("build 4/4/+2, build 3/1/0, build 2/4/+1, hang 2/2/0")
+  best_stars = Map.of([Crossing.heron], crossing => (crossing, 2))
+  tab = open_save(json.encode(Progress { plays, best_stars }))
+  expect text_of(tab, ".turn b") == "Your turn." and not tab.is_visible(lost_save)
+  expect text_of(tab, ".load b") == "16 | 3" and text_of(tab, ".standing dd") == "5 | 0 | 10 | 6"
+  tab.click("New game")
+  expect text_of(tab, "dialog .stars") == "☆☆☆ | ★★☆ | ☆☆☆ | ☆☆☆ | ☆☆☆"
+}
+
+test "Wren names no plan for a flag that's been edited into a save" with test_tabs {
+  edited = to_a_gap_of_one.replace("build 3/1/0", "build 3/1/0 9")
+  tab = open_deal(:millbrook, 1, "{edited}, build 1/1/-1")
+  expect tab.count(css(".earned")) == 3 and text_of(tab, ".side-partner .flags b") == "9, 6, 6, 6"
+  expect text_of(tab, ".debrief li:first-child")
+    == "I built length 3, weight 1, rise 0. I flagged 9."
+}
+
 test "plays that are saved after the end of a game are ignored" {
   var progress = played_out(written(:frost, 21))
   finished = progress.game()
   progress.plays.push(hang(finished.seat(:you).hand[0]))
   expect finished.turns_taken() == 14 and progress.game() == finished
 }
-
-const lost_save = "Your saved game couldn't be read, so this is a new one, with no best stars."
 
 test "a save that can't be read gives a fresh game" with test_tabs {
   tab = open_save(each("not JSON", `{"deal_number":0}`, `{"crossing":"styx"}`))

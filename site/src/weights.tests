@@ -60,6 +60,23 @@ test "a flag at 9 and three counterweights on the first hook can all be read" {
   expect_all_readable(tab)
 }
 
+test "a flag is furled on the mast for as long as counterweights are in its way" {
+  tab = open_deal(:frost, 2)
+  set_window(tab)
+  for (next, is_furled) in [
+    ("hang 1/1/-1 9", false),
+    ("hang 1/1/+2 9", true),
+    ("hang 1/3/0 9", true),
+    ("build 1/2/+1 5", false),
+  ] {
+    play(tab, next)
+    cloth = tab.bounding_box(css(".half.side-you .cloth"))
+    mast = tab.bounding_box(css(".side-you .mast"))
+    expect tab.count(css(".half.side-you .furled")) == if is_furled { 1 } else { 0 }
+    expect (cloth.x + cloth.width < mast.x + mast.width / 2.0) == not is_furled
+  }
+}
+
 test "the warning sign keeps clear of the weight of Wren's last girder" {
   tab = open_deal(:millbrook, 17)
   set_window(tab)
