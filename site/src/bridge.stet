@@ -15,9 +15,9 @@ pub view BridgeHalf(frame: Frame, side: Side, half: Half) {
     <HeightMarks x={frame.x(side, 0)} from={lowest_height} to={half.bank - 1}/>
     <Structure frame={frame} side={side} half={half}>
       for i, stage in half.stages() key i {
-        if stage.piece.use == :build {
+        if stage.play.use == :build {
           <g class="span">
-            <Span frame={frame} side={side} from={stage.from} card={stage.piece.card}/>
+            <Span frame={frame} side={side} from={stage.from} card={stage.play.card}/>
           </g>
         }
       }
@@ -35,8 +35,8 @@ pub view Weights(frame: Frame, side: Side, half: Half) {
     <Structure frame={frame} side={side} half={half}>
       points = weights_at(frame, side, half)
       for i, piece in half.pieces key i {
-        <g class={if piece.use == :build { "span" } else { "counterweight" }}>
-          <WeightTag at={points[i]} weight={piece.card.weight}/>
+        <g class={if piece.play.use == :build { "span" } else { "counterweight" }}>
+          <WeightTag at={points[i]} weight={piece.play.card.weight}/>
         </g>
       }
     </Structure>

@@ -20,14 +20,14 @@ pub fn recollections(progress: Progress) -> List<Recollection> {
     turn = 2 * round + 1
     seat = progress.game_before(turn).seat(:partner)
     (worths, play) = (forecast(seat), progress.plays[turn])
-    went_along = piece.goes_along_with(seat.other)
+    went_along = piece.play.goes_along_with(seat.other)
     hope = if went_along and piece.flag is some(height) {
       plan_toward(height, seat, worths, play)
     } else {
       hope_after(seat, worths, play)
     }
 
-    is_flagged = hope is some(plan) and piece.signal == :fly(plan.height)
+    is_flagged = hope is some(plan) and piece.play.signal == :fly(plan.height)
     found.push(Recollection { piece, went_along, plan: if is_flagged { hope } else { none } })
   }
 

@@ -29,7 +29,7 @@ fn road_on(frame: Frame, game: Game, side: Side) -> List<Point> {
   half = game.half(side)
   var road: List<Point> = [frame.point(side, -5, half.bank), frame.point(side, 0, half.bank)]
   for stage in half.stages() {
-    if stage.piece.use == :build {
+    if stage.play.use == :build {
       road.push(frame.point(side, stage.to.reach, stage.to.height))
     }
   }

@@ -59,7 +59,8 @@ pub fn Seat.allows(self, play: Play) -> Bool {
 }
 
 pub fn Seat.has_been_played(self, card: Card) -> Bool {
-  @own.pieces.any(piece => piece.card == card) or @other.pieces.any(piece => piece.card == card)
+  @own.pieces.any(piece => piece.play.card == card)
+    or @other.pieces.any(piece => piece.play.card == card)
 }
 
 // These are in the deck or in the other builder's hand.
@@ -71,7 +72,7 @@ data Builder { half: Half, hand: List<Card> }
 
 // How many of this card the builder holds or has played.
 spec fn Builder.copies_of(self, card: Card) -> Int {
-  @hand.count_of(card) + @half.pieces.count(piece => piece.card == card)
+  @hand.count_of(card) + @half.pieces.count(piece => piece.play.card == card)
 }
 
 fn Builder.play_and_draw(edit self, play: Play, drawn: Card?) {

@@ -42,7 +42,7 @@ test "a girder has to fit the gap, and stay between heights 1 and 9" {
 }
 
 fn cards_in(game: Game) -> List<Card> {
-  played = (game.you.half.pieces + game.partner.half.pieces).map(piece => piece.card)
+  played = (game.you.half.pieces + game.partner.half.pieces).map(piece => piece.play.card)
   cards = played + game.you.hand + game.partner.hand + game.deck
   cards.sorted_by(card => (card.length, card.rise))
 }

@@ -49,11 +49,11 @@ fn flags_text(half: Half) -> Text {
 }
 
 fn listed_flag(piece: Piece) -> Text {
-  if piece.signal is :insist(height) { "{height}!" } else { flag_text(piece.flag) }
+  if piece.play.signal is :insist(height) { "{height}!" } else { flag_text(piece.flag) }
 }
 
 fn sum_text(half: Half) -> Text {
   if half.pieces.is_empty() { return "The load is the sum of weight × distance." }
-  terms = half.pieces.map(piece => term(piece.card.weight, piece.distance)).join(" ")
+  terms = half.pieces.map(piece => term(piece.play.card.weight, piece.distance)).join(" ")
   "{terms.strip_prefix("+ ") else terms} = {number(half.tip.load)}"
 }

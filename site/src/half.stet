@@ -73,19 +73,19 @@ pub spec fn is_flag_for(flag: Height?, play: Play, from: Int) -> Bool {
 // A tower can go over either way: into the river, or back onto its bank.
 pub fn exceeds(load: Int, limit: Int) -> Bool { load.abs() > limit }
 
-// A card that's been played, with where its weight acts and the flag that went with it.
-pub data Piece { card: Card, use: Use, signal: Signal, distance: Int, flag: Height? }
+// A play that's been made, with where its weight acts and the flag that it flew.
+pub data Piece { play: Play, distance: Int, flag: Height? }
 
 pub spec fn length_built(pieces: [Piece]) -> Int {
-  pieces.sum(piece => if piece.use == :build { Int(piece.card.length) } else { 0 })
+  pieces.sum(piece => if piece.play.use == :build { Int(piece.play.card.length) } else { 0 })
 }
 
 pub spec fn rise_built(pieces: [Piece]) -> Int {
-  pieces.sum(piece => if piece.use == :build { Int(piece.card.rise) } else { 0 })
+  pieces.sum(piece => if piece.play.use == :build { Int(piece.play.card.rise) } else { 0 })
 }
 
 pub spec fn weight_times_distance(pieces: [Piece]) -> Int {
-  pieces.sum(piece => piece.card.weight * piece.distance)
+  pieces.sum(piece => piece.play.card.weight * piece.distance)
 }
 
 pub type Half {
@@ -99,9 +99,9 @@ pub type Half {
   claim @tip.load == weight_times_distance(@pieces)
   claim 0 <= @tip.reach <= 4 * @pieces.size and @tip.load.abs() <= 16 * @pieces.size * @pieces.size
   claim every i in 0..@pieces.size {
-    @pieces[i].distance == match @pieces[i].use {
-      :build => length_built(@pieces[..i]) + @pieces[i].card.length
-      :hang => -@pieces[i].card.length
+    @pieces[i].distance == match @pieces[i].play.use {
+      :build => length_built(@pieces[..i]) + @pieces[i].play.card.length
+      :hang => -@pieces[i].play.card.length
     }
   }
 
@@ -109,9 +109,7 @@ pub fn Half.new(bank: Height, limit: Size) -> Half {
   Half { bank, limit, pieces: [], tip: Tip { reach: 0, height: bank, load: 0 } }
 }
 
-pub spec fn Half.plays(self) -> [Play] {
-  @pieces.map(piece => Play { card: piece.card, use: piece.use, signal: piece.signal })
-}
+pub spec fn Half.plays(self) -> [Play] { @pieces.map(piece => piece.play) }
 
 pub spec fn Half.is_in_bounds(self) -> Bool {
   0 <= @tip.reach <= 100 and 1 <= @tip.height <= 9 and @tip.load.abs() <= 9999 and @limit <= 9999
@@ -119,19 +117,11 @@ pub spec fn Half.is_in_bounds(self) -> Bool {
 
 pub fn Half.add(edit self, play: Play) {
   claim @pieces.size == old @pieces.size + 1 and @pieces[..@pieces.size - 1] == old @pieces
-  claim @pieces.last() is some(piece) and piece.card == play.card and piece.use == play.use
+  claim @pieces.last() is some(piece) and piece.play == play
   claim @is_tipped() == old @would_tip(play)
   claim is_flag_for(@flag(), play, old @tip.height)
 
-  Play { card, use, signal } = play
-  @pieces.push(Piece {
-    card,
-    use,
-    signal,
-    distance: @tip.distance_of(play),
-    flag: @tip.flag_of(play),
-  })
-
+  @pieces.push(Piece { play, distance: @tip.distance_of(play), flag: @tip.flag_of(play) })
   @tip = @tip.after(play)
 }
 
@@ -148,22 +138,22 @@ pub fn Half.flag(self) -> Height? { @pieces.last()?.flag }
 
 // The height that the builder's last play insisted on, if it did.
 pub fn Half.insistence(self) -> Height? {
-  if @pieces.last()?.signal is some(:insist(height)) { height } else { none }
+  if @pieces.last()?.play.signal is some(:insist(height)) { height } else { none }
 }
 
-// Whether this piece flies the height that the other builder has just insisted on.
-pub fn Piece.goes_along_with(self, other: Half) -> Bool {
+// Whether this play flies the height that the other builder has just insisted on.
+pub fn Play.goes_along_with(self, other: Half) -> Bool {
   other.insistence() is some(height) and @signal == :fly(height)
 }
 
-// A piece, with the half's tip before and after it was played.
-pub data Stage { piece: Piece, from: Tip, to: Tip }
+// A play, with the half's tip before and after it.
+pub data Stage { play: Play, from: Tip, to: Tip }
 
 pub fn Half.stages(self) -> List<Stage> {
   var stages = List<Stage>(), from = Tip { reach: 0, height: @bank, load: 0 }
   for piece in @pieces {
-    to = from.after(Play { card: piece.card, use: piece.use, signal: piece.signal })
-    stages.push(Stage { piece, from, to })
+    to = from.after(piece.play)
+    stages.push(Stage { play: piece.play, from, to })
     from = to
   }
 

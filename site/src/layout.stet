@@ -43,7 +43,7 @@ pub fn girder_weight_at(
   end = frame.point(side, to.reach, to.height)
 
   // On a phone, a short girder's weight moves out to clear the tower and the weights before it.
-  clearance = 26.0 + 24.0 * F64(earlier.count(piece => piece.use == :build))
+  clearance = 26.0 + 24.0 * F64(earlier.count(piece => piece.play.use == :build))
   inset = min(weight_inset, (end.x - frame.x(side, 0)).abs() - clearance)
   girder_hook(frame.point(side, from.reach, from.height), end, inset)
 }
@@ -52,8 +52,8 @@ pub fn girder_weight_at(
 pub fn weights_at(frame: Frame, side: Side, half: Half) -> List<Point> {
   var points = List<Point>()
   for i, stage in half.stages() {
-    (card, earlier) = (stage.piece.card, half.pieces[..i])
-    points.push(match stage.piece.use {
+    (card, earlier) = (stage.play.card, half.pieces[..i])
+    points.push(match stage.play.use {
       :build => girder_weight_at(frame, side, stage.from, card, earlier)
       :hang => counterweight_at(frame, side, card.length, earlier)
     })

@@ -4,7 +4,7 @@ import ./debrief { Recollection, recollections }
 import ./game { Ending, Game, Side }
 import ./hand { RevealedCard }
 import ./session
-import ./words { card_text, name_of, number, piece_text, whose }
+import ./words { card_text, name_of, number, play_text, whose }
 
 pub view Outcome(ending: Ending) {
   <div class="outcome">
@@ -62,7 +62,7 @@ view Debrief() {
     <h2>"Now Wren can talk"</h2>
     <ol>
       for i, memory in recollections(session.current) key i {
-        <li>"I {piece_text(memory.piece)}. " <b>{hope_text(memory)}</b></li>
+        <li>"I {play_text(memory.piece.play)}. " <b>{hope_text(memory)}</b></li>
       }
     </ol>
     <div class="held">
@@ -74,7 +74,7 @@ view Debrief() {
 
 fn hope_text(memory: Recollection) -> Text {
   flag = memory.piece.flag else return "I lowered my flag, as I had no plan."
-  if memory.piece.signal == :follow_card { return "My flag of {flag} followed my card." }
+  if memory.piece.play.signal == :follow_card { return "My flag of {flag} followed my card." }
 
   flagged = if memory.went_along {
     "I went along with you. I flagged {flag}"

@@ -374,7 +374,7 @@ pub proof fn the_partner_never_turns_you_down(game: Game, height: Height, possib
   spec seat = game.seat(:partner)
 
   require game.to_play() == :partner
-  require game.half(:you).pieces.last()?.signal == some(Signal.insist(height))
+  require game.half(:you).pieces.last()?.play.signal == some(Signal.insist(height))
   require game.after(possible) is some(next) and next.ending() is none
   require any plays: List<Play> { means_of(seat).after(possible).could_play(plays, height) }
 

@@ -150,8 +150,8 @@ test "Wren only flags a height that its plan reaches and that could earn a star 
   expect memories.size == progress.plays.size / 2
   for round, memory in memories {
     seat = progress.game_before(2 * round + 1).seat(:partner)
-    wrens = wrens_ends(seat, Play { card: memory.piece.card, use: memory.piece.use })
-    expect memory.piece.signal != :follow_card
+    wrens = wrens_ends(seat, memory.piece.play)
+    expect memory.piece.play.signal != :follow_card
     expect memory.plan?.height == memory.piece.flag
     if memory.plan is some(plan) {
       height = plan.height

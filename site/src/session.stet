@@ -34,8 +34,8 @@ pub live selected = if @game.ending() is none {
 }
 
 // What your next play will do with your flag. A setting outlasts a play, but insisting doesn't.
-pub live signal: Signal =
-  @unplayed_signal else (@seat.own.pieces.last()?.signal else :follow_card).with_insistence(false)
+pub live signal: Signal = @unplayed_signal
+  else (@seat.own.pieces.last()?.play.signal else :follow_card).with_insistence(false)
 
 pub live setting = @signal.with_insistence(false)
 pub live is_insisting = @signal is :insist(_)

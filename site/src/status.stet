@@ -1,6 +1,6 @@
 // The line that says whose turn it is, and what the partner has just done.
 import ./game { Game }
-import ./words { piece_text }
+import ./words { play_text }
 
 pub view Status(game: Game, has_lost_save: Bool) {
   <p class="turn" role="status">
@@ -29,7 +29,7 @@ fn news(game: Game) -> Text {
     else return "Pick a card, then build it or hang it. Meet Wren at the same height, and don't tip your tower."
 
   yours = game.half(:you)
-  reply = if piece.goes_along_with(yours) {
+  reply = if piece.play.goes_along_with(yours) {
     " It went along with you."
   } else if yours.insistence() is not none {
     " It couldn't go along with you."
@@ -38,7 +38,7 @@ fn news(game: Game) -> Text {
   }
 
   match piece.flag {
-    some(height) => "Wren {piece_text(piece)}, and flagged height {height}.{reply}"
-    none => "Wren {piece_text(piece)}, and lowered its flag. It has no plan yet."
+    some(height) => "Wren {play_text(piece.play)}, and flagged height {height}.{reply}"
+    none => "Wren {play_text(piece.play)}, and lowered its flag. It has no plan yet."
   }
 }

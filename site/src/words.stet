@@ -1,7 +1,7 @@
 // How the game's things are put into words.
 import ./cards { Card }
 import ./game { Side }
-import ./half { Height, Piece }
+import ./half { Height, Play }
 
 pub table name_of(side: Side) -> Str {
   :you     => "You"
@@ -26,9 +26,9 @@ pub fn card_text(card: Card) -> Text {
   "length {card.length}, weight {card.weight}, rise {signed(card.rise)}"
 }
 
-pub fn piece_text(piece: Piece) -> Text {
-  verb = if piece.use == :build { "built" } else { "hung" }
-  "{verb} {card_text(piece.card)}"
+pub fn play_text(play: Play) -> Text {
+  verb = if play.use == :build { "built" } else { "hung" }
+  "{verb} {card_text(play.card)}"
 }
 
 pub fn flag_text(flag: Height?) -> Text {
