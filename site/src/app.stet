@@ -54,7 +54,7 @@ view Page() {
       </nav>
     </header>
     <div class="river">
-      <Scene game={session.game} selected={session.selected} signal={session.signal}/>
+      <Scene game={session.game} selected={session.selected} signal={session.next_signal}/>
       if @is_new_here and session.selected is none {
         <Welcome on.read_rules={@is_reading_rules = true}/>
       }

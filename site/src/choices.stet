@@ -13,7 +13,7 @@ pub view Choices() {
 }
 
 view Choice(use: Use, title: Str, summary: Str) {
-  live play = session.selected.map(card => Play { card, use, signal: session.signal })
+  live play = session.selected.map(card => Play { card, use, signal: session.next_signal })
   live is_allowed = @play is some(play) and session.seat.allows(play)
   live would_tip = @play is some(play) and outlook(session.seat, play) == :tips
 

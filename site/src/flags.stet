@@ -33,9 +33,9 @@ view Setting(signal: Signal, label: Str, children: view(), is_in_reach: Bool = f
       name="flag"
       aria-label={label}
       aria-describedby={if is_in_reach { "in-reach" } else { none }}
-      checked={session.setting == signal}
+      checked={session.next_signal.with_insistence(false) == signal}
       disabled={not session.is_your_turn}
-      on.change={session.set_flag(signal)}
+      on.change={session.set_signal(signal)}
     />
     <span class="words" aria-hidden="true">children()</span>
     if is_in_reach { <span class="reach-mark" aria-hidden="true">"▲"</span> }

@@ -10,8 +10,9 @@ pub type Height = Int where lowest_height <= it <= highest_height
 // A card is either built onto the bridge, or hung behind the tower as a counterweight.
 pub type Use = build | hang
 
-// What a play does with its builder's flag. In a save from before flags could be chosen, every play
-// follows its card. To insist is to fly a height, and ask the other builder to go along with it.
+// A signal is what a play does with its builder's flag, and a flag is the height that then flies.
+// To insist is to fly a height, and ask the other builder to go along with it. In a save from
+// before flags could be chosen, every play follows its card.
 pub type Signal = follow_card | fly(Height) | insist(Height) | lower
 pub data Play { card: Card, use: Use, signal: Signal = :follow_card }
 pub Use is Json

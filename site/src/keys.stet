@@ -3,7 +3,7 @@ import widgets/shortcuts { Command }
 import ./half { Signal, Use, highest_height, lowest_height }
 import ./session
 
-pub type Shortcut = pick(position: Int) | play(Use) | set_flag(Signal) | toggle_insisting
+pub type Shortcut = pick(position: Int) | play(Use) | set_signal(Signal) | toggle_insisting
 
 pub const commands: List<Command<Shortcut>> = [
   Command { id: :pick(0), label: "Pick your first card", keys: "1" },
@@ -20,10 +20,14 @@ const flag_commands: List<Command<Shortcut>> = flag_shortcuts()
 
 fn flag_shortcuts() -> List<Command<Shortcut>> {
   var found: List<Command<Shortcut>> = [
-    Command { id: :set_flag(:follow_card), label: "Follow the card", keys: "f f" },
+    Command { id: :set_signal(:follow_card), label: "Follow the card", keys: "f f" },
   ]
   for height in lowest_height..=highest_height {
-    found.push(Command { id: :set_flag(:fly(height)), label: "Flag {height}", keys: "f {height}" })
+    found.push(Command {
+      id: :set_signal(:fly(height)),
+      label: "Flag {height}",
+      keys: "f {height}",
+    })
   }
 
   found
@@ -36,7 +40,7 @@ pub fn press(event: KeyEvent) {
   match shortcut {
     :pick(position) => if session.seat.hand.get(position) is some(card) { session.pick_up(card) }
     :play(use) => session.play_selected(use)
-    :set_flag(signal) => session.set_flag(signal)
+    :set_signal(signal) => session.set_signal(signal)
     :toggle_insisting => if not event.repeat { session.toggle_insisting() }
   }
 }

@@ -1,5 +1,5 @@
-// The page's state: the saved game, the card that's picked up, your flag's setting, and the
-// partner's turn.
+// The page's state: the saved game, the card and the signal for your next play, and the partner's
+// turn.
 import storage
 import widgets/dialog
 import ./cards { Card }
@@ -11,12 +11,12 @@ import ./words { number }
 
 const thinking_time = 1200ms
 
-live saved = storage.slot("progress", Progress {}, on.outside_change: @unplayed_signal = none)
+live saved = storage.slot("progress", Progress {}, on.outside_change: @unsaved_change = none)
 var picked: Card? = none
 
-// A setting is only saved with a play, so until then Wren can't see it. It's dropped if another tab
-// makes that play, or starts a new game.
-var unplayed_signal: Signal? = none
+// Your change to `next_signal`, if you've made one this turn. It's only saved with a play, so until
+// then Wren can't see it. It's dropped if another tab makes that play, or starts a new game.
+var unsaved_change: Signal? = none
 
 pub live current = @saved.value
 pub live game = @current.game()
@@ -33,33 +33,41 @@ pub live selected = if @game.ending() is none {
   none
 }
 
-// What your next play will do with your flag. A setting outlasts a play, but insisting doesn't.
-pub live signal: Signal = @unplayed_signal
+// What your next play will do with your flag. Unless you change it, that's what your last play did,
+// but without insisting.
+pub live next_signal: Signal = @unsaved_change
   else (@seat.own.pieces.last()?.play.signal else :follow_card).with_insistence(false)
 
-pub live setting = @signal.with_insistence(false)
-pub live is_insisting = @signal is :insist(_)
-pub live can_insist = @is_your_turn and @setting is :fly(_)
+pub live is_insisting = @next_signal is :insist(_)
+pub live can_insist = @is_your_turn and @next_signal is :fly(_) | :insist(_)
 
 pub fn start(crossing: Crossing, deal_number: DealNumber) {
-  // Only a change replaces a lost save, and this may be the very deal that stands in for it.
-  if @has_lost_save { @saved.change(it => it.start(crossing, deal_count)) }
+  if @has_lost_save { overwrite_lost_save(crossing) }
   @saved.change(it => it.start(crossing, deal_number))
-  (@picked, @unplayed_signal) = (none, none)
+  (@picked, @unsaved_change) = (none, none)
   Window.focus("hand")
+}
+
+// A slot only writes a value that differs from the one that it holds, even with `set`, and over
+// unreadable text it holds its default, Millbrook's deal 1. So starting that very deal would leave
+// the text in place, and the notice with it. Saving any other deal first gets rid of them.
+fn overwrite_lost_save(crossing: Crossing) {
+  any_deal_but_the_first = deal_count
+  @saved.change(it => it.start(crossing, any_deal_but_the_first))
 }
 
 pub fn deal_afresh(crossing: Crossing) { start(crossing, 1 + Random.below(deal_count)) }
 
 pub fn pick_up(card: Card) { @picked = card }
 
-pub fn set_flag(signal: Signal) {
-  if @is_your_turn { @unplayed_signal = signal.with_insistence(@is_insisting) }
+// The Insist switch stays as it is, unless this signal has no height to insist on.
+pub fn set_signal(signal: Signal) {
+  if @is_your_turn { @unsaved_change = signal.with_insistence(@is_insisting) }
 }
 
 pub fn toggle_insisting() {
   if @can_insist {
-    @unplayed_signal = @signal.with_insistence(not @is_insisting)
+    @unsaved_change = @next_signal.with_insistence(not @is_insisting)
   }
 }
 
@@ -67,7 +75,7 @@ pub action play_selected(use: Use) {
   skip if running
 
   card = @selected else return
-  play = Play { card, use, signal: @signal }
+  play = Play { card, use, signal: @next_signal }
   if not @is_your_turn or not @seat.allows(play) { return }
 
   // Another tab may move the game on while the question is open, and then the answer is stale.
@@ -75,7 +83,7 @@ pub action play_selected(use: Use) {
   if @seat.own.would_tip(play) and not await confirm_tipping(play) { return }
   @saved.change(it => if it == seen { it.add_your_play(play) })
   announce_play(@game, :you)
-  (@picked, @unplayed_signal) = (none, none)
+  (@picked, @unsaved_change) = (none, none)
   if @game.ending() is none { Window.focus("hand") }
 }
 
