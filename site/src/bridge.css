@@ -7,7 +7,7 @@ text { font-weight: 700; text-anchor: middle; dominant-baseline: central; }
 
 .flag, .sightline, .worker { transition: translate 0.6s ease-in-out; }
 .flag text { fill: var(--ink); font-size: 18px; }
-.cloth { fill: var(--steel-light); stroke: var(--steel-dark); stroke-width: 1.5; stroke-linejoin: round; }
+.cloth { fill: var(--steel-light); stroke: var(--steel-dark); stroke-linejoin: round; }
 .furled { fill: var(--paper); }
 .sightline { stroke: var(--steel); stroke-width: 2.5; stroke-dasharray: 9 7; }
 
@@ -26,7 +26,7 @@ text { font-weight: 700; text-anchor: middle; dominant-baseline: central; }
 
 .dangerous { --steel: #ffd9de; --steel-dark: #d10f2f; --road: #d10f2f; --iron: #d10f2f; --on-iron: white; }
 .dangerous .cable { stroke: #d10f2f; stroke-width: 2; stroke-dasharray: 6 5; stroke-opacity: 1; }
-.warning-sign path { fill: #ffd23f; stroke: #d10f2f; stroke-width: 3; stroke-linejoin: round; }
+.warning-sign path { fill: #ffd23f; stroke: #d10f2f; stroke-linejoin: round; }
 .warning-sign text { fill: var(--ink); font-size: 20px; }
 
 .structure { --fall: 52deg; }

@@ -1,12 +1,13 @@
 // The drawing of one half of the bridge: its tower, girders, counterweights, builder and flag.
 import ./cards { Card }
-import ./frame { Frame, Point, facing, jib_y, mast_y, y_of }
+import ./frame { Frame, Point, facing, jib_half_depth, jib_y, mast_half_width, mast_y, y_of }
 import ./game { Seat, Side, misfit }
 import ./half { Half, Play, Signal, Tip, highest_height, lowest_height }
 import ./layout {
   areas_of, counterweight_at, flag_area, girder_weight_at, is_furled, sign_at, weight_area,
   weights_at,
 }
+import ./outlines { flying_flag, furled_flag, warning_sign }
 import ./shapes { Girder, WeightTag }
 
 // This is all of a half but its weights.
@@ -100,7 +101,7 @@ view Trial(tips: Bool, sign: Point, children: view()) {
     children()
     if tips {
       <g class="warning-sign" transform="translate({sign.x} {sign.y})">
-        <path d="M0-18L18 13H-18Z"/>
+        <path d={warning_sign.path} stroke-width={warning_sign.stroke_width}/>
         <text y="3">"!"</text>
       </g>
     }
@@ -110,15 +111,16 @@ view Trial(tips: Bool, sign: Point, children: view()) {
 view Tower(frame: Frame, side: Side, bank: Int) {
   live x = frame.x(side, 0)
   live jib_end = frame.x(side, -4) - 12.0 * facing(side)
+  live foot_y = y_of(bank) + 13.0
 
-  <line class="cable" x1={@x} y1={mast_y} x2={@jib_end} y2={jib_y - 7.0}/>
-  <path class="steel" d="M{@x} {jib_y - 7.0}H{@jib_end}v14H{@x}Z"/>
+  <line class="cable" x1={@x} y1={mast_y} x2={@jib_end} y2={jib_y - jib_half_depth}/>
+  <path class="steel" d="M{@x} {jib_y - jib_half_depth}H{@jib_end}v{2.0 * jib_half_depth}H{@x}Z"/>
   for hook in 1..=4 {
     <text class="mark" x={frame.x(side, -hook)} y={jib_y}>"{hook}"</text>
   }
   <path
     class="steel mast"
-    d="M{@x} {mast_y - 6.0}l9 22L{@x + 13.0} {y_of(bank) + 13.0}h-26L{@x - 9.0} {mast_y + 16.0}Z"
+    d="M{@x} {mast_y - 6.0}l9 22L{@x + mast_half_width} {@foot_y}H{@x - mast_half_width}L{@x - 9.0} {mast_y + 16.0}Z"
   />
   <path class="lattice" d="M{@x - 9.0} 36l18 15l-18 15l18 15l-18 15h18l-18-15l18-15l-18-15l18-15Z"/>
   <HeightMarks x={@x} from={bank} to={highest_height}/>
@@ -141,10 +143,15 @@ view Span(frame: Frame, side: Side, from: Tip, card: Card) {
 view Flag(frame: Frame, side: Side, half: Half, height: Int) {
   <g class="flag" style.translate="{frame.x(side, 0)}px {y_of(height)}px">
     if is_furled(frame, side, half, height) {
-      <path class="cloth furled" d="M-11-12H11V15L0 10L-11 15Z"/>
+      <path class="cloth furled" d={furled_flag.path} stroke-width={furled_flag.stroke_width}/>
       <text y="-1">"{height}"</text>
     } else {
-      <path class="cloth" transform="scale({facing(side)} 1)" d="M-12-12H-52L-43 0L-52 12H-12Z"/>
+      <path
+        class="cloth"
+        transform="scale({facing(side)} 1)"
+        d={flying_flag.path}
+        stroke-width={flying_flag.stroke_width}
+      />
       <text x={-27.0 * facing(side)}>"{height}"</text>
     }
   </g>

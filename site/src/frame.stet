@@ -4,7 +4,9 @@ import ./game { Side }
 pub const picture_height = 420.0
 pub const water_y = 372.0
 pub const jib_y = 52.0
+pub const jib_half_depth = 7.0
 pub const mast_y = 18.0
+pub const mast_half_width = 13.0
 pub const level_height = 28.0
 
 // Each bank has room for the furthest counterweight, and a little more.

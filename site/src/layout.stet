@@ -1,35 +1,27 @@
 // Where the weights hang in the picture, and where the flags and the warning sign go to keep clear
 // of them.
 import ./cards { Card }
-import ./frame { Frame, Point, facing, jib_y, level_height, y_of }
+import ./frame { Frame, Point, jib_half_depth, jib_y, level_height, mast_half_width, y_of }
 import ./game { Side }
 import ./half { Half, Piece, Tip, Play }
+import ./outlines { Area, flying_flag, furled_flag, warning_sign, weight_body }
 import ./shapes { girder_hook, weight_inset }
 
-const weight_height = 23.0
+// A weight takes up the room of its ring too.
+const weight_bounds = Area { ..weight_body.bounds, top: 0.0 }
+const weight_width = weight_bounds.right - weight_bounds.left
+const weight_height = weight_bounds.bottom
 
-// These are the bounds of the drawings in shapes.stet and bridge.stet, with their outlines.
-pub data Area { left: F64, top: F64, right: F64, bottom: F64 }
+// These leave room for the strokes of the mast and the jib.
+const gap_beside_mast = 1.0
+const gap_above_jib = 3.0
 
-pub fn Area.overlaps(self, other: Area) -> Bool {
-  @left < other.right and other.left < @right and @top < other.bottom and other.top < @bottom
-}
-
-fn area_around(at: Point, half_width: F64, above: F64, below: F64) -> Area {
-  Area {
-    left: at.x - half_width,
-    top: at.y - above,
-    right: at.x + half_width,
-    bottom: at.y + below,
-  }
-}
-
-pub fn weight_area(at: Point) -> Area { area_around(at, 12.0, 0.0, weight_height) }
+pub fn weight_area(at: Point) -> Area { weight_bounds.at(at) }
 
 // Counterweights of the same length share a hook, one below another.
 pub fn counterweight_at(frame: Frame, side: Side, length: Int, earlier: [Piece]) -> Point {
   above = earlier.count(piece => piece.distance == -length)
-  Point { x: frame.x(side, -length), y: jib_y + 7.0 + weight_height * F64(above) }
+  Point { x: frame.x(side, -length), y: jib_y + jib_half_depth + weight_height * F64(above) }
 }
 
 pub fn girder_weight_at(
@@ -43,7 +35,8 @@ pub fn girder_weight_at(
   end = frame.point(side, to.reach, to.height)
 
   // On a phone, a short girder's weight moves out to clear the tower and the weights before it.
-  clearance = 26.0 + 24.0 * F64(earlier.count(piece => piece.play.use == :build))
+  girders = earlier.count(piece => piece.play.use == :build)
+  clearance = mast_half_width + gap_beside_mast + weight_width * (F64(girders) + 0.5)
   inset = min(weight_inset, (end.x - frame.x(side, 0)).abs() - clearance)
   girder_hook(frame.point(side, from.reach, from.height), end, inset)
 }
@@ -63,12 +56,8 @@ pub fn weights_at(frame: Frame, side: Side, half: Half) -> List<Point> {
 }
 
 fn flying_area(frame: Frame, side: Side, height: Int) -> Area {
-  area_around(
-    Point { x: frame.x(side, 0) - 32.0 * facing(side), y: y_of(height) },
-    21.0,
-    13.0,
-    13.0,
-  )
+  bounds = if side == :you { flying_flag.bounds } else { flying_flag.bounds.mirrored() }
+  bounds.at(frame.point(side, 0, height))
 }
 
 // A flag flies behind its tower, unless the counterweights there, or the next one to be hung, would
@@ -83,7 +72,7 @@ pub fn is_furled(frame: Frame, side: Side, half: Half, height: Int) -> Bool {
 
 pub fn flag_area(frame: Frame, side: Side, half: Half, height: Int) -> Area {
   if is_furled(frame, side, half, height) {
-    area_around(frame.point(side, 0, height), 12.0, 13.0, 16.0)
+    furled_flag.bounds.at(frame.point(side, 0, height))
   } else {
     flying_area(frame, side, height)
   }
@@ -100,10 +89,10 @@ pub fn areas_of(frame: Frame, side: Side, half: Half) -> List<Area> {
 pub fn sign_at(wanted: Point, taken: [Area]) -> Point {
   var at = wanted
   while at.y > jib_y + level_height {
-    sign = area_around(at, 20.0, 20.0, 15.0)
+    sign = warning_sign.bounds.at(at)
     if not taken.any(area => area.overlaps(sign)) { return at }
     at.y -= level_height
   }
 
-  Point { ..wanted, y: jib_y - 25.0 }
+  Point { ..wanted, y: jib_y - jib_half_depth - gap_above_jib - warning_sign.bounds.bottom }
 }

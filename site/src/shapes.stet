@@ -1,6 +1,7 @@
 // The drawings that the cards and the bridge have in common.
 import ./frame { Point }
 import ./cards { Card }
+import ./outlines { weight_body }
 
 const girder_depth = 12.0
 
@@ -38,7 +39,7 @@ fn zigzag(from: Point, to: Point, bays: Int) -> Text {
 pub view WeightTag(at: Point, weight: Int) {
   <g class="weight" transform="translate({at.x} {at.y})">
     <circle cy="3.5" r="3"/>
-    <path d="M-8 6H8L11 22H-11Z"/>
+    <path d={weight_body.path} stroke-width={weight_body.stroke_width}/>
     <text y="19.5">"{weight}"</text>
   </g>
 }

@@ -6,7 +6,8 @@ import ./crossings { Crossing }
 import ./frame { Frame, water_y }
 import ./game { Side }
 import ./helpers { open_deal, pick, play, text_of, ways_to_play_on }
-import ./layout { Area, flag_area, weight_area, weights_at }
+import ./layout { flag_area, weight_area, weights_at }
+import ./outlines { Area }
 import ./progress { DealNumber, Progress }
 
 with test_tabs
