@@ -1,17 +1,14 @@
 // The drawing of one half of the bridge: its tower, girders, counterweights, builder and flag.
 import ./cards { Card }
 import ./frame { Frame, Point, facing, jib_half_depth, jib_y, mast_half_width, mast_y, y_of }
-import ./game { Seat, Side, misfit }
+import ./game { Seat, Side }
 import ./half { Half, Play, Signal, Tip, highest_height, lowest_height }
-import ./layout {
-  areas_of, counterweight_at, flag_area, girder_weight_at, is_furled, sign_at, weight_area,
-  weights_at,
-}
+import ./layout { is_furled, lay_out_preview, weights_at }
 import ./outlines { flying_flag, furled_flag, warning_sign }
 import ./shapes { Girder, WeightTag }
 
-// This is all of a half but its weights.
-pub view BridgeHalf(frame: Frame, side: Side, half: Half) {
+// The weights are drawn apart, so that the scene can paint them last.
+pub view HalfWithoutWeights(frame: Frame, side: Side, half: Half) {
   <g class="half side-{side.name}">
     <HeightMarks x={frame.x(side, 0)} from={lowest_height} to={half.bank - 1}/>
     <Structure frame={frame} side={side} half={half}>
@@ -66,29 +63,21 @@ pub view Preview(frame: Frame, seat: Seat, card: Card, signal: Signal) {
   live build = Play { card, use: :build, signal }
   live hang = Play { card, use: :hang, signal }
   live flag = seat.own.tip.flag_of(@hang)
-  live taken = areas_of(frame, :you, seat.own)
-    + areas_of(frame, :partner, seat.other)
-    + if @flag is some(height) { [flag_area(frame, :you, seat.own, height)] } else { [] }
+  live places = lay_out_preview(frame, seat, card, @flag)
 
   <g class="preview side-you">
-    if misfit(card, seat.own.tip, seat.gap) is none {
-      end = seat.own.tip.after(@build)
-      weight = girder_weight_at(frame, :you, seat.own.tip, card, seat.own.pieces)
-      above = frame.point(:you, end.reach, end.height + 1)
-      <Trial
-        tips={seat.own.would_tip(@build)}
-        sign={sign_at(above, @taken + [weight_area(weight)])}
-      >
+    if @places.girder is some(girder) {
+      <Trial tips={seat.own.would_tip(@build)} sign={girder.sign}>
         <g class="span">
           <Span frame={frame} side={:you} from={seat.own.tip} card={card}/>
-          <WeightTag at={weight} weight={card.weight}/>
+          <WeightTag at={girder.weight} weight={card.weight}/>
         </g>
       </Trial>
     }
-    hook = counterweight_at(frame, :you, card.length, seat.own.pieces)
-    below = Point { ..hook, y: hook.y + 46.0 }
-    <Trial tips={seat.own.would_tip(@hang)} sign={sign_at(below, @taken + [weight_area(hook)])}>
-      <g class="counterweight"><WeightTag at={hook} weight={card.weight}/></g>
+    <Trial tips={seat.own.would_tip(@hang)} sign={@places.counterweight.sign}>
+      <g class="counterweight">
+        <WeightTag at={@places.counterweight.weight} weight={card.weight}/>
+      </g>
     </Trial>
     if @flag is some(height) {
       <g class="faint"><Flag frame={frame} side={:you} half={seat.own} height={height}/></g>

@@ -2,8 +2,8 @@
 // of them.
 import ./cards { Card }
 import ./frame { Frame, Point, jib_half_depth, jib_y, level_height, mast_half_width, y_of }
-import ./game { Side }
-import ./half { Half, Piece, Tip, Play }
+import ./game { Seat, Side, misfit }
+import ./half { Half, Height, Piece, Play, Tip }
 import ./outlines { Area, flying_flag, furled_flag, warning_sign, weight_body }
 import ./shapes { girder_hook, weight_inset }
 
@@ -19,18 +19,12 @@ const gap_above_jib = 3.0
 pub fn weight_area(at: Point) -> Area { weight_bounds.at(at) }
 
 // Counterweights of the same length share a hook, one below another.
-pub fn counterweight_at(frame: Frame, side: Side, length: Int, earlier: [Piece]) -> Point {
+fn counterweight_at(frame: Frame, side: Side, length: Int, earlier: [Piece]) -> Point {
   above = earlier.count(piece => piece.distance == -length)
   Point { x: frame.x(side, -length), y: jib_y + jib_half_depth + weight_height * F64(above) }
 }
 
-pub fn girder_weight_at(
-  frame: Frame,
-  side: Side,
-  from: Tip,
-  card: Card,
-  earlier: [Piece],
-) -> Point {
+fn girder_weight_at(frame: Frame, side: Side, from: Tip, card: Card, earlier: [Piece]) -> Point {
   to = from.after(Play { card, use: :build })
   end = frame.point(side, to.reach, to.height)
 
@@ -79,14 +73,14 @@ pub fn flag_area(frame: Frame, side: Side, half: Half, height: Int) -> Area {
 }
 
 // What a half's weights and flag take up.
-pub fn areas_of(frame: Frame, side: Side, half: Half) -> List<Area> {
+fn areas_of(frame: Frame, side: Side, half: Half) -> List<Area> {
   var areas = weights_at(frame, side, half).map(weight_area)
   if half.flag() is some(height) { areas.push(flag_area(frame, side, half, height)) }
   areas
 }
 
 // The sign rises from where it's wanted until it's clear. There's always room above the jibs.
-pub fn sign_at(wanted: Point, taken: [Area]) -> Point {
+fn sign_at(wanted: Point, taken: [Area]) -> Point {
   var at = wanted
   while at.y > jib_y + level_height {
     sign = warning_sign.bounds.at(at)
@@ -95,4 +89,33 @@ pub fn sign_at(wanted: Point, taken: [Area]) -> Point {
   }
 
   Point { ..wanted, y: jib_y - jib_half_depth - gap_above_jib - warning_sign.bounds.bottom }
+}
+
+// Where a card's weight would hang, and where the sign goes if that would tip the tower.
+pub data TrialLayout { weight: Point, sign: Point }
+
+// `girder` is none if the card can't be built.
+pub data PreviewLayout { girder: TrialLayout?, counterweight: TrialLayout }
+
+// Lays out both of your plays of this card, around the flag that either would fly.
+pub fn lay_out_preview(frame: Frame, seat: Seat, card: Card, flag: Height?) -> PreviewLayout {
+  var taken = areas_of(frame, :you, seat.own) + areas_of(frame, :partner, seat.other)
+  if flag is some(height) { taken.push(flag_area(frame, :you, seat.own, height)) }
+
+  // A counterweight's sign is wanted two places further down its hook.
+  hook = counterweight_at(frame, :you, card.length, seat.own.pieces)
+  counterweight = lay_out_trial(hook, Point { ..hook, y: hook.y + 2.0 * weight_height }, taken)
+  if misfit(card, seat.own.tip, seat.gap) is not none {
+    return PreviewLayout { girder: none, counterweight }
+  }
+
+  // A girder's sign is wanted one level above its end.
+  end = seat.own.tip.after(Play { card, use: :build })
+  weight = girder_weight_at(frame, :you, seat.own.tip, card, seat.own.pieces)
+  girder = lay_out_trial(weight, frame.point(:you, end.reach, end.height + 1), taken)
+  PreviewLayout { girder, counterweight }
+}
+
+fn lay_out_trial(weight: Point, wanted_sign: Point, taken: [Area]) -> TrialLayout {
+  TrialLayout { weight, sign: sign_at(wanted_sign, taken + [weight_area(weight)]) }
 }

@@ -1,5 +1,5 @@
 // The picture of the river, with the bridge as it stands.
-import ./bridge { BridgeHalf, Preview, Sightline, Weights }
+import ./bridge { HalfWithoutWeights, Preview, Sightline, Weights }
 import ./cards { Card }
 import ./drive { plan_drive }
 import ./finale { Finale, Van }
@@ -46,7 +46,7 @@ pub view Scene(game: Game, selected: Card?, signal: Signal) {
       }
     }
     for side in Side.all {
-      <BridgeHalf frame={@frame} side={side} half={game.half(side)}/>
+      <HalfWithoutWeights frame={@frame} side={side} half={game.half(side)}/>
     }
     if selected is some(card) {
       <Preview frame={@frame} seat={game.your_seat()} card={card} signal={signal}/>
