@@ -1,8 +1,7 @@
 // What the partner was hoping for on each of its turns, which it may only say once the game is
 // over.
-import ./forecast { forecast }
 import ./half { Piece }
-import ./plans { hope_after, plan_toward }
+import ./partner { plan_behind }
 import ./progress { Progress }
 import ./reach { Plan }
 
@@ -19,16 +18,9 @@ pub fn recollections(progress: Progress) -> List<Recollection> {
   for round, piece in game.half(:partner).pieces {
     turn = 2 * round + 1
     seat = progress.game_before(turn).seat(:partner)
-    (worths, play) = (forecast(seat), progress.plays[turn])
-    went_along = piece.play.goes_along_with(seat.other)
-    hope = if went_along and piece.flag is some(height) {
-      plan_toward(height, seat, worths, play)
-    } else {
-      hope_after(seat, worths, play)
-    }
-
-    is_flagged = hope is some(plan) and piece.play.signal == :fly(plan.height)
-    found.push(Recollection { piece, went_along, plan: if is_flagged { hope } else { none } })
+    play = progress.plays[turn]
+    went_along = play.goes_along_with(seat.other)
+    found.push(Recollection { piece, went_along, plan: plan_behind(seat, play) })
   }
 
   found

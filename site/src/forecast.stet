@@ -10,7 +10,7 @@ const trust_in_flag = 3.0
 const most_girders_foreseen = 3
 const typical_counterweight = 6
 
-table worth_of(grade: Grade) -> F64 {
+table worth_of_grade(grade: Grade) -> F64 {
   :missed   => 0.0
   :daring   => 0.12
   :bumpy    => 0.35
@@ -58,7 +58,7 @@ fn expected_worth(chances: Grid, distance: Int, height: Int) -> F64 {
         join = Join { gap, step: (other_height - height).abs() }
         if join.grade() != grade { continue }
         chance = chances[distance - gap][other_height]
-        worth += chance_of_nothing_better * chance * worth_of(grade)
+        worth += chance_of_nothing_better * chance * worth_of_grade(grade)
         chance_of_nothing_better *= 1.0 - chance
       }
     }

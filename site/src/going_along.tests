@@ -3,8 +3,8 @@ import random
 import test_tabs { css }
 import ./cards { card_of }
 import ./crossings { Crossing }
-import ./game { Game, Seat }
-import ./half { Half, Height, Signal }
+import ./game { Game }
+import ./half { Half, Signal }
 import ./helpers {
   after_a_round, build, card_label, choose_flag, hang, on_a_whim, open_deal, play, seat_with,
   text_of, to_a_gap_of_one, to_the_last_turn, ways_to_play_on,

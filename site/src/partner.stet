@@ -2,22 +2,13 @@
 // so no mistake in its guesswork can break the partner's rules.
 import ./forecast { Grid, covers_river, forecast }
 import ./game { Game, Seat }
-import ./half { Height, Play }
-import ./plans { hope_after, plan_toward, rank_toward, score_of }
-import ./reach { means_of }
+import ./going_along { plan_toward, play_along }
+import ./half { Play }
+import ./options { allowed_plays, ends_game, keeps_a_safe_play, unflagged, ways_to_go_on }
+import ./plans { hope_after, score_of }
+import ./reach { Plan, means_of }
 import ./terms {
   flags_the_result, goes_on, is_last_resort, leaves_a_plan, leaves_a_safe_play, leaves_open,
-}
-
-fn allowed_plays(seat: Seat) -> List<Play> {
-  claim every play in result { seat.allows(play) }
-  claim every play: Play {
-    result.has(Play { ..play, signal: :follow_card }) == seat.allows(play)
-  }
-
-  builds = seat.hand.map(card => Play { card, use: :build })
-  hangs = seat.hand.map(card => Play { card, use: :hang })
-  (builds + hangs).filter(play => seat.allows(play))
 }
 
 pub fn choose(seat: Seat) -> Play? {
@@ -68,12 +59,6 @@ pub fn choose(seat: Seat) -> Play? {
   if ends_game(seat, liked) { liked } else { play_along(seat, height) else liked }
 }
 
-pub fn ends_game(seat: Seat, play: Play) -> Bool {
-  proved require seat.is_in_bounds() and seat.allows(play)
-
-  means_of(seat).after(play).gap == 0 or seat.turns_left == 1 or seat.own.would_tip(play)
-}
-
 // Those of these plays that keep a safe one for the next turn, or all of them if none does.
 fn safest_of(seat: Seat, plays: [Play]) -> List<Play> {
   proved require seat.is_in_bounds() and every play in plays { seat.allows(play) }
@@ -82,84 +67,8 @@ fn safest_of(seat: Seat, plays: [Play]) -> List<Play> {
     every play in result { leaves_a_safe_play(seat, play) }
   }
 
-  careful = plays.filter(play => means_of(seat).after(play).has_safe_play())
+  careful = plays.filter(play => keeps_a_safe_play(seat, play))
   if careful.is_empty() { plays } else { careful }
-}
-
-fn ways_to_go_on(seat: Seat) -> List<Play> {
-  proved require seat.is_in_bounds()
-  claim every play in result { goes_on(seat, play) }
-  claim every play: Play {
-    if goes_on(seat, play) { result.has(Play { ..play, signal: :follow_card }) }
-  }
-
-  allowed = allowed_plays(seat)
-  var ways = List<Play>()
-  for i, play in allowed {
-    invariant every way in ways { goes_on(seat, way) }
-    invariant every earlier in allowed[..i] {
-      if goes_on(seat, earlier) { ways.has(earlier) }
-    }
-
-    if not ends_game(seat, play) { ways.push(play) }
-  }
-
-  prove every play: Play {
-    if goes_on(seat, play) {
-      plain = Play { ..play, signal: :follow_card }
-      allowed.has(plain) and goes_on(seat, plain)
-    }
-  }
-
-  ways
-}
-
-fn ways_toward(height: Height, seat: Seat, worths: Grid) -> List<Play> {
-  proved require seat.is_in_bounds() and covers_river(worths, seat)
-  claim every play in result { leaves_open(height, seat, play) }
-  claim every play: Play {
-    if leaves_open(height, seat, play) { result.has(Play { ..play, signal: :follow_card }) }
-  }
-
-  going_on = ways_to_go_on(seat)
-  var ways = List<Play>()
-  for i, play in going_on {
-    invariant every way in ways { leaves_open(height, seat, way) }
-    invariant every earlier in going_on[..i] {
-      if leaves_open(height, seat, earlier) { ways.has(earlier) }
-    }
-
-    if plan_toward(height, seat, worths, play) is not none { ways.push(play) }
-  }
-
-  prove every play: Play {
-    if leaves_open(height, seat, play) {
-      plain = Play { ..play, signal: :follow_card }
-      going_on.has(plain) and leaves_open(height, seat, plain)
-    }
-  }
-
-  ways
-}
-
-// The best play toward this height, or none if it would take a bluff or the end of the game.
-fn play_along(seat: Seat, height: Height) -> Play? {
-  proved require seat.is_in_bounds()
-  claim if result is some(chosen) {
-    chosen.signal == :fly(height) and leaves_open(height, seat, chosen)
-  }
-
-  claim every play: Play {
-    if leaves_open(height, seat, play) {
-      result is some(chosen)
-        and (leaves_a_safe_play(seat, chosen) or not leaves_a_safe_play(seat, play))
-    }
-  }
-
-  worths = forecast(seat)
-  ways = ways_toward(height, seat, worths)
-  best = try safest_of(seat, ways).max_by(play => rank_toward(height, seat, worths, play))
-  Play { ..best, signal: :fly(height) }
 }
 
 // What the partner likes best, taking the other builder's flag as an ordinary one.
@@ -235,8 +144,7 @@ fn hopeful_of(seat: Seat, worths: Grid, plays: [Play]) -> List<Play> {
 
 proof fn a_plan_needs_no_flag(seat: Seat, worths: Grid, play: Play) {
   claim if seat.is_in_bounds() and covers_river(worths, seat) and seat.allows(play) {
-    leaves_a_plan(seat, worths, play)
-      == leaves_a_plan(seat, worths, Play { ..play, signal: :follow_card })
+    leaves_a_plan(seat, worths, play) == leaves_a_plan(seat, worths, unflagged(play))
   }
 }
 
@@ -261,4 +169,16 @@ pub fn take_partners_turn(edit game: Game) -> Play? {
 
   play = try partners_play(game)
   if game.play(:partner, play) { play } else { none }
+}
+
+// How the partner meant to end at the flag of this play. It's none unless it chose to fly one, and
+// for a flag that it wouldn't have chosen, as in a save that's been edited.
+pub fn plan_behind(seat: Seat, play: Play) -> Plan? {
+  proved require seat.is_in_bounds() and seat.allows(play)
+
+  :fly(height) = play.signal else return none
+  worths = forecast(seat)
+  if play.goes_along_with(seat.other) { return plan_toward(height, seat, worths, play) }
+  plan = try hope_after(seat, worths, play)
+  if plan.height == height { plan } else { none }
 }

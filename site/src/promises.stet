@@ -2,7 +2,8 @@
 import ./forecast { forecast }
 import ./game { Game }
 import ./half { Height, Play, Signal }
-import ./partner { ends_game, own_choice, partners_play }
+import ./options { ends_game }
+import ./partner { own_choice, partners_play }
 import ./plans { hope_after }
 import ./reach { leads_to, means_of }
 import ./terms { flags_the_result, goes_on, is_last_resort, leaves_a_safe_play, leaves_open }
