@@ -2,8 +2,8 @@
 import ./forecast { Grid, covers_river, forecast }
 import ./game { Seat }
 import ./half { Height, Play }
-import ./options { keeps_a_safe_play, unflagged, ways_to_go_on }
-import ./plans { discounted_worth, score_of }
+import ./options { keeps_a_safe_play, options_of, unflagged, ways_to_go_on }
+import ./plans { best_first, discounted_worth }
 import ./reach { Plan, means_of, plans_for }
 import ./terms { leaves_a_safe_play, leaves_open }
 
@@ -27,10 +27,19 @@ pub fn play_along(seat: Seat, height: Height) -> Play? {
 
   worths = only_at(height, forecast(seat))
 
-  // Keeping a safe play comes first, then being promising, and the score settles the rest.
-  ways = most_promising_of(safest_of(seat, ways_toward(height, seat, worths)))
-  best = try best_of(seat, worths, ways)
-  Play { ..best.play, signal: :fly(height) }
+  // Keeping a safe play comes first, then any hope of a star or else the shortest way, and then the
+  // score.
+  ways = ways_toward(height, seat, worths)
+  finalists = most_promising_of(most_careful_of(seat, ways))
+  best = try best_first(seat, worths, finalists.map(way => way.play)).first()
+  prove every play: Play {
+    if leaves_open(height, seat, play) and leaves_a_safe_play(seat, play) {
+      any way in ways { leaves_a_safe_play(seat, way.play) }
+    }
+  }
+
+  prove finalists.any(way => way.play == best)
+  Play { ..best, signal: :fly(height) }
 }
 
 // The same worths at this height, and nothing at any other.
@@ -38,11 +47,9 @@ fn only_at(height: Height, worths: Grid) -> Grid {
   claim result.size == worths.size
     and every i in 0..worths.size { result[i].size == worths[i].size }
 
-  worths.map(column => List.filled_by(column.size, at => if at == height {
-    column[at]
-  } else {
-    0.0
-  }))
+  worths.map(column => {
+    List.filled_by(column.size, at => if at == height { column[at] } else { 0.0 })
+  })
 }
 
 fn ways_toward(height: Height, seat: Seat, worths: Grid) -> List<Way> {
@@ -52,7 +59,7 @@ fn ways_toward(height: Height, seat: Seat, worths: Grid) -> List<Way> {
     if leaves_open(height, seat, play) { result.any(way => way.play == unflagged(play)) }
   }
 
-  going_on = ways_to_go_on(seat)
+  going_on = ways_to_go_on(seat, options_of(seat))
   prove every play: Play {
     if leaves_open(height, seat, play) {
       going_on.has(unflagged(play)) and leaves_open(height, seat, unflagged(play))
@@ -72,7 +79,7 @@ fn ways_toward(height: Height, seat: Seat, worths: Grid) -> List<Way> {
 }
 
 // Those that keep a safe play for the next turn, or all of them if none does.
-fn safest_of(seat: Seat, ways: [Way]) -> List<Way> {
+fn most_careful_of(seat: Seat, ways: [Way]) -> List<Way> {
   proved require seat.is_in_bounds() and every way in ways { seat.allows(way.play) }
   claim result.is_empty() == ways.is_empty() and every way in result { ways.has(way) }
   claim if any way in ways { leaves_a_safe_play(seat, way.play) } {
@@ -91,14 +98,6 @@ fn most_promising_of(ways: [Way]) -> List<Way> {
   if not hopeful.is_empty() { return hopeful }
   shortest = ways.min_by(way => way.plays_needed) else return []
   ways.filter(way => way.plays_needed == shortest.plays_needed)
-}
-
-fn best_of(seat: Seat, worths: Grid, ways: [Way]) -> Way? {
-  proved require seat.is_in_bounds() and covers_river(worths, seat)
-  proved require every way in ways { seat.allows(way.play) }
-  claim if result is some(best) { ways.has(best) } else { ways.is_empty() }
-
-  ways.max_by(way => score_of(seat, worths, way.play))
 }
 
 // The best plan for ending at this height after this play, even if it would earn no star. It's none

@@ -1,11 +1,24 @@
-// The partner's choice of play and flag. The planner only ranks the plays that this file offers it,
-// so no mistake in its guesswork can break the partner's rules.
+// The partner's choice of play and flag. This is its order of preference:
+//
+// 1. It ends the game, if that's the best-scoring of its safe plays, or if it has none.
+// 2. It goes along with a height that you've just insisted on, if it can (going_along.stet).
+// 3. It plays on with a plan, by the best-scoring play that leaves one, and flags the plan's
+//    height.
+// 4. It lowers its flag, and plays on by the best-scoring play that keeps a safe one for its next
+//    turn, or else by the best of all.
+//
+// The planner (forecast.stet, plans.stet) guesses each play's score, and whether it leaves a plan.
+// A bad guess can make the partner play or flag poorly, but can't make it bluff or tip needlessly,
+// since which plays are safe and which heights are within reach are worked out exactly.
 import ./forecast { Grid, covers_river, forecast }
 import ./game { Game, Seat }
 import ./going_along { plan_toward, play_along }
 import ./half { Play }
-import ./options { allowed_plays, ends_game, keeps_a_safe_play, unflagged, ways_to_go_on }
-import ./plans { hope_after, score_of }
+import ./options {
+  a_plan_needs_no_flag, are_options, ends_game, first_with_a_plan, first_with_a_safe_play,
+  options_of, unflagged, ways_to_go_on,
+}
+import ./plans { best_first, hope_after }
 import ./reach { Plan, means_of }
 import ./terms {
   flags_the_result, goes_on, is_last_resort, leaves_a_plan, leaves_a_safe_play, leaves_open,
@@ -59,19 +72,7 @@ pub fn choose(seat: Seat) -> Play? {
   if ends_game(seat, liked) { liked } else { play_along(seat, height) else liked }
 }
 
-// Those of these plays that keep a safe one for the next turn, or all of them if none does.
-fn safest_of(seat: Seat, plays: [Play]) -> List<Play> {
-  proved require seat.is_in_bounds() and every play in plays { seat.allows(play) }
-  claim result.is_empty() == plays.is_empty() and every play in result { plays.has(play) }
-  claim if any play in plays { leaves_a_safe_play(seat, play) } {
-    every play in result { leaves_a_safe_play(seat, play) }
-  }
-
-  careful = plays.filter(play => keeps_a_safe_play(seat, play))
-  if careful.is_empty() { plays } else { careful }
-}
-
-// What the partner likes best, taking the other builder's flag as an ordinary one.
+// The order of preference without step 2, taking the other builder's flag as an ordinary one.
 pub fn own_choice(seat: Seat) -> Play? {
   proved require seat.is_in_bounds()
   claim (result is none) == seat.hand.is_empty()
@@ -90,21 +91,19 @@ pub fn own_choice(seat: Seat) -> Play? {
 
   claim if result is some(chosen) and not goes_on(seat, chosen) { flags_the_result(seat, chosen) }
 
-  allowed = allowed_plays(seat)
-  safe = allowed.filter(play => not seat.own.would_tip(play))
   worths = forecast(seat)
-  favorite = try best_of(seat, worths, if safe.is_empty() { allowed } else { safe })
-
-  // A score counts on lucky draws, so the favorite may give up a plan or the last safe play.
-  best = if ends_game(seat, favorite) { favorite } else { try play_on(seat, worths) }
-  plan = hope_after(seat, worths, best) else return Play { ..best, signal: :lower }
-  Play { ..best, signal: :fly(plan.height) }
+  ranked = best_first(seat, worths, options_of(seat))
+  best = try ranked.first()
+  chosen = if ends_game(seat, best) { best } else { try play_on(seat, worths, ranked) }
+  plan = hope_after(seat, worths, chosen) else return Play { ..chosen, signal: :lower }
+  Play { ..chosen, signal: :fly(plan.height) }
 }
 
-// The best play that leaves the game going. One that leaves a plan comes first, and then one that
-// leaves a safe play.
-fn play_on(seat: Seat, worths: Grid) -> Play? {
+// Steps 3 and 4. A score counts on lucky draws, so the best may give up a plan or the last safe
+// play.
+fn play_on(seat: Seat, worths: Grid, ranked: [Play]) -> Play? {
   proved require seat.is_in_bounds() and covers_river(worths, seat)
+  proved require are_options(seat, ranked)
   claim if result is some(chosen) { goes_on(seat, chosen) }
   claim every play: Play {
     if goes_on(seat, play) {
@@ -115,45 +114,18 @@ fn play_on(seat: Seat, worths: Grid) -> Play? {
     }
   }
 
-  going_on = ways_to_go_on(seat)
-  hopeful = hopeful_of(seat, worths, going_on)
+  ways = ways_to_go_on(seat, ranked)
   prove every play: Play {
-    if goes_on(seat, play) and leaves_a_plan(seat, worths, play) { not hopeful.is_empty() }
+    if goes_on(seat, play) {
+      ways.has(unflagged(play))
+        and leaves_a_plan(seat, worths, play) == leaves_a_plan(seat, worths, unflagged(play))
+        and leaves_a_safe_play(seat, play) == leaves_a_safe_play(seat, unflagged(play))
+    }
   } by {
     a_plan_needs_no_flag(seat, worths, play)
   }
 
-  if hopeful.is_empty() {
-    best_of(seat, worths, safest_of(seat, going_on))
-  } else {
-    best_of(seat, worths, hopeful)
-  }
-}
-
-fn hopeful_of(seat: Seat, worths: Grid, plays: [Play]) -> List<Play> {
-  proved require seat.is_in_bounds() and covers_river(worths, seat)
-  proved require every play in plays { seat.allows(play) }
-  claim every play in result { plays.has(play) and leaves_a_plan(seat, worths, play) }
-
-  claim if result.is_empty() {
-    every play in plays { not leaves_a_plan(seat, worths, play) }
-  }
-
-  plays.filter(play => hope_after(seat, worths, play) is not none)
-}
-
-proof fn a_plan_needs_no_flag(seat: Seat, worths: Grid, play: Play) {
-  claim if seat.is_in_bounds() and covers_river(worths, seat) and seat.allows(play) {
-    leaves_a_plan(seat, worths, play) == leaves_a_plan(seat, worths, unflagged(play))
-  }
-}
-
-fn best_of(seat: Seat, worths: Grid, plays: [Play]) -> Play? {
-  proved require seat.is_in_bounds() and covers_river(worths, seat)
-  proved require every play in plays { seat.allows(play) }
-  claim if result is some(best) { plays.has(best) } else { plays.is_empty() }
-
-  plays.max_by(play => score_of(seat, worths, play))
+  first_with_a_plan(seat, worths, ways) else first_with_a_safe_play(seat, ways) else ways.first()
 }
 
 pub fn partners_play(game: Game) -> Play? { choose(game.seat(:partner)) }

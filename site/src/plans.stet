@@ -22,7 +22,7 @@ const risk_per_unsafe_turn = 0.1
 // Equal worths can differ in their last digits, since their parts are added in different orders.
 const rounding = 1e-9
 
-pub fn score_of(seat: Seat, worths: Grid, play: Play) -> F64 {
+fn score_of(seat: Seat, worths: Grid, play: Play) -> F64 {
   proved require seat.is_in_bounds() and covers_river(worths, seat) and seat.allows(play)
 
   means = means_of(seat).after(play)
@@ -43,6 +43,18 @@ pub fn score_of(seat: Seat, worths: Grid, play: Play) -> F64 {
   safe_turns = plans.map(plan => plan.plays.size).max() else 0
   risk = risk_per_unsafe_turn * worth * F64(min(means.turns, means.hand.size) - safe_turns)
   worth + luck - strain - risk
+}
+
+data Scored { play: Play, score: F64 }
+
+// Plays that score the same stay in order.
+pub fn best_first(seat: Seat, worths: Grid, plays: [Play]) -> List<Play> {
+  proved require seat.is_in_bounds() and covers_river(worths, seat)
+  proved require every play in plays { seat.allows(play) }
+  claim result.size == plays.size and every play: Play { result.has(play) == plays.has(play) }
+
+  scored = plays.map(play => Scored { play, score: score_of(seat, worths, play) })
+  scored.sorted_by(it => -it.score).map(it => it.play)
 }
 
 // The plan that the builder would most like to follow after this play, or none if they have no

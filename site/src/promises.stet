@@ -6,7 +6,9 @@ import ./options { ends_game }
 import ./partner { own_choice, partners_play }
 import ./plans { hope_after }
 import ./reach { leads_to, means_of }
-import ./terms { flags_the_result, goes_on, is_last_resort, leaves_a_safe_play, leaves_open }
+import ./terms {
+  flags_the_result, goes_on, is_last_resort, leaves_a_plan, leaves_a_safe_play, leaves_open,
+}
 
 // Neither your hand nor the order of the deck makes any difference to the partner's play, or
 // to the flag that's part of it.
@@ -101,6 +103,27 @@ pub proof fn the_partner_only_ends_a_game_by_its_own_choice(game: Game) {
   }
 }
 
+// What lowering its flag in mid-game says about any other play that the partner could have made.
+proof fn a_lowered_flag_is_a_last_resort(game: Game, possible: Play) {
+  spec seat = game.seat(:partner)
+
+  require game.to_play() == :partner and goes_on(seat, possible)
+
+  claim if partners_play(game) is some(play) and goes_on(seat, play) and play.signal == :lower {
+    hope_after(seat, forecast(seat), possible) is none
+  }
+
+  claim if partners_play(game) is some(play) and goes_on(seat, play) and play.signal == :lower {
+    leaves_a_safe_play(seat, play) or not leaves_a_safe_play(seat, possible)
+  }
+
+  if partners_play(game) is some(play) and goes_on(seat, play) and play.signal == :lower {
+    prove is_last_resort(seat, play)
+    prove not leaves_a_plan(seat, forecast(seat), possible) by { unfold is_last_resort(seat, play) }
+    unfold leaves_a_plan(seat, forecast(seat), possible)
+  }
+}
+
 // The partner never lowers its flag in mid-game if a safe play that leaves the game going would
 // have given it a plan.
 pub proof fn the_partner_keeps_a_plan_if_it_can(game: Game, possible: Play) {
@@ -115,6 +138,7 @@ pub proof fn the_partner_keeps_a_plan_if_it_can(game: Game, possible: Play) {
     and (next.ending() is not none or next.half(:partner).flag() is not none)
 
   prove goes_on(seat, possible)
+  a_lowered_flag_is_a_last_resort(game, possible)
   prove partners_play(game) is some(play) and (not goes_on(seat, play) or play.signal is :fly(_))
 }
 
@@ -136,6 +160,7 @@ pub proof fn the_partner_keeps_a_safe_play_if_it_can(game: Game, possible: Play)
   }
 
   prove goes_on(seat, possible) and seat.other == game.half(:you)
+  a_lowered_flag_is_a_last_resort(game, possible)
   prove if partners_play(game) is some(play)
       and game.after(play) is some(next)
       and next.ending() is none {
@@ -143,7 +168,7 @@ pub proof fn the_partner_keeps_a_safe_play_if_it_can(game: Game, possible: Play)
   }
 
   prove if partners_play(game) is some(play) and goes_on(seat, play) and play.signal == :lower {
-    is_last_resort(seat, play) and leaves_a_safe_play(seat, play)
+    leaves_a_safe_play(seat, play)
   }
 
   prove if partners_play(game) is some(play)
