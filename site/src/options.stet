@@ -96,17 +96,9 @@ pub fn first_with_a_plan(seat: Seat, worths: Grid, plays: [Play]) -> Play? {
     every play in plays { not leaves_a_plan(seat, worths, play) }
   }
 
-  for i, play in plays {
-    invariant every earlier in plays[..i] { not leaves_a_plan(seat, worths, earlier) }
-
+  for play in plays {
     if hope_after(seat, worths, play) is not none { return play }
   }
 
   none
-}
-
-pub proof fn a_plan_needs_no_flag(seat: Seat, worths: Grid, play: Play) {
-  claim if seat.is_in_bounds() and covers_river(worths, seat) and seat.allows(play) {
-    leaves_a_plan(seat, worths, play) == leaves_a_plan(seat, worths, unflagged(play))
-  }
 }

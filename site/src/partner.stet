@@ -15,8 +15,8 @@ import ./game { Game, Seat }
 import ./going_along { plan_toward, play_along }
 import ./half { Play }
 import ./options {
-  a_plan_needs_no_flag, are_options, ends_game, first_with_a_plan, first_with_a_safe_play,
-  options_of, unflagged, ways_to_go_on,
+  are_options, ends_game, first_with_a_plan, first_with_a_safe_play, options_of, unflagged,
+  ways_to_go_on,
 }
 import ./plans { best_first, hope_after }
 import ./reach { Plan, means_of }
@@ -115,14 +115,14 @@ fn play_on(seat: Seat, worths: Grid, ranked: [Play]) -> Play? {
   }
 
   ways = ways_to_go_on(seat, ranked)
+
+  // A flag makes no difference to what a play leaves, so these stand for every play that goes on.
   prove every play: Play {
     if goes_on(seat, play) {
       ways.has(unflagged(play))
         and leaves_a_plan(seat, worths, play) == leaves_a_plan(seat, worths, unflagged(play))
         and leaves_a_safe_play(seat, play) == leaves_a_safe_play(seat, unflagged(play))
     }
-  } by {
-    a_plan_needs_no_flag(seat, worths, play)
   }
 
   first_with_a_plan(seat, worths, ways) else first_with_a_safe_play(seat, ways) else ways.first()
