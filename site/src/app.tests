@@ -16,6 +16,28 @@ test "the page opens on a river with nothing built, and no card picked" {
   expect tab.is_disabled("Build it") and tab.is_disabled("Hang it")
 }
 
+test "the example game in README.md runs as it's shown" {
+  tab = open_tab("/")
+  expect text_of(tab, ".masthead p") == "Millbrook · deal 1"
+  for (yours, load, answer, gap) in [
+    ("build 4/4/+2", "16", "built length 3, weight 1, rise 0, and flagged height 5.", 5),
+    ("hang 3/3/+1", "7", "built length 1, weight 2, rise +1, and flagged height 6.", 4),
+    ("hang 3/4/-2 6", "−5", "hung length 4, weight 3, rise −2, and flagged height 6.", 4),
+    ("build 3/2/+2", "9", "hung length 2, weight 2, rise 0, and flagged height 6.", 1),
+  ] {
+    play(tab, yours)
+    expect text_of(tab, ".turn") == "Your turn. Wren {answer}"
+    expect text_of(tab, ".measure, .side-you .load b") == "gap {gap} | {load}"
+  }
+
+  play(tab, "build 1/1/-1")
+  expect text_of(tab, ".side-you .load b, #verdict, #reason")
+    == "17 | Seamless! | You met at height 6, with no gap and no step."
+  expect text_of(tab, ".verdict .stars") == "★★★"
+  expect text_of(tab, ".debrief li:first-child")
+    == "I built length 3, weight 1, rise 0. I flagged 5, and meant to stay put."
+}
+
 test "you build a girder, Wren answers, and both survive a reload" {
   tab = open_tab("/")
   play(tab, "build 4/4/+2")

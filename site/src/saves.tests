@@ -169,7 +169,8 @@ test "a first visit and a whole save say nothing of a lost one, and an empty or 
     expect not open_save(save).is_visible(lost_save)
   }
 
-  for save in ["", "null", `{"deal_number":0}`, `{"crossing":"styx"}`] {
+  too_long = `{"plays":[{"card":{"length":5,"weight":1,"rise":0},"use":"hang"}]}`
+  for save in ["", "null", `{"deal_number":0}`, `{"crossing":"styx"}`, too_long] {
     expect open_save(save).is_visible(lost_save)
   }
 }
