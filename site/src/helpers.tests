@@ -182,13 +182,13 @@ pub fn marked(tab: BrowserTab) -> Text { text_of(tab, ".setting:has(.reach-mark)
 // Your load, and then your list of flags.
 pub fn your_figures(tab: BrowserTab) -> Text { text_of(tab, ".side-you :is(.load, .flags) b") }
 
-pub fn your_height(tab: BrowserTab, height: Int) -> Bool {
-  tab.attribute(css(".scene"), "aria-label")?.contains("at height {height}. Wren's") == true
-}
-
 pub fn picture_label(tab: BrowserTab) -> Text? { tab.attribute(css(".scene"), "aria-label") }
 
-// This is the label in deal 1 once you've built 4/4/+2, and Wren has answered.
+pub fn your_height(tab: BrowserTab, height: Int) -> Bool {
+  picture_label(tab)?.contains("at height {height}. Wren's") == true
+}
+
+// This is the picture's label in deal 1 once you've built 4/4/+2, and Wren has answered.
 pub const one_girder_each = "Your half reaches 4 at height 5. Wren's reaches 3 at height 5."
 
 // The bridge, and all that you play with, can be seen without scrolling.

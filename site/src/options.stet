@@ -7,7 +7,7 @@ import ./reach { means_of }
 import ./terms { goes_on, leaves_a_plan, leaves_a_safe_play }
 
 // The partner picks a play first and its flag afterward. Until then the play needs some signal, and
-// has this one, which the partner never makes.
+// has this one. It's always replaced, since the partner's flag never follows its card.
 const no_flag_yet = Signal.follow_card
 
 pub spec fn unflagged(play: Play) -> Play { Play { ..play, signal: no_flag_yet } }
